@@ -1,0 +1,46 @@
+// What each kind of rule asks of a package.
+import bytes { Bytes }
+import unicode
+import ./rows { Row }
+
+pub type Rule =
+  | each_row(RowRule)
+  | distinct_names  // No two names differ only in punctuation.
+
+// A rule that one row can be judged by, without looking at the others.
+pub type RowRule = at_least(count: Size, field: Text) | only(field: Text, allowed: List<Text>)
+
+pub Rule is Bytes
+
+pub fn RowRule.accepts(self, row: Row) -> Bool {
+  match self {
+    :at_least(count, field) => row.facts.count(fact => fact.field == field) >= count
+    :only(field, allowed) => row.facts.all(fact => fact.field != field or allowed.has(fact.value))
+  }
+}
+
+// Returns the name without its punctuation. Two names that have the same stem are twins.
+pub fn stem(name: Str) -> Text {
+  var kept = ""
+  for char in name.chars {
+    if not is_punctuation(char) { kept.push_char(char) }
+  }
+
+  kept
+}
+
+// Unicode counts some of ASCII's punctuation, such as + and ~, as symbols. Other symbols, such as
+// emoji, do tell names apart.
+fn is_punctuation(char: Char) -> Bool {
+  if Int(char) < 128 { return char is '!'..='/' | ':'..='@' | '['..='`' | '{'..='~' }
+  unicode.category(char).label.starts_with("P")
+}
+
+// Returns the rule as a script writes it.
+pub fn Rule.describe(self) -> Text {
+  match self {
+    :each_row(:at_least(count, field)) => "at-least {count} {field}"
+    :each_row(:only(field, allowed)) => "only {field} {allowed.join(",")}"
+    :distinct_names => "distinct-names"
+  }
+}

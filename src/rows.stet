@@ -1,0 +1,32 @@
+// A package's record, apart from its name: fields that each hold a set of values.
+import bytes { Bytes }
+
+// One value of one field, such as `maintainers=ann`.
+pub data Fact { field: Text, value: Text }
+
+Fact is Ordered
+
+// The facts are in order and never repeat, so a maintainer who's listed twice counts once.
+pub type Row { pub readonly facts: List<Fact> }
+  where every i in 1..facts.size { facts[i - 1] < facts[i] }
+
+pub Row is Bytes
+
+pub fn Row.of(take facts: List<Fact>) -> Row {
+  facts.sort()
+  facts.dedup()
+  Row { facts }
+}
+
+// Returns this row with each of `fields` emptied, and then `facts` added.
+pub fn Row.edited(self, fields: [Text], facts: [Fact]) -> Row {
+  replaced = Set.of(fields)
+  Row.of(@facts.filter(fact => not replaced.has(fact.field)) + facts)
+}
+
+// Returns the row as a script writes it, as in `license=MIT maintainers=ann,bob`.
+pub fn Row.words(self) -> List<Text> {
+  @facts.chunks_by(fact => fact.field[..]).map(group => {
+    "{group[0].field}={group.map(fact => fact.value[..]).join(",")}"
+  })
+}
