@@ -1,0 +1,126 @@
+// How far a rule's scan has come, and the violations that it knows of.
+import bytes { Bytes }
+import ./packages { Packages }
+import ./policy { Rule }
+
+// The scan goes in order of name. Its place is a name and not a position, so it stays put while
+// rows come and go, and needn't be the name of a row that still exists.
+pub type Progress = unstarted | through(Text) | complete
+
+pub Progress is Bytes
+
+pub type BatchSize = Int where it >= 1
+
+pub fn Progress.covers(self, name: Str) -> Bool {
+  match self {
+    :unstarted => false
+    :through(last) => name <= last
+    :complete => true
+  }
+}
+
+pub fn Progress.is_before(self, other: Progress) -> Bool {
+  match self {
+    :unstarted => other is not :unstarted
+    :through(last) => other is :complete or (other is :through(later) and last < later)
+    :complete => false
+  }
+}
+
+// Returns the first name that the scan hasn't passed.
+fn Progress.next_row(self, packages: Packages) -> Text? {
+  claim if result is some(next) { packages.rows.has(next) and not @covers(next) }
+  claim every name: Text {
+    if packages.rows.has(name) and not @covers(name) { result is some(next) and next <= name }
+  }
+
+  match self {
+    :unstarted => packages.rows.first()?.key
+    :through(last) => {
+      var rest = packages.rows.iter().greater_than(last)
+      rest.next()?.key
+    }
+    :complete => none
+  }
+}
+
+// Returns where the scan will be once it has checked `size` more rows.
+pub fn Progress.after_batch(self, packages: Packages, size: BatchSize) -> Progress {
+  var place = copy self
+  for _ in 0..size {
+    place = :through(place.next_row(packages) else return :complete)
+  }
+
+  if place.next_row(packages) is none { :complete } else { place }
+}
+
+pub data Audit { rule: Rule, progress: Progress = :unstarted, violators: Set<Text> = Set() }
+
+// The list has every violator that the scan has passed, and nothing else.
+pub spec fn Audit.is_exact(self, packages: Packages) -> Bool {
+  every name: Text {
+    @violators.has(name) == (@progress.covers(name) and packages.breaks(@rule, name))
+  }
+}
+
+// The list is exact, except perhaps at a name that has just been written and at its twin.
+pub spec fn Audit.is_exact_except(self, packages: Packages, name: Str, twin: Text?) -> Bool {
+  every other: Text {
+    other == name
+      or other == twin
+      or @violators.has(other) == (@progress.covers(other) and packages.breaks(@rule, other))
+  }
+}
+
+pub fn Audit.is_valid(self) -> Bool { @progress is :complete and @violators.is_empty() }
+
+// Brings the list up to date after a write.
+pub fn Audit.follow_write(edit self, packages: Packages, name: Str, twin: Text?) {
+  proved require @is_exact_except(packages, name, twin)
+  claim @rule == old @rule and @progress == old @progress
+  claim @is_exact(packages)
+
+  @recheck(packages, name)
+  if twin is some(other) { @recheck(packages, other) }
+}
+
+fn Audit.recheck(edit self, packages: Packages, name: Str) {
+  claim @rule == old @rule and @progress == old @progress
+  claim @violators.has(name) == (@progress.covers(name) and packages.breaks(@rule, name))
+  claim every other: Text {
+    other == name or @violators.has(other) == (old @violators).has(other)
+  }
+
+  if @progress.covers(name) and packages.is_violator(@rule, name) {
+    @violators.add(name)
+  } else {
+    @violators.swap_remove(name)
+  }
+}
+
+// Checks the rows from the scan's place up to `goal`, and returns the violators among them.
+pub fn Audit.advance(edit self, packages: Packages, take goal: Progress) -> List<Text> {
+  require @progress.is_before(goal)
+  proved require @is_exact(packages)
+  claim @rule == old @rule and @progress == old goal
+  claim @is_exact(packages)
+
+  var found = List<Text>()
+  loop {
+    invariant @is_exact(packages) and @rule == old @rule
+    invariant every name: Text {
+      if @progress.covers(name) { goal.covers(name) }
+    }
+
+    next = @progress.next_row(packages) else break
+    if not goal.covers(next) { break }
+    @progress = :through(next)
+    if packages.is_violator(@rule, next) {
+      @violators.add(next)
+      found.push(next)
+    }
+  }
+
+  @progress = goal
+  found
+}
