@@ -1,5 +1,7 @@
 // All of the state that's durable: the committed rows, and each rule with its scan and its list.
 import ./audits { Audit, Progress }
+import ./drafts { Breach, Draft, Write }
+import ./names { are_twins }
 import ./packages { Packages }
 import ./policy { Rule }
 import ./rows { Row }
@@ -7,6 +9,18 @@ import ./rows { Row }
 pub type Registry { pub readonly packages: Packages, pub readonly audits: Map<Text, Audit> }
   // Each list has exactly the violators that its scan has passed.
   claim every _, audit in @audits { audit.is_exact(@packages) }
+
+  // A valid rule stays valid until it's dropped.
+  claim every pub method except [drop_rule] {
+    every rule_name, audit in old @audits {
+      if audit.is_valid() {
+        @audits.get(rule_name) is some(now) and now.rule == audit.rule and now.is_valid()
+      }
+    }
+  }
+
+// A write that would have added a violation.
+pub data Blocked { name: Text, rule_name: Text, breach: Breach }
 
 // No committed row breaks a rule that's called valid.
 pub proof fn valid_rules_hold(registry: Registry, rule_name: Text, name: Text) {
@@ -38,6 +52,159 @@ pub fn Registry.scan(edit self, rule_name: Str, goal: Progress) -> List<Text> {
   claim identical(@packages, old @packages)
 
   @audits[rule_name].advance(@packages, goal)
+}
+
+// A write is let off a rule that's newer than it, but never once that rule's scan has started.
+fn is_exempt(write: Write, rule_name: Str, audit: Audit) -> Bool {
+  audit.progress is :unstarted and write.excused.has(rule_name)
+}
+
+// Returns a rule that this write would add a violation of, if it were committed with the draft.
+pub fn Registry.blocker(self, draft: Draft, name: Str, write: Write) -> Blocked? {
+  claim if result is none { @permits(draft, name, write) }
+  claim if result is some(blocked) and draft.writes.get(name) == write {
+    @is_new_violation(draft, blocked)
+  }
+
+  row = try write.row
+  for rule_name, audit in @audits {
+    if is_exempt(write, rule_name, audit) { continue }
+    if draft.breach(@packages, audit.rule, name, row) is some(breach) {
+      return Blocked { name, rule_name, breach }
+    }
+  }
+
+  none
+}
+
+spec fn Registry.is_new_violation(self, draft: Draft, blocked: Blocked) -> Bool {
+  @audits.get(blocked.rule_name) is some(audit)
+    and draft.would_break(@packages, audit.rule, blocked.name)
+    and not @packages.breaks(audit.rule, blocked.name)
+}
+
+spec fn Registry.permits(self, draft: Draft, name: Str, write: Write) -> Bool {
+  every rule_name, audit in @audits {
+    if write.row is some(row) and not is_exempt(write, rule_name, audit) {
+      draft.adds_nothing(@packages, audit.rule, name, row)
+    }
+  }
+}
+
+// Makes all of a draft's writes, or fails with `Blocked` and makes none. They're judged against the
+// table as it is now, since other commits may have come between the writes and this.
+pub fn Registry.commit(edit self, draft: Draft) {
+  claim if fails { identical(self, old self) }
+  claim if fails Blocked(blocked) { (old self).is_new_violation(draft, blocked) }
+  claim if succeeds {
+    every name: Text {
+      @packages.rows.get(name) == draft.outcome(old @packages, name)
+    }
+  }
+
+  claim has_same_scans(@audits, old @audits)
+
+  // A new violator can only come from a write that's older than the rule, before the rule's scan:
+  // a write of that row, or of its twin.
+  claim every rule_name, audit in old @audits {
+    every name: Text {
+      if @packages.breaks(audit.rule, name) and not (old @packages).breaks(audit.rule, name) {
+        audit.progress is :unstarted and is_due_to_older_write(draft, rule_name, audit.rule, name)
+      }
+    }
+  }
+
+  for name, write in draft.writes {
+    if @blocker(draft, name, write) is some(blocked) { fail blocked }
+  }
+
+  spec before = self
+  @write_all(draft)
+  prove every rule_name, audit in before.audits {
+    every name: Text {
+      if @packages.breaks(audit.rule, name) and not before.packages.breaks(audit.rule, name) {
+        audit.progress is :unstarted and is_due_to_older_write(draft, rule_name, audit.rule, name)
+      }
+    }
+  } by {
+    permitted_drafts_add_nothing(before, draft, @packages, rule_name, audit, name)
+  }
+
+  prove every rule_name, audit in before.audits {
+    if audit.is_valid() { @audits.has(rule_name) and @audits[rule_name].is_valid() }
+  } by {
+    prove every name: Text { not before.packages.breaks(audit.rule, name) }
+    prove every name: Text { not @packages.breaks(audit.rule, name) }
+    rules_that_hold_are_valid(self, rule_name)
+  }
+}
+
+proof fn permitted_drafts_add_nothing(
+  before: Registry,
+  draft: Draft,
+  after: Packages,
+  rule_name: Text,
+  audit: Audit,
+  name: Text,
+) {
+  require every written, write in draft.writes { before.permits(draft, written, write) }
+  require every other: Text {
+    after.rows.get(other) == draft.outcome(before.packages, other)
+  }
+
+  require before.audits.has(rule_name) and identical(before.audits[rule_name], audit)
+  require after.breaks(audit.rule, name), not before.packages.breaks(audit.rule, name)
+  claim audit.progress is :unstarted and is_due_to_older_write(draft, rule_name, audit.rule, name)
+
+  if audit.rule is :distinct_names and before.packages.rows.has(name) {
+    // The row was already there, so it's the twin that's new.
+    prove every twin: Text {
+      if after.rows.has(twin) and are_twins(name, twin) {
+        audit.progress is :unstarted and draft.is_excused(rule_name, twin)
+      }
+    } by {
+      prove not before.packages.rows.has(twin)
+      prove draft.outcome(before.packages, name) is not none
+      prove draft.writes.has(twin)
+      prove before.permits(draft, twin, draft.writes[twin])
+      prove are_twins(twin, name)
+      prove draft.writes[twin].row is some(row)
+        and not draft.adds_nothing(before.packages, audit.rule, twin, row)
+    }
+  } else {
+    prove draft.writes.has(name)
+    prove before.permits(draft, name, draft.writes[name])
+    prove draft.writes[name].row is some(row)
+      and not draft.adds_nothing(before.packages, audit.rule, name, row)
+  }
+}
+
+spec fn is_due_to_older_write(draft: Draft, rule_name: Str, rule: Rule, name: Str) -> Bool {
+  draft.is_excused(rule_name, name)
+    or (rule is :distinct_names
+      and any twin: Text { are_twins(name, twin) and draft.is_excused(rule_name, twin) })
+}
+
+fn Registry.write_all(edit self, draft: Draft) {
+  claim every name: Text {
+    @packages.rows.get(name) == draft.outcome(old @packages, name)
+  }
+
+  claim has_same_scans(@audits, old @audits)
+
+  for name, write in draft.writes {
+    invariant has_same_scans(@audits, old @audits)
+    invariant every other: Text {
+      @packages.rows.get(other)
+        == if _rest.has(other) {
+          (old @packages).rows.get(other)
+        } else {
+          draft.outcome(old @packages, other)
+        }
+    }
+
+    @write(name, write.row)
+  }
 }
 
 fn Registry.write(edit self, name: Str, row: Row?) {

@@ -56,3 +56,51 @@ test "deleting twins ahead of the scan clears the one behind it, once it's alone
   registry.write("a.b", none)
   expect registry.listed().is_empty()
 }
+
+fn draft_of(writes: [(Str, Row?)]) -> Draft {
+  var draft = Draft.new()
+  for (name, row) in writes { draft.stage(name, Write { row }) }
+  draft
+}
+
+test "a commit that would add a violation changes nothing" {
+  var registry = registry_with([], two_maintainers())
+  draft = draft_of([("good", kept_by(["ann", "bob"])), ("bad", kept_by(["ann"]))])
+  expect registry.commit(draft) fails Blocked { name: "bad", rule_name: "rule", breach: :bad_row }
+  expect registry.packages.rows.is_empty()
+}
+
+test "an old violator may be edited, but not broken again once it's fixed" {
+  var registry = registry_with(["a"], two_maintainers())
+  registry.commit(draft_of([("a", kept_by(["bob"]))]))
+  registry.commit(draft_of([("a", kept_by(["ann", "bob"]))]))
+  expect registry.commit(draft_of([("a", kept_by(["bob"]))])) fails Blocked { .. }
+}
+
+test "a new name can't have a twin, in the table or in the same commit" {
+  var registry = registry_with(["a-b", "a.b"], :distinct_names)
+  row = kept_by([])
+  expect registry.commit(draft_of([("a.b", none), ("a_b", row)])) fails Blocked {
+    breach: :twin("a-b"),
+    ..,
+  }
+
+  expect registry.commit(draft_of([("c-d", row), ("c_d", row)])) fails Blocked { .. }
+
+  registry.commit(draft_of([("a-b", row)]))
+  registry.commit(draft_of([("a_b", row), ("a-b", none), ("a.b", none)]))
+  expect registry.packages.rows.keys() == ["a_b"]
+}
+
+test "a write that's older than a rule commits before the scan starts, and never after" {
+  var draft = draft_of([("b", kept_by(["ann"]))])
+  draft.excuse_from("rule")
+
+  var registry = registry_with(["a"], two_maintainers())
+  registry.commit(draft)
+  expect registry.batch(5) == ["a", "b"]
+
+  var scanned = registry_with([], two_maintainers())
+  _ = scanned.batch(1)
+  expect scanned.commit(draft) fails Blocked { .. }
+}

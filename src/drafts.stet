@@ -1,0 +1,98 @@
+// The writes that a transaction has made but not committed, and whether one would add a violation.
+import bytes { Bytes }
+import ./names { NameIndex, are_twins }
+import ./packages { Packages }
+import ./policy { Rule }
+import ./rows { Row }
+
+pub data Write {
+  row: Row?,                 // This is none for a delete.
+  excused: List<Text> = [],  // The rules that were added after this write was made.
+}
+
+pub Write is Bytes
+
+// Why a write breaks a rule.
+pub type Breach = bad_row | twin(Text)
+
+// `kept` and `deleted` split the names in `writes`, so that finding a twin needs no search.
+pub type Draft { pub readonly writes: Map<Text, Write>, kept: NameIndex, deleted: Set<Text> }
+  claim every name: Text {
+    @kept.has(name) == (@writes.get(name) is some(write) and write.row is not none)
+  }
+  claim every name: Text {
+    @deleted.has(name) == (@writes.get(name) is some(write) and write.row is none)
+  }
+
+pub fn Draft.new() -> Draft {
+  Draft { writes: Map(), kept: NameIndex.new(), deleted: Set() }
+}
+
+// The row that the table would have if this draft were committed.
+pub spec fn Draft.outcome(self, packages: Packages, name: Str) -> Row? {
+  if @writes.get(name) is some(write) { write.row } else { packages.rows.get(name) }
+}
+
+// Whether the row would break the rule if this draft were committed.
+pub spec fn Draft.would_break(self, packages: Packages, rule: Rule, name: Str) -> Bool {
+  @outcome(packages, name) is some(row) and match rule {
+    :each_row(row_rule) => not row_rule.accepts(row)
+    :distinct_names => any other: Text {
+      @outcome(packages, other) is not none and are_twins(name, other)
+    }
+  }
+}
+
+pub spec fn Draft.is_excused(self, rule_name: Str, name: Str) -> Bool {
+  @writes.get(name) is some(write) and write.excused.has(rule_name)
+}
+
+// Replaces any earlier write of the same name.
+pub fn Draft.stage(edit self, name: Str, take write: Write) {
+  if write.row is none {
+    @kept.remove(name)
+    @deleted.add(name)
+  } else {
+    @kept.add(name)
+    @deleted.swap_remove(name)
+  }
+
+  @writes[name] = write
+}
+
+// Notes that the writes so far were made before this rule was added.
+pub fn Draft.excuse_from(edit self, rule_name: Str) {
+  for _, edit write in @writes { write.excused.push_unique(rule_name) }
+}
+
+// An edit of an old violator adds no violation, and nor does keeping a name that's already there.
+pub spec fn Draft.adds_nothing(self, packages: Packages, rule: Rule, name: Str, row: Row) -> Bool {
+  match rule {
+    :each_row(row_rule) => row_rule.accepts(row) or packages.breaks(rule, name)
+    :distinct_names => packages.rows.has(name) or every other: Text {
+      if are_twins(name, other) { @outcome(packages, other) is none }
+    }
+  }
+}
+
+// Says why committing `row` under `name`, along with this draft, would add a violation of the rule.
+pub fn Draft.breach(self, packages: Packages, rule: Rule, name: Str, row: Row) -> Breach? {
+  claim (result is none) == @adds_nothing(packages, rule, name, row)
+  claim if rule is :distinct_names and result is some(breach) {
+    not packages.rows.has(name)
+      and breach is :twin(twin)
+      and are_twins(name, twin)
+      and @outcome(packages, twin) is not none
+  }
+
+  match rule {
+    :each_row(row_rule) => {
+      if row_rule.accepts(row) or packages.is_violator(rule, name) { none } else { :bad_row }
+    }
+    :distinct_names => {
+      if packages.rows.has(name) { return none }
+      twin = packages.names.twin_of(name, @deleted) else @kept.twin_of(name, Set())
+      :twin(try twin)
+    }
+  }
+}
