@@ -62,6 +62,12 @@ pub fn Draft.stage(edit self, name: Str, take write: Write) {
 
 // Notes that the writes so far were made before this rule was added.
 pub fn Draft.excuse_from(edit self, rule_name: Str) {
+  claim every name, write in @writes {
+    (old @writes).get(name) is some(earlier)
+      and write.row == earlier.row
+      and every excuse in write.excused { excuse == rule_name or earlier.excused.has(excuse) }
+  }
+
   for _, edit write in @writes { write.excused.push_unique(rule_name) }
 }
 

@@ -1,0 +1,188 @@
+// Transactions over the registry, and the wait between adding a rule and scanning for it.
+//
+// Each session has at most one open transaction, which goes by the session's name. A method that
+// changes what's durable returns that Change, for the caller to save before it tells anyone.
+import ./audits { BatchSize }
+import ./changes { Change }
+import ./drafts { Draft, Write }
+import ./history { History, Snapshot }
+import ./policy { Rule }
+import ./registry { Blocked, Registry }
+import ./rows { Row }
+
+pub type Refusal =
+  | blocked(Blocked)
+  | conflict(name: Text)  // Another transaction has written this row since this one began.
+  | rule_exists(Text)
+  | no_such_rule(Text)
+
+pub data Transaction {
+  snapshot: Snapshot,
+  draft: Draft,
+  newer_rules: Set<Text> = Set(),  // The rules that were added since it began.
+}
+
+pub type Database {
+  pub readonly registry: Registry,
+  pub readonly transactions: Map<Text, Transaction>,
+  history: History,
+}
+  // No rule's scan has started while a transaction that's older than the rule is open.
+  claim every _, transaction in @transactions {
+    every rule_name in transaction.newer_rules {
+      if @registry.audits.get(rule_name) is some(audit) { audit.progress is :unstarted }
+    }
+  }
+
+  // Only a transaction that's older than a rule has writes that are excused from it.
+  claim every _, transaction in @transactions { transaction.has_fair_excuses() }
+
+spec fn Transaction.has_fair_excuses(self) -> Bool {
+  every _, write in @draft.writes {
+    every rule_name in write.excused { @newer_rules.has(rule_name) }
+  }
+}
+
+pub fn Database.new(take registry: Registry) -> Database {
+  Database { registry, transactions: Map(), history: History.new() }
+}
+
+pub fn Database.begin(edit self, session: Str) {
+  require not @transactions.has(session)
+
+  @transactions[session] = Transaction { snapshot: @history.open(), draft: Draft.new() }
+}
+
+pub fn Database.roll_back(edit self, session: Str) {
+  transaction = @transactions.swap_remove(session) else panic("the session is in a transaction")
+  @history.close(transaction.snapshot)
+}
+
+// Returns the row as this session's transaction sees it.
+pub fn Database.get(self, session: Str, name: Str) -> Row? {
+  transaction = @transactions[session]
+  if transaction.draft.writes.get(name) is some(write) { return write.row }
+  if @history.version_at(transaction.snapshot, name) is some(version) { return version.row }
+  @registry.packages.rows.get(name)
+}
+
+// Returns every row that this session's transaction sees, in order of name.
+pub fn Database.list(self, session: Str) -> List<(Text, Row)> {
+  var names = @registry.packages.rows.keys() + @history.names()
+  names.append(@transactions[session].draft.writes.keys())
+  names.sort()
+  names.dedup()
+  names.filter_map(name => (copy name, try @get(session, name)))
+}
+
+// Adds a write to the session's transaction, or a delete if `row` is none. It's checked now, so
+// that the session hears early, and again at the commit.
+pub fn Database.write(edit self, session: Str, name: Str, take row: Row?) {
+  edit transaction = @transactions[session]
+  if @history.version_at(transaction.snapshot, name) is not none { fail Refusal.conflict(name) }
+
+  write = Write { row, excused: lasting_excuses(@registry, transaction.draft.writes.get(name)) }
+  if @registry.blocker(transaction.draft, name, write) is some(blocked) {
+    fail Refusal.blocked(blocked)
+  }
+
+  transaction.draft.stage(name, write)
+}
+
+// A row that was written before a rule was added is as old as a committed one, so it may be edited
+// in the same ways: it can keep its name, and can go on breaking a rule that it already breaks.
+fn lasting_excuses(registry: Registry, earlier: read Write?) -> List<Text> {
+  claim every rule_name in result { earlier is some(write) and write.excused.has(rule_name) }
+
+  some(Write { row: some(row), excused }) = earlier else return []
+  excused.filter(rule_name => match registry.audits.get(rule_name)?.rule {
+    some(:each_row(row_rule)) => not row_rule.accepts(row)
+    some(:distinct_names) => true
+    none => false
+  })
+}
+
+// Ends the transaction, even if it's refused. Returns none if it wrote nothing.
+pub fn Database.commit(edit self, session: Str) -> Change? {
+  claim if fails { identical(@registry, old @registry) }
+
+  // A transaction that began after a rule was added never adds a violation of it.
+  claim every rule_name, audit in old @registry.audits {
+    every name: Text {
+      if @registry.packages.breaks(audit.rule, name)
+          and not (old @registry).packages.breaks(audit.rule, name) {
+        (old @transactions).get(session) is some(transaction)
+          and transaction.newer_rules.has(rule_name)
+      }
+    }
+  }
+
+  Transaction { snapshot, draft, .. } =
+    @transactions.swap_remove(session) else panic("the session is in a transaction")
+  names = draft.writes.keys()
+  conflict = names.first_where(name => @history.version_at(snapshot, name) is not none)
+  @history.close(snapshot)
+  if conflict is some(name) { fail Refusal.conflict(name) }
+  if names.is_empty() { return none }
+
+  replaced: List<(Text, Row?)>? = if @history.has_readers() {
+    names.map(name => (copy name, copy @registry.packages.rows.get(name)))
+  } else {
+    none
+  }
+
+  @registry.commit(draft) catch blocked { fail Refusal.blocked(blocked) }
+  if replaced is some(rows) { @history.record(rows) }
+  :committed(draft.writes)
+}
+
+// The rule is enforced on every write from now on.
+pub fn Database.add_rule(edit self, rule_name: Str, rule: Rule) -> Change {
+  claim if succeeds {
+    every _, transaction in @transactions { transaction.newer_rules.has(rule_name) }
+  }
+
+  if @registry.audits.has(rule_name) { fail Refusal.rule_exists(rule_name) }
+  @registry.add_rule(rule_name, rule)
+  for _, edit transaction in @transactions { transaction.predate(rule_name) }
+
+  :rule_added(rule_name, rule)
+}
+
+fn Transaction.predate(edit self, rule_name: Str) {
+  claim if (old self).has_fair_excuses() { @has_fair_excuses() }
+  claim every other: Text {
+    @newer_rules.has(other) == (other == rule_name or (old @newer_rules).has(other))
+  }
+
+  @newer_rules.add(rule_name)
+  @draft.excuse_from(rule_name)
+}
+
+// Transactions may go on naming the rule. That's harmless, since another rule of the same name
+// would be newer than all of them too.
+pub fn Database.drop_rule(edit self, rule_name: Str) -> Change {
+  if not @registry.audits.has(rule_name) { fail Refusal.no_such_rule(rule_name) }
+  @registry.drop_rule(rule_name)
+  :rule_dropped(rule_name)
+}
+
+// Returns the sessions whose transactions the rule's scan has to wait for.
+pub fn Database.older_sessions(self, rule_name: Str) -> List<Text> {
+  @transactions
+    .filter_map((session, transaction) => {
+      if transaction.newer_rules.has(rule_name) { copy session } else { none }
+    })
+    .sorted()
+}
+
+// Checks the next batch of rows. Returns none if the scan has to wait, or is already complete.
+pub fn Database.scan(edit self, rule_name: Str, size: BatchSize) -> Change? {
+  audit = @registry.audits.get(rule_name) else fail Refusal.no_such_rule(rule_name)
+  if audit.progress is :complete { return none }
+  if @transactions.any((_, transaction) => transaction.newer_rules.has(rule_name)) { return none }
+
+  goal = audit.progress.after_batch(@registry.packages, size)
+  found = @registry.scan(rule_name, goal)
+  :scanned(rule_name, goal, found)
+}

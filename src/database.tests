@@ -1,0 +1,63 @@
+import ./samples { kept_by, two_maintainers }
+
+fn Database.publish(edit self, name: Str, maintainers: [Str]) {
+  @begin("publisher")
+  @write("publisher", name, kept_by(maintainers))
+  _ = @commit("publisher")
+}
+
+fn Database.is_valid(self) -> Bool { @registry.audits["rule"].is_valid() }
+
+test "a transaction reads the table as it was, and can't overwrite what it didn't see" {
+  var database = Database(Registry.new())
+  database.publish("a", ["ann"])
+  database.begin("early")
+  database.write("early", "b", kept_by(["cy"]))
+  database.publish("a", ["bob"])
+  database.publish("b", ["bob"])
+
+  expect database.list("early") == [("a", kept_by(["ann"])), ("b", kept_by(["cy"]))]
+  expect database.write("early", "a", none) fails Refusal.conflict("a")
+  expect database.commit("early") fails Refusal.conflict("b")
+  expect database.transactions.is_empty()
+}
+
+test "a scan waits for an older transaction, and then finds its row" {
+  var database = Database(Registry.new())
+  database.begin("old")
+  database.write("old", "a", kept_by(["ann"]))
+  _ = database.add_rule("rule", two_maintainers())
+  database.begin("new")
+
+  expect database.older_sessions("rule") == ["old"]
+  expect database.scan("rule", 10) is none and not database.is_valid()
+  _ = database.commit("old")
+  expect database.scan("rule", 10) == :scanned("rule", :complete, ["a"])
+  expect not database.is_valid()
+
+  database.publish("a", ["ann", "bob"])
+  expect database.is_valid()
+}
+
+test "an older transaction's new writes are checked, though it may edit its own violator" {
+  var database = Database(Registry.new())
+  database.begin("old")
+  database.write("old", "bad", kept_by(["ann"]))
+  database.write("old", "good", kept_by(["ann", "bob"]))
+  _ = database.add_rule("rule", two_maintainers())
+
+  database.write("old", "bad", kept_by(["bob"]))
+  expect database.write("old", each("good", "new"), kept_by(["ann"])) fails Refusal.blocked(_)
+}
+
+test "of two twins that are written at once, only the first to commit gets in" {
+  var database = Database(Registry.new())
+  _ = database.add_rule("rule", :distinct_names)
+  for session in ["a-b", "a_b"] {
+    database.begin(session)
+    database.write(session, session, kept_by([]))
+  }
+
+  _ = database.commit("a_b")
+  expect database.commit("a-b") fails Refusal.blocked(Blocked { breach: :twin("a_b"), .. })
+}
