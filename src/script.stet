@@ -1,0 +1,142 @@
+// Reads one line of a script. README.md lists the commands.
+import ./audits { BatchSize }
+import ./policy { Rule }
+import ./rows { Fact, Row }
+
+const default_batch_size = 1000
+
+// `session` is empty if the line names none.
+pub data Line { session: Text, command: Command }
+
+pub type Command = begin | commit | rollback | statement(Statement) | policy(PolicyCommand)
+
+// These run in the session's transaction, or else in one of their own.
+pub type Statement =
+  | put(name: Text, row: Row)
+  | set(name: Text, fields: List<Text>, facts: List<Fact>)
+  | delete(name: Text)
+  | get(name: Text)
+  | list
+
+// These are never part of a transaction.
+pub type PolicyCommand =
+  | add_rule(rule_name: Text, rule: Rule)
+  | drop_rule(rule_name: Text)
+  | scan(rule_name: Text, size: BatchSize)
+  | finish(rule_name: Text, size: BatchSize)
+  | violations(rule_name: Text)
+  | check(rule_name: Text)
+  | status
+
+pub data SyntaxError { message: Text }
+
+// Returns none for a blank line or a comment.
+pub fn parse(bytes: [u8]) -> Line? {
+  text = bytes.utf8() else fail SyntaxError { message: "the line isn't UTF-8" }
+  words = text.words().list()
+  first = try words.first()
+  if first.starts_with("#") { return none }
+  if words.any(word => word.char_list().any(char => char.is_unsafe_to_print())) {
+    fail SyntaxError { message: "the line has a control character" }
+  }
+
+  if first.strip_suffix(":") is some(session) and not session.is_empty() {
+    return Line { session, command: parse_command(words[1..]) }
+  }
+
+  Line { session: "", command: parse_command(words) }
+}
+
+fn parse_command(words: [Str]) -> Command {
+  match words {
+    ["begin"] => :begin
+    ["commit"] => :commit
+    ["rollback"] => :rollback
+    ["put", name, ..] => {
+      (_, facts) = parse_fields(words[2..])
+      :statement(:put(parse_name(name), Row.of(facts)))
+    }
+    ["set", name, _, ..] => {
+      (fields, facts) = parse_fields(words[2..])
+      :statement(:set(parse_name(name), fields, facts))
+    }
+    ["delete", name] => :statement(:delete(parse_name(name)))
+    ["get", name] => :statement(:get(parse_name(name)))
+    ["list"] => :statement(:list)
+    ["add-rule", rule_name, ..] => :policy(:add_rule(rule_name, parse_rule(words[2..])))
+    ["drop-rule", rule_name] => :policy(:drop_rule(rule_name))
+    ["scan", rule_name] => :policy(:scan(rule_name, default_batch_size))
+    ["scan", rule_name, size] => :policy(:scan(rule_name, parse_batch_size(size)))
+    ["finish", rule_name] => :policy(:finish(rule_name, default_batch_size))
+    ["finish", rule_name, size] => :policy(:finish(rule_name, parse_batch_size(size)))
+    ["violations", rule_name] => :policy(:violations(rule_name))
+    ["check", rule_name] => :policy(:check(rule_name))
+    ["status"] => :policy(:status)
+    [verb, ..] => fail misuse(verb)
+    [] => fail SyntaxError { message: "expected a command after the session's name" }
+  }
+}
+
+fn misuse(verb: Str) -> SyntaxError {
+  operands = match verb {
+    "begin" | "commit" | "rollback" | "list" | "status" => ""
+    "put" => " NAME [FIELD=VALUE,...]..."
+    "set" => " NAME FIELD=VALUE,..."
+    "delete" | "get" => " NAME"
+    "add-rule" => " RULE (at-least COUNT FIELD | only FIELD VALUE,... | distinct-names)"
+    "drop-rule" | "violations" | "check" => " RULE"
+    "scan" | "finish" => " RULE [ROWS]"
+    else => return SyntaxError { message: "unknown command {verb}" }
+  }
+
+  SyntaxError { message: "expected {verb}{operands}" }
+}
+
+fn parse_rule(words: [Str]) -> Rule {
+  match words {
+    ["at-least", digits, field] => {
+      count = whole_number(digits) else fail SyntaxError { message: "{digits} isn't a count" }
+      :each_row(:at_least(count, parse_name(field)))
+    }
+    ["only", field, values] => :each_row(:only(parse_name(field), parse_values(values)))
+    ["distinct-names"] => :distinct_names
+    else => fail misuse("add-rule")
+  }
+}
+
+fn whole_number(digits: Str) -> Size? { Size.of(try digits.parse_digits(10)) }
+
+fn parse_batch_size(digits: Str) -> BatchSize {
+  BatchSize.of(whole_number(digits) else 0)
+    else fail SyntaxError { message: "{digits} isn't a number of rows, from 1 up" }
+}
+
+// A word with = in it is a field and its values, so finding one here means that a name is missing.
+fn parse_name(word: Str) -> Text {
+  if word.has('=') {
+    fail SyntaxError { message: "expected a name, but found {word}" }
+  }
+
+  word
+}
+
+// Returns the fields that the words name, and their values. `FIELD=` has none.
+fn parse_fields(words: [Str]) -> (List<Text>, List<Fact>) {
+  var fields = Set<Text>(), facts = List<Fact>()
+  for word in words {
+    (field, rest) = word.cut('=')
+    if field.is_empty() { fail SyntaxError { message: "{word} names no field" } }
+    values = rest else fail SyntaxError { message: "expected FIELD=VALUE, but found {word}" }
+    if not fields.add(field) { fail SyntaxError { message: "{field} is given twice" } }
+    if values.is_empty() { continue }
+    for value in parse_values(values) { facts.push(Fact { field, value }) }
+  }
+
+  (fields.into_list(), facts)
+}
+
+fn parse_values(text: Str) -> List<Text> {
+  values: List<Text> = text.split(',').map(value => copy value)
+  if values.has("") { fail SyntaxError { message: "{text} has an empty value" } }
+  values
+}
