@@ -1,0 +1,153 @@
+// Runs a script's commands for its sessions, and says what to save and what to print for each.
+import ./changes { Change }
+import ./database { Database, Refusal }
+import ./registry { Registry }
+import ./reports
+import ./script { Command, Line, PolicyCommand, Statement }
+
+// `change` has to be durable before `lines` are shown.
+pub data Reply { change: Change? = none, lines: List<Text>, is_refusal: Bool = false }
+
+pub type Sessions {
+  pub readonly database: Database,
+
+  // A script can't react to a refusal, and the rest of its transaction may do harm without the
+  // refused write. So the transaction is rolled back, and its session is kept here until it ends
+  // it.
+  aborted: Set<Text> = Set(),
+}
+
+pub fn Sessions.new(take registry: Registry) -> Sessions {
+  Sessions { database: Database(registry) }
+}
+
+// Passes each reply to `deliver`. Only `finish` has more than one, a batch at a time.
+pub fn Sessions.run<E>(edit self, line: Line, deliver: fn(Reply) fails E) {
+  loop {
+    unproven = @unproven_rules()
+    var reply = @answer(line.session, line.command) catch e { refusal(reports.refusal_reason(e)) }
+    label(line.session, edit reply.lines)
+
+    // A scan's own reply says if the rule has become valid, but a commit's doesn't.
+    if reply.change is some(:committed(_)) {
+      for rule_name in unproven {
+        if @database.registry.audits[rule_name].is_valid() {
+          reply.lines.push(reports.standing_line(@database, rule_name))
+        }
+      }
+    }
+
+    deliver(reply)
+    has_more = reply.change is some(:scanned(_, :through(_), _))
+    if not (has_more and line.command is :policy(:finish(_, _))) { return }
+  }
+}
+
+// Rolls back the transactions that the script left open, and returns a line about each.
+pub fn Sessions.close(edit self) -> Reply {
+  var reply = Reply { lines: [] }
+  for session in @database.transactions.keys().sorted() {
+    @database.roll_back(session)
+    var lines: List<Text> = ["rolled back at the end of the script"]
+    label(session, edit lines)
+    reply.lines.append(lines)
+  }
+
+  reply
+}
+
+fn label(session: Str, edit lines: List<Text>) {
+  if session.is_empty() { return }
+  for edit line in lines { line.insert(0, "{session}: ") }
+}
+
+fn say(take line: Text) -> Reply { Reply { lines: [line] } }
+
+fn refusal(reason: Str) -> Reply { Reply { lines: ["refused: {reason}"], is_refusal: true } }
+
+fn Sessions.unproven_rules(self) -> List<Text> {
+  audits = @database.registry.audits
+  audits.filter_map((name, audit) => if audit.is_valid() { none } else { copy name }).sorted()
+}
+
+fn Sessions.answer(edit self, session: Str, command: Command) -> Reply {
+  is_open = @database.transactions.has(session)
+  is_aborted = @aborted.has(session)
+  match command {
+    :policy(policy_command) => @run_policy_command(policy_command)
+    :rollback if is_aborted => {
+      @aborted.swap_remove(session)
+      say("rolled back")
+    }
+    :commit if is_aborted => {
+      @aborted.swap_remove(session)
+      refusal("this transaction was aborted, so nothing was committed")
+    }
+    :begin | :statement(_) if is_aborted => refusal("this transaction was aborted, so roll it back")
+    :begin if is_open => refusal("a transaction is already open")
+    :commit | :rollback if not is_open => refusal("no transaction is open")
+    :begin => {
+      @database.begin(session)
+      say("began")
+    }
+    :commit => Reply { change: @database.commit(session), lines: ["committed"] }
+    :rollback => {
+      @database.roll_back(session)
+      say("rolled back")
+    }
+    :statement(statement) => {
+      if not is_open { @database.begin(session) }
+      lines = run_statement(edit @database, session, statement) catch e {
+        @database.roll_back(session)
+        if is_open { @aborted.add(session) }
+        fail e
+      }
+
+      Reply { change: if is_open { none } else { @database.commit(session) }, lines }
+    }
+  }
+}
+
+fn run_statement(edit database: Database, session: Str, statement: Statement) -> List<Text> {
+  match statement {
+    :put(name, row) => {
+      database.write(session, name, row)
+      ["wrote {name}"]
+    }
+    :set(name, fields, facts) => {
+      row = database.get(session, name) else fail Refusal.no_such_row(name)
+      database.write(session, name, row.edited(fields, facts))
+      ["wrote {name}"]
+    }
+    :delete(name) => {
+      if database.get(session, name) is none { fail Refusal.no_such_row(name) }
+      database.write(session, name, none)
+      ["deleted {name}"]
+    }
+    :get(name) => {
+      row = database.get(session, name) else return ["there's no package {name}"]
+      [reports.row_line(name, row)]
+    }
+    :list => database.list(session).map(((name, row)) => reports.row_line(name, row))
+  }
+}
+
+fn Sessions.run_policy_command(edit self, command: PolicyCommand) -> Reply {
+  match command {
+    :add_rule(rule_name, rule) => {
+      change = @database.add_rule(rule_name, rule)
+      standing = reports.standing(@database, rule_name)
+      Reply { change, lines: ["rule {rule_name}: enforced, {standing}"] }
+    }
+    :drop_rule(rule_name) => {
+      Reply { change: @database.drop_rule(rule_name), lines: ["rule {rule_name}: dropped"] }
+    }
+    :scan(rule_name, size) | :finish(rule_name, size) => {
+      change = @database.scan(rule_name, size)
+      Reply { change, lines: [reports.standing_line(@database, rule_name)] }
+    }
+    :violations(rule_name) => Reply { lines: reports.violation_lines(@database, rule_name) }
+    :check(rule_name) => Reply { lines: reports.check_lines(@database, rule_name) }
+    :status => Reply { lines: reports.status_lines(@database) }
+  }
+}
