@@ -1,3 +1,5 @@
+import random
+import ./model { Model, Name, Policy, Session, Step, Table }
 import ./script
 
 // Runs each line that starts with "> ", and expects the lines after it as its replies.
@@ -100,4 +102,88 @@ test "commands that don't apply are refused, and what's left open is rolled back
     rule r: dropped
     rolled back at the end of the script
     """)
+}
+
+const maintainer_words: List<Text> = ["", " maintainers=ann", " maintainers=ann,bob"]
+
+// The engine, driven by the model's steps.
+type Rig { sessions: Sessions }
+
+fn Rig.ask(edit self, text: Str) -> Reply {
+  var replies = List<Reply>()
+  @sessions.run(script.parse(text) else panic("a command"), reply => replies.push(reply))
+  expect replies.size == 1
+  replies[0]
+}
+
+// Returns false if the step is refused.
+fn Rig.take_step(edit self, step: Step) -> Bool {
+  text = match step {
+    :begin(session) => "{session.name}: begin"
+    :commit(session) => "{session.name}: commit"
+    :rollback(session) => "{session.name}: rollback"
+    :put(session, name, count) => "{session.name}: put {name.text}{maintainer_words[count]}"
+    :delete(session, name) => "{session.name}: delete {name.text}"
+    :add_rule(policy) => "add-rule {policy.name} {policy.definition}"
+    :drop_rule(policy) => "drop-rule {policy.name}"
+    :scan(policy, batch) => "scan {policy.name} {batch}"
+    :restart => {
+      @sessions = Sessions(copy @sessions.database.registry)
+      return true
+    }
+  }
+
+  not @ask(text).is_refusal
+}
+
+fn listing(prefix: Str, rows: Table) -> List<Text> {
+  Name.all.filter_map(name => "{prefix}{name.text}{maintainer_words[try rows.get(name)]}")
+}
+
+fn indented(names: [Name]) -> List<Text> { names.map(name => "  {name.text}") }
+
+fn expect_as_model(steps: [Step]) {
+  var rig = Rig { sessions: Sessions(Registry.new()) }, plain = Model {}, valid = Set<Policy>()
+  for step in steps {
+    expect rig.take_step(step) == plain.take_step(step)
+    expect rig.ask("list").lines == listing("", plain.rows)
+    for session, transaction in plain.open {
+      expect rig.ask("{session.name}: list").lines == listing("{session.name}: ", transaction.view)
+    }
+
+    valid.retain(policy => plain.scans.has(policy))
+    for policy, scan in plain.scans {
+      violators = model.violators(plain.rows, policy)
+      lines = rig.ask("violations {policy.name}").lines
+      expect lines[1..] == indented(plain.listed(policy))
+      expect rig.ask("check {policy.name}").lines[1..] == indented(violators)
+
+      is_valid = lines[0] == "rule {policy.name}: valid"
+      expect is_valid == (scan.is_complete and violators.is_empty())
+      if is_valid { valid.add(policy) } else { expect not valid.has(policy) }
+    }
+  }
+}
+
+test "the engine agrees with a plain model" (steps: List<Step>) { expect_as_model(steps) }
+
+// Generated lists are too short to take a rule through all its stages with transactions open.
+test "the engine agrees with a plain model over long, busy runs" {
+  var rng = random.new(each(0..60))
+  expect_as_model(List.filled_by(300, _ => {
+    session = Session.all[rng.below(3)]
+    name = Name.all[rng.below(6)]
+    policy = Policy.all[rng.below(2)]
+    match rng.below(40) {
+      0..=5 => Step.begin(session)
+      6..=11 => :commit(session)
+      12 => :rollback(session)
+      13..=24 => :put(session, name, rng.below(3))
+      25..=28 => :delete(session, name)
+      29..=32 => :add_rule(policy)
+      33..=34 => :drop_rule(policy)
+      35..=38 => :scan(policy, 1 + rng.below(3))
+      else => :restart
+    }
+  }))
 }
