@@ -1,4 +1,6 @@
+import bytes
 import random
+import ./changes
 import ./model { Model, Name, Policy, Session, Step, Table }
 import ./script
 
@@ -107,13 +109,27 @@ test "commands that don't apply are refused, and what's left open is rolled back
 const maintainer_words: List<Text> = ["", " maintainers=ann", " maintainers=ann,bob"]
 
 // The engine, driven by the model's steps.
-type Rig { sessions: Sessions }
+type Rig { sessions: Sessions, log: List<List<u8>> = [], restarts: Int = 0 }
 
 fn Rig.ask(edit self, text: Str) -> Reply {
   var replies = List<Reply>()
   @sessions.run(script.parse(text) else panic("a command"), reply => replies.push(reply))
   expect replies.size == 1
+  if replies[0].change is some(change) { @log.push(bytes.encode(change)) }
   replies[0]
+}
+
+// Keeps only the log. Every other time, that's first replaced by a checkpoint.
+fn Rig.restart(edit self) {
+  @restarts += 1
+  if @restarts % 2 == 0 {
+    @log.clear()
+    changes.write_checkpoint(@sessions.database.registry, record => @log.push(copy record))
+  }
+
+  var registry = Registry.new()
+  for record in @log { expect changes.replay(edit registry, record) }
+  @sessions = Sessions(registry)
 }
 
 // Returns false if the step is refused.
@@ -128,7 +144,7 @@ fn Rig.take_step(edit self, step: Step) -> Bool {
     :drop_rule(policy) => "drop-rule {policy.name}"
     :scan(policy, batch) => "scan {policy.name} {batch}"
     :restart => {
-      @sessions = Sessions(copy @sessions.database.registry)
+      @restart()
       return true
     }
   }
