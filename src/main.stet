@@ -11,8 +11,9 @@ import ./store { Store }
 
 // Runs a script of sessions and rules against a package registry that's kept in FOLDER.
 data Options {
-  folder: cli.File,   // where the registry is kept; it's created if it's missing
+  folder: cli.File,  // where the registry is kept; it's created if it's missing
   script: cli.File?,  // the commands to run; without it, they're read from standard input
+  checkpoint_bytes: Size = 4194304,  // let the log grow by at least N bytes between checkpoints
 }
 
 Options is cli.Cli { folder as "FOLDER", script as "SCRIPT" }
@@ -46,7 +47,7 @@ fn deliver(edit store: Store, reply: Reply) {
 // Returns true if any command was refused.
 fn run(options: Options) -> Bool {
   input = io.reader_or_stdin(options.script?.path())
-  var (store, registry) = store.open(options.folder.path()) catch e {
+  var (store, registry) = store.open(options.folder.path(), options.checkpoint_bytes) catch e {
     fail storage_failure("can't open the registry", e)
   }
 

@@ -1,5 +1,8 @@
 // These tests run the real main on a simulated machine.
-import server/scenarios { CommandResult, run_command, start_command, power_loss }
+import server/scenarios {
+  CommandResult, check_all_or_nothing, check_concurrent, power_loss, read_file_bytes, run_command,
+  start_command, write_file,
+}
 
 const created_notice = "journal: registry wasn't in db, so a new empty one was created there\n"
 
@@ -66,5 +69,80 @@ test "a run stops when its output is lost" with scenarios {
     process = start_command("db show")
     process.close_output()
     expect process.wait_for_exit(1m) == 3
+  })
+}
+
+test "whatever fails, a transaction is saved whole or not at all" with scenarios {
+  with_tool(() => {
+    expect run_script("put a\nput b\nadd-rule two at-least 2 m\nfinish two").exit_code == 0
+    check_all_or_nothing("db", input: "begin\nput a m=x,y\nput b m=x,y\ncommit", reads: ["db show"])
+  })
+}
+
+// Each of these saves one change. Each is answered with one line, and the last with a second.
+const tightening: List<Text> = [
+  "add-rule names distinct-names",
+  "scan names 1",
+  "put c",
+  "scan names 5",
+  "delete a_b",
+]
+
+const twins = "put a-b\nput a_b"
+
+fn state_of(folder: Str) -> CommandResult {
+  result = run_command(folder, input: "status\nlist\nviolations names")
+  CommandResult { ..result, stderr: "" }  // A recovery may be logged.
+}
+
+test "whatever fails, all that was acknowledged is kept, and the work can be resumed"
+    with scenarios {
+  set_time_limit(120s)
+  options = each("db", "db --checkpoint-bytes 1")
+  with_tool(() => {
+    _ = run_command("reference", input: twins)
+    var states: List<CommandResult> = [state_of("reference")]
+    for line in tightening {
+      _ = run_command("reference", input: line)
+      states.push(state_of("reference"))
+    }
+
+    expect run_script(twins).exit_code == 0
+    result = simulate(() => run_command(options, input: tightening.join("\n")))
+    power_loss()
+
+    // The change after the last acknowledged one may have been saved too.
+    acknowledged = min(result.stdout.lines().size, tightening.size)
+    done = states.find(state_of("db")) else panic("the state is one that the script went through")
+    expect acknowledged <= done <= acknowledged + 1
+
+    expect run_script(tightening[done..].join("\n")).exit_code == 0
+    expect state_of("db").stdout.ends_with("rule names: valid\n")
+  })
+}
+
+test "two runs on one folder act as if one came after the other" with scenarios {
+  with_tool(() => {
+    _ = run_script("put a")
+    check_concurrent(
+      "db",
+      "db",
+      reads: ["db show"],
+      busy: ["another process"],
+      first_input: "put a-b\nput a_b",
+      second_input: "add-rule names distinct-names\nfinish names",
+    )
+  })
+}
+
+test "a damaged log is reported, and not read in part" with scenarios {
+  with_tool(() => {
+    _ = run_script("put first\nput second\nput third")
+    var log = read_file_bytes("db/registry.0") else panic("the log")
+    log[log.find_bytes("second") else panic("the record")] = 'S'
+    write_file("db/registry.0", log)
+
+    result = run_command("db show")
+    expect result.exit_code == 3 and result.stdout == "" and result.stderr.contains("damaged")
   })
 }

@@ -8,12 +8,13 @@ import ./registry { Registry }
 pub unique type Store { log: wal.BlockingLog }
 
 // Creates the folder if it's missing, and keeps other processes out of it until the program ends.
-pub fn open(folder: Path) -> (Store, Registry) {
+pub fn open(folder: Path, checkpoint_bytes: Size) -> (Store, Registry) {
   var registry = Registry.new()
   var log = wal.open_blocking(folder, "registry", record => changes.replay(edit registry, record))
 
   // Until then, what was replayed may not be durable, so it can't be shown.
   if not log.repair() { fail error.other("there's no room to recover from a crash") }
+  log.set_checkpoint_size(checkpoint_bytes)
   (Store { log }, registry)
 }
 
