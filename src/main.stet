@@ -5,6 +5,7 @@ import cli
 import error
 import io
 import system
+import ./audits { BatchSize }
 import ./script
 import ./sessions { Reply, Sessions }
 import ./store { Store }
@@ -13,6 +14,7 @@ import ./store { Store }
 data Options {
   folder: cli.File,  // where the registry is kept; it's created if it's missing
   script: cli.File?,  // the commands to run; without it, they're read from standard input
+  auto_scan: BatchSize?,  // after each command, scan N more rows for each rule that's ready
   checkpoint_bytes: Size = 4194304,  // let the log grow by at least N bytes between checkpoints
 }
 
@@ -60,6 +62,10 @@ fn run(options: Options) -> Bool {
       deliver(edit store, reply)
       if reply.is_refusal { was_refused = true }
     })
+
+    if options.auto_scan is some(size) {
+      sessions.advance_scans(size, reply => deliver(edit store, reply))
+    }
 
     store.compact_if_due(sessions.database.registry)
   })

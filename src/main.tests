@@ -40,6 +40,18 @@ test "rows, rules, a scan's place and its list last from one run to the next" wi
   })
 }
 
+test "with --auto-scan, the engine waits and scans by itself between commands" with scenarios {
+  with_tool(() => {
+    script = "put a\nput b\ns: begin\nadd-rule r distinct-names\nput c\ns: commit\nput d"
+    expect run_command("db --auto-scan 1", input: script).stdout.ends_with("wrote d\n")
+    expect run_command("db --auto-scan 1", input: "violations r\nget a") == CommandResult {
+      stdout: "rule r: scanned through b, 0 violations so far\na\nrule r: valid\n",
+    }
+
+    expect run_command("db --auto-scan 0").exit_code == 2
+  })
+}
+
 test "a mistake stops the script, and keeps only what was committed" with scenarios {
   with_tool(() => {
     expect run_script("put a\nbegin\nput b\n\noops\ncommit") == CommandResult {

@@ -1,4 +1,5 @@
 // Runs a script's commands for its sessions, and says what to save and what to print for each.
+import ./audits { BatchSize }
 import ./changes { Change }
 import ./database { Database, Refusal }
 import ./registry { Registry }
@@ -40,6 +41,20 @@ pub fn Sessions.run<E>(edit self, line: Line, deliver: fn(Reply) fails E) {
     deliver(reply)
     has_more = reply.change is some(:scanned(_, :through(_), _))
     if not (has_more and line.command is :policy(:finish(_, _))) { return }
+  }
+}
+
+// Takes every scan that's free to go one batch further. Only a scan's end is announced.
+pub fn Sessions.advance_scans<E>(edit self, size: BatchSize, deliver: fn(Reply) fails E) {
+  for rule_name in @unproven_rules() {
+    next = @database.scan(rule_name, size) catch _ { panic("the rule was just listed") }
+    change = next else continue
+    var reply = Reply { change, lines: [] }
+    if change is :scanned(_, :complete, _) {
+      reply.lines.push(reports.standing_line(@database, rule_name))
+    }
+
+    deliver(reply)
   }
 }
 
