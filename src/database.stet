@@ -38,6 +38,19 @@ pub type Database {
   // Only a transaction that's older than a rule has writes that are excused from it.
   claim every _, transaction in @transactions { transaction.has_fair_excuses() }
 
+  // A transaction begins with no newer rules, and only adding a rule changes them.
+  claim every pub method except [add_rule] {
+    every session, transaction in @transactions {
+      every rule_name: Text {
+        transaction.newer_rules.has(rule_name) == (old self).is_older(session, rule_name)
+      }
+    }
+  }
+
+spec fn Database.is_older(self, session: Str, rule_name: Str) -> Bool {
+  @transactions.get(session) is some(transaction) and transaction.newer_rules.has(rule_name)
+}
+
 spec fn Transaction.has_fair_excuses(self) -> Bool {
   every _, write in @draft.writes {
     every rule_name in write.excused { @newer_rules.has(rule_name) }
@@ -112,8 +125,7 @@ pub fn Database.commit(edit self, session: Str) -> Change? {
     every name: Text {
       if @registry.packages.breaks(audit.rule, name)
           and not (old @registry).packages.breaks(audit.rule, name) {
-        (old @transactions).get(session) is some(transaction)
-          and transaction.newer_rules.has(rule_name)
+        (old self).is_older(session, rule_name)
       }
     }
   }
@@ -139,8 +151,11 @@ pub fn Database.commit(edit self, session: Str) -> Change? {
 
 // The rule is enforced on every write from now on.
 pub fn Database.add_rule(edit self, rule_name: Str, rule: Rule) -> Change {
-  claim if succeeds {
-    every _, transaction in @transactions { transaction.newer_rules.has(rule_name) }
+  claim every session, transaction in @transactions {
+    every other: Text {
+      transaction.newer_rules.has(other)
+        == ((succeeds and other == rule_name) or (old self).is_older(session, other))
+    }
   }
 
   if @registry.audits.has(rule_name) { fail Refusal.rule_exists(rule_name) }
@@ -179,6 +194,12 @@ pub fn Database.older_sessions(self, rule_name: Str) -> List<Text> {
 
 // Checks the next batch of rows. Returns none if the scan has to wait, or is already complete.
 pub fn Database.scan(edit self, rule_name: Str, size: BatchSize) -> Change? {
+  // Nothing but an older transaction holds a scan up.
+  claim if succeeds and result is none {
+    @registry.audits[rule_name].progress is :complete
+      or any _, transaction in @transactions { transaction.newer_rules.has(rule_name) }
+  }
+
   audit = @registry.audits.get(rule_name) else fail Refusal.no_such_rule(rule_name)
   if audit.progress is :complete { return none }
   if @transactions.any((_, transaction) => transaction.newer_rules.has(rule_name)) { return none }
