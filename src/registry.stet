@@ -163,19 +163,12 @@ proof fn permitted_drafts_add_nothing(
         audit.progress is :unstarted and draft.is_excused(rule_name, twin)
       }
     } by {
-      prove not before.packages.rows.has(twin)
-      prove draft.outcome(before.packages, name) is not none
-      prove draft.writes.has(twin)
       prove before.permits(draft, twin, draft.writes[twin])
-      prove are_twins(twin, name)
       prove draft.writes[twin].row is some(row)
         and not draft.adds_nothing(before.packages, audit.rule, twin, row)
     }
   } else {
-    prove draft.writes.has(name)
     prove before.permits(draft, name, draft.writes[name])
-    prove draft.writes[name].row is some(row)
-      and not draft.adds_nothing(before.packages, audit.rule, name, row)
   }
 }
 
