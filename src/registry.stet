@@ -50,6 +50,7 @@ pub fn Registry.drop_rule(edit self, rule_name: Str) { @audits.swap_remove(rule_
 pub fn Registry.scan(edit self, rule_name: Str, goal: Progress) -> List<Text> {
   require @audits.has(rule_name)
   claim identical(@packages, old @packages)
+  claim @audits.has(rule_name) and @audits[rule_name].progress == goal
 
   @audits[rule_name].advance(@packages, goal)
 }
