@@ -119,6 +119,11 @@ fn lasting_excuses(registry: Registry, earlier: read Write?) -> List<Text> {
 // Ends the transaction, even if it's refused. Returns none if it wrote nothing.
 pub fn Database.commit(edit self, session: Str) -> Change? {
   claim if fails { identical(@registry, old @registry) }
+  claim if succeeds and (old @transactions).get(session) is some(transaction) {
+    every name: Text {
+      @registry.packages.rows.get(name) == transaction.draft.outcome(old @registry.packages, name)
+    }
+  }
 
   // A transaction that began after a rule was added never adds a violation of it.
   claim every rule_name, audit in old @registry.audits {
