@@ -21,3 +21,31 @@
    A commit survives whole or not at all.
 6. A transaction reads the table as it was when it began, with its own writes, and never overwrites
    a change that it didn't see.
+
+## Other rules
+Transactions
+- A refused `put`, `set` or `delete` aborts its transaction. The session's statements are then
+  refused until it ends the transaction, and nothing is committed.
+- Of two open transactions that write the same package, the first to commit wins. The other is
+  refused, and nobody waits.
+- A write is judged against the latest committed table and the transaction's own writes, not its
+  snapshot: once when it's made, and again at the commit.
+- Commands about rules take effect at once. They're never part of a transaction.
+- A transaction that's open when the script ends or stops is rolled back.
+- An older transaction holds up a scan even if it has written nothing. `scan` and `finish` then say
+  who they're waiting for, which isn't a refusal.
+
+Rules
+- A field's values are a set, so `maintainers=ann,ann` is one maintainer.
+- `only` accepts a package that doesn't have the field.
+- Punctuation is ASCII's, and Unicode's category P. Other symbols, such as emoji, tell names apart.
+- Every name that has a twin is a violator, whichever came first. So an older transaction's write
+  can make a violator of a package that was published after the rule.
+- A new name is refused if it has a twin, even if the same transaction deletes another of its twins.
+- During a scan, `violations` shows only the rows that the scan has passed, in order of name.
+
+Scripts and files
+- Names and values have no spaces or control characters. The name of a package or a field has no
+  `=`, and a value has no comma.
+- Damage in the last record of the log can't be told from a crash, so that record is dropped, with a
+  notice on standard error. Damage before it keeps the folder from opening.
