@@ -100,6 +100,10 @@ pub fn Database.write(edit self, session: Str, name: Str, take row: Row?) {
     fail Refusal.blocked(blocked)
   }
 
+  if write.row is not none and @registry.revival_blocker(transaction.draft, name) is some(blocked) {
+    fail Refusal.blocked(blocked)
+  }
+
   transaction.draft.stage(name, write)
 }
 

@@ -61,3 +61,36 @@ test "of two twins that are written at once, only the first to commit gets in" {
   _ = database.commit("a_b")
   expect database.commit("a-b") fails Refusal.blocked(Blocked { breach: :twin("a_b"), .. })
 }
+
+test "a name can't be put back beside the twin that replaced it, however old that write is" {
+  is_older = each(true, false)
+  var database = Database(Registry.new())
+  database.publish("a_b", [])
+  if not is_older { _ = database.add_rule("rule", :distinct_names) }
+  database.begin("s")
+  database.write("s", "a_b", none)
+  database.write("s", "a-b", kept_by([]))
+  if is_older { _ = database.add_rule("rule", :distinct_names) }
+
+  expect database.write("s", "a_b", kept_by([])) fails Refusal.blocked(Blocked {
+    name: "a_b",
+    rule_name: "rule",
+    breach: :twin("a-b"),
+  })
+
+  database.write("s", "a-b", none)
+  database.write("s", "a_b", kept_by([]))
+  _ = database.commit("s")
+  expect database.registry.packages.rows.keys() == ["a_b"]
+}
+
+test "an old twin can be deleted and put back in one transaction" {
+  var database = Database(Registry.new())
+  for name in ["a-b", "a_b"] { database.publish(name, []) }
+  _ = database.add_rule("rule", :distinct_names)
+  database.begin("s")
+  database.write("s", "a-b", kept_by(["ann"]))
+  database.write("s", "a_b", none)
+  database.write("s", "a_b", kept_by(["bob"]))
+  expect database.commit("s") is not none
+}

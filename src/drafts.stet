@@ -102,3 +102,8 @@ pub fn Draft.breach(self, packages: Packages, rule: Rule, name: Str, row: Row) -
     }
   }
 }
+
+// If this draft deletes `name`, returns a twin that it adds to the table in its place.
+pub fn Draft.replacement_of(self, packages: Packages, name: Str) -> Text? {
+  if @deleted.has(name) { @kept.twin_outside(name, packages.names) } else { none }
+}

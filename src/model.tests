@@ -116,7 +116,9 @@ fn Model.write(edit self, session: Session, name: Name, maintainers: Maintainers
   set_row(edit transaction.view, name, maintainers)
   transaction.written.add(name)
 
-  if (was is none and maintainers is none) or not @allows(transaction, name) {
+  is_pointless = was is none and maintainers is none
+  has_been_replaced = was is none and @adds_twin(transaction, name)
+  if is_pointless or has_been_replaced or not @allows(transaction, name) {
     if is_open { @aborted.add(session) }
     return false
   }
@@ -134,6 +136,15 @@ fn Model.rows_after(self, transaction: Transaction) -> Table {
   var rows = copy @rows
   for name in transaction.written { set_row(edit rows, name, transaction.view.get(name)) }
   rows
+}
+
+fn Model.adds_twin(self, transaction: Transaction, name: Name) -> Bool {
+  @scans.has(:names) and transaction.written.any(other => {
+    other != name
+      and other.letters == name.letters
+      and transaction.view.has(other)
+      and not @rows.has(other)
+  })
 }
 
 fn Model.allows(self, transaction: Transaction, name: Name) -> Bool {

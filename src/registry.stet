@@ -78,6 +78,18 @@ pub fn Registry.blocker(self, draft: Draft, name: Str, write: Write) -> Blocked?
   none
 }
 
+// Returns a rule that would be broken by putting back a name that the draft has replaced by a twin.
+// The commit can't be left to find that. It sees only an edit of a name that the table has, and the
+// twin's write may be older than the rule.
+pub fn Registry.revival_blocker(self, draft: Draft, name: Str) -> Blocked? {
+  twin = try draft.replacement_of(@packages, name)
+  for rule_name, audit in @audits {
+    if audit.rule is :distinct_names { return Blocked { name, rule_name, breach: :twin(twin) } }
+  }
+
+  none
+}
+
 spec fn Registry.is_new_violation(self, draft: Draft, blocked: Blocked) -> Bool {
   @audits.get(blocked.rule_name) is some(audit)
     and draft.would_break(@packages, audit.rule, blocked.name)
