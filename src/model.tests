@@ -10,57 +10,81 @@ pub table Name | text: Str | letters: Str {
   alone        | "e"       | "e"
 }
 
+pub table Maintainers | values: Str {
+  nobody              | ""
+  ann                 | "ann"
+  both                | "ann,bob"
+}
+
+pub table License | values: Str {
+  missing         | ""
+  mit             | "MIT"
+  dual            | "GPL,MIT"
+}
+
 pub table Policy | definition: Str {
   names          | "distinct-names"
   two            | "at-least 2 maintainers"
+  licensed       | "at-least 1 license"
+  permissive     | "only license BSD,MIT"
 }
 
+pub type RuleName = first | second
 pub type Session = ann | bob | cy
-pub type Maintainers = Int where 0 <= it <= 2
 pub type Batch = Int where 1 <= it <= 3
-pub type Table = Map<Name, Maintainers>
+pub data Package { maintainers: Maintainers, license: License }
+pub type Table = Map<Name, Package>
+pub type Write = put(Package) | set_maintainers(Maintainers) | set_license(License) | delete
 
 pub type Step =
   | begin(Session)
   | commit(Session)
   | rollback(Session)
-  | put(Session, Name, Maintainers)
-  | delete(Session, Name)
-  | add_rule(Policy)
-  | drop_rule(Policy)
-  | scan(Policy, Batch)
+  | write(Session, Name, Write)
+  | add_rule(RuleName, Policy)
+  | drop_rule(RuleName)
+  | scan(RuleName, Batch)
+  | finish(RuleName, Batch)
   | restart
 
 pub data Transaction {
   view: Table,
   written: Set<Name> = Set(),
   written_by_others: Set<Name> = Set(),
-  older_than: Set<Policy> = Set(),
-  old_writes: Set<(Policy, Name)> = Set(),  // The writes that count as older than a rule.
+  older_than: Set<RuleName> = Set(),
+  old_writes: Set<(RuleName, Name)> = Set(),  // The writes that count as older than a rule.
 }
 
-pub data Scan { passed: Set<Name> = Set(), is_complete: Bool = false }
+pub data Rule { policy: Policy, passed: Set<Name> = Set(), is_scanned: Bool = false }
 
 pub data Model {
   rows: Table = Map(),
-  scans: Map<Policy, Scan> = Map(),
+  rules: Map<RuleName, Rule> = Map(),
   open: Map<Session, Transaction> = Map(),
   aborted: Set<Session> = Set(),
 }
 
+fn are_twins(a: Name, b: Name) -> Bool { a != b and a.letters == b.letters }
+
 pub fn violators(rows: Table, policy: Policy) -> List<Name> {
   Name.all.filter(
     name => rows.has(name) and match policy {
-      :two => rows[name] < 2
-      :names => rows.any((other, _) => other != name and other.letters == name.letters)
+      :names => rows.any((other, _) => are_twins(name, other))
+      :two => rows[name].maintainers is not :both
+      :licensed => rows[name].license is :missing
+      :permissive => rows[name].license is :dual
     }
   )
 }
 
 // The violators that the engine should have listed.
-pub fn Model.listed(self, policy: Policy) -> List<Name> {
-  scan = @scans[policy]
-  violators(@rows, policy).filter(name => scan.is_complete or scan.passed.has(name))
+pub fn Model.listed(self, rule: Rule) -> List<Name> {
+  violators(@rows, rule.policy).filter(name => rule.is_scanned or rule.passed.has(name))
+}
+
+// The table as it would be if this session's writes were committed.
+pub fn Model.pending_rows(self, session: Session) -> Table {
+  if @open.get(session) is some(transaction) { @rows_after(transaction) } else { @rows }
 }
 
 // Returns false if the step is refused.
@@ -76,49 +100,72 @@ pub fn Model.take_step(edit self, step: Step) -> Bool {
     }
     :rollback(session) =>
       return @open.swap_remove(session) is not none or @aborted.swap_remove(session)
-    :put(session, name, maintainers) => return @write(session, name, maintainers)
-    :delete(session, name) => return @write(session, name, none)
-    :add_rule(policy) => {
-      if @scans.has(policy) { return false }
-      @scans[policy] = Scan {}
+    :write(session, name, write) => return @write(session, name, write)
+    :add_rule(rule_name, policy) => {
+      if @rules.has(rule_name) { return false }
+      @rules[rule_name] = Rule { policy }
       for _, edit transaction in @open {
-        transaction.older_than.add(policy)
-        for name in transaction.written {
-          if transaction.view.has(name) { transaction.old_writes.add((policy, name)) }
-        }
+        transaction.older_than.add(rule_name)
+        for name in transaction.written { transaction.old_writes.add((rule_name, name)) }
       }
     }
-    :drop_rule(policy) => return @scans.swap_remove(policy) is not none
-    :scan(policy, batch) => {
-      edit scan = @scans.get(policy) else return false
-      if @open.any((_, transaction) => transaction.older_than.has(policy)) { return true }
-      var left = Int(batch)
-      for name in Name.all {
-        if scan.passed.add(name) and @rows.has(name) { left -= 1 }
-        if left == 0 { break }
+    :drop_rule(rule_name) => {
+      for _, edit transaction in @open {
+        transaction.older_than.swap_remove(rule_name)
+        transaction.old_writes.retain(((other, _)) => other != rule_name)
       }
 
-      if @rows.all((name, _) => scan.passed.has(name)) { scan.is_complete = true }
+      return @rules.swap_remove(rule_name) is not none
     }
-    :restart => self = Model { rows: @rows, scans: @scans }
+    :scan(rule_name, batch) => return @scan(rule_name, batch)
+    :finish(rule_name, _) => return @scan(rule_name, Name.all.size)
+    :restart => self = Model { rows: @rows, rules: @rules }
   }
 
   true
 }
 
-fn Model.write(edit self, session: Session, name: Name, maintainers: Maintainers?) -> Bool {
+// What --auto-scan does after each command.
+pub fn Model.scan_all(edit self, batch: Batch) {
+  for rule_name in RuleName.all { _ = @scan(rule_name, batch) }
+}
+
+fn Model.scan(edit self, rule_name: RuleName, size: Int) -> Bool {
+  edit rule = @rules.get(rule_name) else return false
+  if @open.any((_, transaction) => transaction.older_than.has(rule_name)) { return true }
+  var left = size
+  for name in Name.all {
+    if rule.passed.add(name) and @rows.has(name) { left -= 1 }
+    if left == 0 { break }
+  }
+
+  if @rows.all((name, _) => rule.passed.has(name)) { rule.is_scanned = true }
+  true
+}
+
+fn Model.write(edit self, session: Session, name: Name, write: Write) -> Bool {
   if @aborted.has(session) { return false }
   is_open = @open.has(session)
   var transaction = @open.swap_remove(session) else Transaction { view: @rows }
   was = copy transaction.view.get(name)
-  if was == 2 or maintainers is none { transaction.old_writes.swap_remove((:two, name)) }
-  if maintainers is none { transaction.old_writes.swap_remove((:names, name)) }
-  set_row(edit transaction.view, name, maintainers)
+
+  // An old write stays old through an edit if it's a name that's kept, or a row that's still bad.
+  for rule_name, rule in @rules {
+    stays_old = if rule.policy is :names {
+      was is not none
+    } else {
+      violators(transaction.view, rule.policy).has(name)
+    }
+
+    if not stays_old { transaction.old_writes.swap_remove((rule_name, name)) }
+  }
+
+  set_row(edit transaction.view, name, written_row(was, write))
   transaction.written.add(name)
 
-  is_pointless = was is none and maintainers is none
+  is_missing = was is none and write is not :put(_)
   has_been_replaced = was is none and @adds_twin(transaction, name)
-  if is_pointless or has_been_replaced or not @allows(transaction, name) {
+  if is_missing or has_been_replaced or not @allows(transaction, name) {
     if is_open { @aborted.add(session) }
     return false
   }
@@ -128,8 +175,17 @@ fn Model.write(edit self, session: Session, name: Name, maintainers: Maintainers
   true
 }
 
-fn set_row(edit rows: Table, name: Name, maintainers: Maintainers?) {
-  if maintainers is some(count) { rows[name] = count } else { rows.swap_remove(name) }
+fn written_row(was: Package?, write: Write) -> Package? {
+  match write {
+    :put(package) => package
+    :set_maintainers(maintainers) => Package { ..try was, maintainers }
+    :set_license(license) => Package { ..try was, license }
+    :delete => none
+  }
+}
+
+fn set_row(edit rows: Table, name: Name, row: Package?) {
+  if row is some(package) { rows[name] = package } else { rows.swap_remove(name) }
 }
 
 fn Model.rows_after(self, transaction: Transaction) -> Table {
@@ -139,20 +195,17 @@ fn Model.rows_after(self, transaction: Transaction) -> Table {
 }
 
 fn Model.adds_twin(self, transaction: Transaction, name: Name) -> Bool {
-  @scans.has(:names) and transaction.written.any(other => {
-    other != name
-      and other.letters == name.letters
-      and transaction.view.has(other)
-      and not @rows.has(other)
+  @rules.any((_, rule) => rule.policy is :names) and transaction.written.any(other => {
+    are_twins(name, other) and transaction.view.has(other) and not @rows.has(other)
   })
 }
 
 fn Model.allows(self, transaction: Transaction, name: Name) -> Bool {
-  not transaction.written_by_others.has(name) and @scans.all((policy, _) => {
-    transaction.old_writes.has((policy, name))
-      or (policy is :names and @rows.has(name))  // An edit doesn't change a name.
-      or violators(@rows, policy).has(name)
-      or not violators(@rows_after(transaction), policy).has(name)
+  not transaction.written_by_others.has(name) and @rules.all((rule_name, rule) => {
+    transaction.old_writes.has((rule_name, name))
+      or (rule.policy is :names and @rows.has(name))  // An edit doesn't change a name.
+      or violators(@rows, rule.policy).has(name)
+      or not violators(@rows_after(transaction), rule.policy).has(name)
   })
 }
 

@@ -1,7 +1,9 @@
 import bytes
 import random
 import ./changes
-import ./model { Model, Name, Policy, Session, Step, Table }
+import ./model {
+  Batch, License, Maintainers, Model, Name, Package, Policy, RuleName, Session, Step, Table, Write,
+}
 import ./script
 
 // Runs each line that starts with "> ", and expects the lines after it as its replies.
@@ -82,6 +84,29 @@ test "a refused write aborts its transaction, so half of a rename isn't committe
     """)
 }
 
+test "a rule that's dropped and added again is a new rule to an open transaction" {
+  expect_transcript("""
+    > add-rule r at-least 1 maintainers
+    rule r: enforced, ready to scan
+    > s: begin
+    s: began
+    > s: put a license=GPL maintainers=ann
+    s: wrote a
+    > finish r
+    rule r: valid
+    > drop-rule r
+    rule r: dropped
+    > add-rule r only license MIT
+    rule r: enforced, waiting for s
+    > s: set a maintainers=
+    s: wrote a
+    > s: commit
+    s: committed
+    > finish r
+    rule r: scan complete, 1 violation to fix
+    """)
+}
+
 test "commands that don't apply are refused, and what's left open is rolled back" {
   expect_transcript("""
     > commit
@@ -106,17 +131,20 @@ test "commands that don't apply are refused, and what's left open is rolled back
     """)
 }
 
-const maintainer_words: List<Text> = ["", " maintainers=ann", " maintainers=ann,bob"]
-
 // The engine, driven by the model's steps.
 type Rig { sessions: Sessions, log: List<List<u8>> = [], restarts: Int = 0 }
 
+fn save(edit log: List<List<u8>>, reply: Reply) {
+  if reply.change is some(change) { log.push(bytes.encode(change)) }
+}
+
+// Returns the command's last reply.
 fn Rig.ask(edit self, text: Str) -> Reply {
   var replies = List<Reply>()
   @sessions.run(script.parse(text) else panic("a command"), reply => replies.push(reply))
-  expect replies.size == 1
-  if replies[0].change is some(change) { @log.push(bytes.encode(change)) }
-  replies[0]
+  expect replies.size == 1 or text.starts_with("finish")
+  for reply in replies { save(edit @log, reply) }
+  replies.pop() else panic("a reply")
 }
 
 // Keeps only the log. Every other time, that's first replaced by a checkpoint.
@@ -138,11 +166,11 @@ fn Rig.take_step(edit self, step: Step) -> Bool {
     :begin(session) => "{session.name}: begin"
     :commit(session) => "{session.name}: commit"
     :rollback(session) => "{session.name}: rollback"
-    :put(session, name, count) => "{session.name}: put {name.text}{maintainer_words[count]}"
-    :delete(session, name) => "{session.name}: delete {name.text}"
-    :add_rule(policy) => "add-rule {policy.name} {policy.definition}"
-    :drop_rule(policy) => "drop-rule {policy.name}"
-    :scan(policy, batch) => "scan {policy.name} {batch}"
+    :write(session, name, write) => "{session.name}: {statement(name, write)}"
+    :add_rule(rule_name, policy) => "add-rule {rule_name.name} {policy.definition}"
+    :drop_rule(rule_name) => "drop-rule {rule_name.name}"
+    :scan(rule_name, batch) => "scan {rule_name.name} {batch}"
+    :finish(rule_name, batch) => "finish {rule_name.name} {batch}"
     :restart => {
       @restart()
       return true
@@ -152,54 +180,123 @@ fn Rig.take_step(edit self, step: Step) -> Bool {
   not @ask(text).is_refusal
 }
 
+fn statement(name: Name, write: Write) -> Text {
+  match write {
+    :put(package) => "put {row_text(name, package)}"
+    :set_maintainers(maintainers) => "set {name.text} maintainers={maintainers.values}"
+    :set_license(license) => "set {name.text} license={license.values}"
+    :delete => "delete {name.text}"
+  }
+}
+
+fn row_text(name: Name, package: Package) -> Text {
+  var text = copy name.text
+  if package.license is not :missing { text.add(" license={package.license.values}") }
+  if package.maintainers is not :nobody { text.add(" maintainers={package.maintainers.values}") }
+  text
+}
+
 fn listing(prefix: Str, rows: Table) -> List<Text> {
-  Name.all.filter_map(name => "{prefix}{name.text}{maintainer_words[try rows.get(name)]}")
+  Name.all.filter_map(name => "{prefix}{row_text(name, try rows.get(name))}")
 }
 
 fn indented(names: [Name]) -> List<Text> { names.map(name => "  {name.text}") }
 
-fn expect_as_model(steps: [Step]) {
-  var rig = Rig { sessions: Sessions(Registry.new()) }, plain = Model {}, valid = Set<Policy>()
+// The model could share a mistake with the engine, so this asks only what a write leads to.
+fn expect_no_new_violator(before: Model, after: Model, session: Session) {
+  for _, rule in before.rules {
+    known = model.violators(before.rows, rule.policy)
+      + model.violators(before.pending_rows(session), rule.policy)
+    expect model.violators(after.pending_rows(session), rule.policy).all(name => known.has(name))
+  }
+}
+
+fn expect_as_model(steps: [Step], auto_scan: Batch?) {
+  var rig = Rig { sessions: Sessions(Registry.new()) }, plain = Model {}, valid = Set<RuleName>()
   for step in steps {
+    before = copy plain
     expect rig.take_step(step) == plain.take_step(step)
+    if step is :write(session, _, _) { expect_no_new_violator(before, plain, session) }
+    if auto_scan is some(batch) {
+      rig.sessions.advance_scans(batch, reply => save(edit rig.log, reply))
+      plain.scan_all(batch)
+    }
+
     expect rig.ask("list").lines == listing("", plain.rows)
     for session, transaction in plain.open {
       expect rig.ask("{session.name}: list").lines == listing("{session.name}: ", transaction.view)
     }
 
-    valid.retain(policy => plain.scans.has(policy))
-    for policy, scan in plain.scans {
-      violators = model.violators(plain.rows, policy)
-      lines = rig.ask("violations {policy.name}").lines
-      expect lines[1..] == indented(plain.listed(policy))
-      expect rig.ask("check {policy.name}").lines[1..] == indented(violators)
+    valid.retain(rule_name => plain.rules.has(rule_name))
+    for rule_name, rule in plain.rules {
+      violators = model.violators(plain.rows, rule.policy)
+      lines = rig.ask("violations {rule_name.name}").lines
+      expect lines[1..] == indented(plain.listed(rule))
+      expect rig.ask("check {rule_name.name}").lines[1..] == indented(violators)
 
-      is_valid = lines[0] == "rule {policy.name}: valid"
-      expect is_valid == (scan.is_complete and violators.is_empty())
-      if is_valid { valid.add(policy) } else { expect not valid.has(policy) }
+      is_valid = lines[0] == "rule {rule_name.name}: valid"
+      expect is_valid == (rule.is_scanned and violators.is_empty())
+      if is_valid { valid.add(rule_name) } else { expect not valid.has(rule_name) }
     }
   }
 }
 
-test "the engine agrees with a plain model" (steps: List<Step>) { expect_as_model(steps) }
+test "the engine agrees with a plain model" (steps: List<Step>, auto_scan: Batch?) {
+  expect_as_model(steps, auto_scan)
+}
+
+fn pick<T: Copy>(edit rng: random.Rng, choices: [T]) -> T { choices[rng.below(choices.size)] }
+
+fn random_write(edit rng: random.Rng) -> Write {
+  maintainers = pick(edit rng, Maintainers.all)
+  license = pick(edit rng, License.all)
+  match rng.below(10) {
+    0..=4 => :put(Package { maintainers, license })
+    5 => :set_maintainers(maintainers)
+    6 => :set_license(license)
+    else => :delete
+  }
+}
 
 // Generated lists are too short to take a rule through all its stages with transactions open.
 test "the engine agrees with a plain model over long, busy runs" {
-  var rng = random.new(each(0..60))
-  expect_as_model(List.filled_by(300, _ => {
-    session = Session.all[rng.below(3)]
-    name = Name.all[rng.below(6)]
-    policy = Policy.all[rng.below(2)]
-    match rng.below(40) {
+  seed = each(0..80)
+  var rng = random.new(seed)
+  steps = List.filled_by(300, _ => {
+    session = pick(edit rng, Session.all)
+    name = pick(edit rng, Name.all)
+    rule_name = pick(edit rng, RuleName.all)
+    match rng.below(45) {
       0..=5 => Step.begin(session)
       6..=11 => :commit(session)
       12 => :rollback(session)
-      13..=24 => :put(session, name, rng.below(3))
-      25..=28 => :delete(session, name)
-      29..=32 => :add_rule(policy)
-      33..=34 => :drop_rule(policy)
-      35..=38 => :scan(policy, 1 + rng.below(3))
+      13..=32 => :write(session, name, random_write(edit rng))
+      33..=36 => :add_rule(rule_name, pick(edit rng, Policy.all))
+      37..=38 => :drop_rule(rule_name)
+      39..=42 => :scan(rule_name, 1 + rng.below(3))
+      43 => :finish(rule_name, 1 + rng.below(3))
       else => :restart
     }
-  }))
+  })
+
+  expect_as_model(steps, if seed < 60 { none } else { 1 + seed % 3 })
+}
+
+// A busy run seldom writes one name twice in a transaction, let alone on both sides of a new rule.
+test "the engine agrees with a plain model while rules are redefined under one transaction" {
+  var rng = random.new(each(0..1000)), steps = List<Step>()
+  for stage in 0..4 {
+    if stage == 1 { steps.push(:begin(:ann)) }
+    if stage >= 2 {
+      policy = if rng.below(2) == 0 { Policy.names } else { pick(edit rng, Policy.all) }
+      steps.extend([Step.drop_rule(:first), :add_rule(:first, policy)])
+    }
+
+    for _ in 0..2 {
+      name = pick(edit rng, [Name.dash, :dot])
+      steps.push(:write(:ann, name, random_write(edit rng)))
+    }
+  }
+
+  expect_as_model(steps + [Step.commit(:ann), :finish(:first, 1)], none)
 }
