@@ -49,5 +49,7 @@ Rules
 Scripts and files
 - Names and values have no spaces or control characters. The name of a package or a field has no
   `=`, and a value has no comma.
-- Damage in the last record of the log can't be told from a crash, so that record is dropped, with a
-  notice on standard error. Damage before it keeps the folder from opening.
+- Once a record is synced, the log adds a mark after it. If a crash has left the last record without
+  its mark, damage in it can't be told from a torn write, so that record alone is dropped, with a
+  notice on standard error, and kept in registry.torn. Damage in any other record, including a last
+  one that has its mark, keeps the folder from opening.

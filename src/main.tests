@@ -147,14 +147,58 @@ test "two runs on one folder act as if one came after the other" with scenarios 
   })
 }
 
+const log_path = "db/registry.0"
+
+fn read_log() -> List<u8> { read_file_bytes(log_path) else panic("the log") }
+
+// Each record is a line. Returns where the one that has this text starts, and where its newline is.
+fn find_record(log: [u8], text: Str) -> (Int, Int) {
+  at = log.find_bytes(text) else panic("the record")
+  ((log[..at].find_last('\n') else panic("a line")) + 1, at + log[at..].find_or_end('\n'))
+}
+
+const last_commit = "begin\ndelete first\nput last m=x\ncommit"
+const earlier_records = "put first\nput second m=x\nadd-rule one at-least 1 m\nfinish one"
+
 test "a damaged log is reported, and not read in part" with scenarios {
+  options = each("db", "db --checkpoint-bytes 1")
+  damaged = each("second", "last")
   with_tool(() => {
-    _ = run_script("put first\nput second\nput third")
-    var log = read_file_bytes("db/registry.0") else panic("the log")
-    log[log.find_bytes("second") else panic("the record")] = 'S'
-    write_file("db/registry.0", log)
+    _ = run_command(options, input: "{earlier_records}\n{last_commit}")
+    var log = read_log()
+    log[log.find_bytes(damaged) else panic("the record")] = 'X'
+    write_file(log_path, log)
 
     result = run_command("db show")
     expect result.exit_code == 3 and result.stdout == "" and result.stderr.contains("damaged")
+    expect read_log() == log
+  })
+}
+
+test "a last record that a crash may have torn is dropped alone, with a notice" with scenarios {
+  is_cut_short = each(true, false)
+  quarter = each(0..=4)
+  with_tool(() => {
+    _ = run_script(earlier_records)
+    before = run_script("status\nlist\nviolations one").stdout
+    _ = run_script(last_commit)
+
+    // A crash during the sync would have left out the mark that follows the record.
+    var log = read_log()
+    (start, end) = find_record(log, "last")
+    at = start + (end - 1 - start) * quarter / 4
+    log.truncate(if is_cut_short { at + 1 } else { end + 1 })
+    if not is_cut_short { log[at] ^= 1 }
+    write_file(log_path, log)
+
+    result = run_script("status\nlist\nviolations one")
+    expect result.exit_code == 0 and result.stdout == before
+    expect result.stderr.contains("they're being removed. They were saved in registry.torn")
+    expect read_file_bytes("db/registry.torn") is some(torn) and torn.contains(log[start..])
+
+    // The notice comes once, and the log takes new records.
+    expect run_script("delete first")
+      == CommandResult { stdout: "deleted first\nrule one: valid\n" }
+    expect run_script("list") == CommandResult { stdout: "second m=x\n" }
   })
 }
