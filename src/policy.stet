@@ -19,6 +19,27 @@ pub fn RowRule.accepts(self, row: Row) -> Bool {
   }
 }
 
+// `at-least` accepts a row just if that many different values can be picked from the field.
+pub proof fn at_least_counts_different_values(count: Size, field: Text, row: Row) {
+  claim RowRule.at_least(count, field).accepts(row)
+    == any values: List<Text> { values.size >= count and row.has_different(field, values) }
+
+  spec all = row.facts.filter(fact => fact.field == field).map(fact => fact.value)
+  prove all.size == row.facts.count(fact => fact.field == field)
+  prove row.has_different(field, all)
+  prove every values: List<Text> {
+    if row.has_different(field, values) { values.size <= all.size }
+  } by {
+    pigeonhole(values, value => value, all)
+  }
+}
+
+// `only` accepts a row just if the field has no value that isn't allowed.
+pub proof fn only_forbids_other_values(field: Text, allowed: List<Text>, row: Row) {
+  claim RowRule.only(field, allowed).accepts(row)
+    == not any value: Text { row.has(field, value) and not allowed.has(value) }
+}
+
 // Returns the name without its punctuation. Two names that have the same stem are twins.
 pub fn stem(name: Str) -> Text {
   var kept = ""

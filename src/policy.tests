@@ -1,4 +1,5 @@
 import ./samples { kept_by }
+import ./script
 
 test "at-least counts different values of one field" {
   rule = RowRule.at_least(2, "maintainers")
@@ -16,10 +17,36 @@ test "only limits a field's values, and doesn't require one" {
   expect RowRule.only("license", ["MIT"]).accepts(kept_by(["cy"]))
 }
 
+// Reads both as a script gives them.
+fn is_accepted(definition: Str, fields: Str) -> Bool {
+  some(:policy(:add_rule(_, :each_row(rule)))) =
+    script.parse("add-rule r {definition}")?.command else panic("a rule")
+  some(:statement(:put(_, row))) = script.parse("put a {fields}")?.command else panic("a row")
+  rule.accepts(row)
+}
+
+test "at-least and only judge a whole value of just their own field, in any order" {
+  values = List.filled_by(each(0..=3), _ => each("MIT", "mit", "MIT-0"))
+  fields = "tags=GPL,MIT tag={values.join(",")} Tag=BSD ta=ISC"
+
+  different = ["MIT", "mit", "MIT-0"].count(value => values.has(value))
+  for count in 0..=4 {
+    expect is_accepted("at-least {count} tag", fields) == (count <= different)
+  }
+
+  expect is_accepted("only tag MIT", fields) == values.all(value => value == "MIT")
+  expect is_accepted("only tag mit,MIT-0,mit", fields) == not values.has("MIT")
+}
+
 test "a stem drops punctuation, and nothing else" {
   expect stem(each("left-pad", "left_pad", "@left/pad.", "left+pad~", "left‐pad")) == "leftpad"
   expect stem("Base-64é☃") == "Base64é☃"
   expect stem("---") == ""
+}
+
+test "every kind of Unicode's punctuation is dropped, and no symbol or accent is" {
+  expect stem("a‿b–c「d」e«f»g¿") == "abcdefg"  // Pc, Pd, Ps, Pe, Pi, Pf and Po.
+  expect stem("a×b€c¨d©e\u{301}²") == "a×b€c¨d©e\u{301}²"
 }
 
 test "all of printable ASCII is punctuation, apart from letters and digits" {

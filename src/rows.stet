@@ -12,7 +12,16 @@ pub type Row { pub readonly facts: List<Fact> }
 
 pub Row is Bytes
 
+pub spec fn Row.has(self, field: Text, value: Text) -> Bool { @facts.has(Fact { field, value }) }
+
+// The field has each of these values, and no two of them are the same.
+pub spec fn Row.has_different(self, field: Text, values: [Text]) -> Bool {
+  values.all_distinct(value => value) and every value in values { @has(field, value) }
+}
+
 pub fn Row.of(take facts: List<Fact>) -> Row {
+  claim every fact: Fact { result.facts.has(fact) == (old facts).has(fact) }
+
   facts.sort()
   facts.dedup()
   Row { facts }
@@ -20,6 +29,10 @@ pub fn Row.of(take facts: List<Fact>) -> Row {
 
 // Returns this row with each of `fields` emptied, and then `facts` added.
 pub fn Row.edited(self, fields: [Text], facts: [Fact]) -> Row {
+  claim every fact: Fact {
+    result.facts.has(fact) == (facts.has(fact) or (@facts.has(fact) and not fields.has(fact.field)))
+  }
+
   replaced = Set.of(fields)
   Row.of(@facts.filter(fact => not replaced.has(fact.field)) + facts)
 }
