@@ -47,6 +47,19 @@ pub type Database {
     }
   }
 
+  // Only a commit changes the committed rows.
+  claim every pub method except [commit] { identical(@registry.packages, old @registry.packages) }
+
+spec fn Database.keeps_other_sessions(self, was: Database, session: Str) -> Bool {
+  every other: Text {
+    other == session or identical(@transactions.get(other), was.transactions.get(other))
+  }
+}
+
+spec fn Database.staged(self, session: Str, name: Str) -> Write? {
+  (try @transactions.get(session)).draft.writes.get(name)
+}
+
 spec fn Database.is_older(self, session: Str, rule_name: Str) -> Bool {
   @transactions.get(session) is some(transaction) and transaction.newer_rules.has(rule_name)
 }
@@ -58,16 +71,23 @@ spec fn Transaction.has_fair_excuses(self) -> Bool {
 }
 
 pub fn Database.new(take registry: Registry) -> Database {
+  claim identical(result.registry, old registry) and result.transactions.is_empty()
+
   Database { registry, transactions: Map(), history: History.new() }
 }
 
 pub fn Database.begin(edit self, session: Str) {
   require not @transactions.has(session)
+  claim @transactions.get(session) is some(transaction) and transaction.draft.writes.is_empty()
+  claim @keeps_other_sessions(old self, session)
 
   @transactions[session] = Transaction { snapshot: @history.open(), draft: Draft.new() }
 }
 
 pub fn Database.roll_back(edit self, session: Str) {
+  claim not @transactions.has(session)
+  claim @keeps_other_sessions(old self, session)
+
   transaction = @transactions.swap_remove(session) else panic("the session is in a transaction")
   @history.close(transaction.snapshot)
 }
@@ -92,6 +112,19 @@ pub fn Database.list(self, session: Str) -> List<(Text, Row)> {
 // Adds a write to the session's transaction, or a delete if `row` is none. It's checked now, so
 // that the session hears early, and again at the commit.
 pub fn Database.write(edit self, session: Str, name: Str, take row: Row?) {
+  require @transactions.has(session)
+  claim if fails { identical(self, old self) }
+  claim @keeps_other_sessions(old self, session)
+
+  // An accepted write gets into the draft, and leaves the draft's other writes alone.
+  claim if succeeds {
+    @staged(session, name) is some(staged) and staged.row == old row
+  }
+
+  claim every other: Text {
+    other == name or @staged(session, other) == (old self).staged(session, other)
+  }
+
   edit transaction = @transactions[session]
   if @history.version_at(transaction.snapshot, name) is not none { fail Refusal.conflict(name) }
 
@@ -122,6 +155,8 @@ fn lasting_excuses(registry: Registry, earlier: read Write?) -> List<Text> {
 
 // Ends the transaction, even if it's refused. Returns none if it wrote nothing.
 pub fn Database.commit(edit self, session: Str) -> Change? {
+  claim not @transactions.has(session)
+  claim @keeps_other_sessions(old self, session)
   claim if fails { identical(@registry, old @registry) }
   claim if succeeds and (old @transactions).get(session) is some(transaction) {
     every name: Text {
@@ -160,6 +195,17 @@ pub fn Database.commit(edit self, session: Str) -> Change? {
 
 // The rule is enforced on every write from now on.
 pub fn Database.add_rule(edit self, rule_name: Str, rule: Rule) -> Change {
+  claim if fails { identical(self, old self) }
+
+  // The same transactions are open, with the same writes.
+  claim every session: Text {
+    @transactions.has(session) == (old @transactions).has(session)
+  }
+
+  claim every session, was in old @transactions {
+    @transactions.get(session) is some(now) and now.draft.has_same_rows(was.draft)
+  }
+
   claim every session, transaction in @transactions {
     every other: Text {
       transaction.newer_rules.has(other)
@@ -175,6 +221,7 @@ pub fn Database.add_rule(edit self, rule_name: Str, rule: Rule) -> Change {
 }
 
 fn Transaction.predate(edit self, rule_name: Str) {
+  claim @snapshot == old @snapshot and @draft.has_same_rows(old @draft)
   claim if (old self).has_fair_excuses() { @has_fair_excuses() }
   claim every other: Text {
     @newer_rules.has(other) == (other == rule_name or (old @newer_rules).has(other))
@@ -187,6 +234,8 @@ fn Transaction.predate(edit self, rule_name: Str) {
 // Transactions may go on naming the rule. That's harmless, since another rule of the same name
 // would be newer than all of them too.
 pub fn Database.drop_rule(edit self, rule_name: Str) -> Change {
+  claim identical(@transactions, old @transactions)
+
   if not @registry.audits.has(rule_name) { fail Refusal.no_such_rule(rule_name) }
   @registry.drop_rule(rule_name)
   :rule_dropped(rule_name)
@@ -203,6 +252,8 @@ pub fn Database.older_sessions(self, rule_name: Str) -> List<Text> {
 
 // Checks the next batch of rows. Returns none if the scan has to wait, or is already complete.
 pub fn Database.scan(edit self, rule_name: Str, size: BatchSize) -> Change? {
+  claim identical(@transactions, old @transactions)
+
   // Nothing but an older transaction holds a scan up.
   claim if succeeds and result is none {
     @registry.audits[rule_name].progress is :complete

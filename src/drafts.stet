@@ -25,6 +25,8 @@ pub type Draft { pub readonly writes: Map<Text, Write>, kept: NameIndex, deleted
   }
 
 pub fn Draft.new() -> Draft {
+  claim result.writes.is_empty()
+
   Draft { writes: Map(), kept: NameIndex.new(), deleted: Set() }
 }
 
@@ -43,12 +45,25 @@ pub spec fn Draft.would_break(self, packages: Packages, rule: Rule, name: Str) -
   }
 }
 
+// Both drafts write and delete the same rows, though their excuses may differ.
+pub spec fn Draft.has_same_rows(self, other: Draft) -> Bool {
+  every name: Text {
+    @writes.has(name) == other.writes.has(name)
+      and @writes.get(name)?.row == other.writes.get(name)?.row
+  }
+}
+
 pub spec fn Draft.is_excused(self, rule_name: Str, name: Str) -> Bool {
   @writes.get(name) is some(write) and write.excused.has(rule_name)
 }
 
 // Replaces any earlier write of the same name.
 pub fn Draft.stage(edit self, name: Str, take write: Write) {
+  claim @writes.get(name) == old write
+  claim every other: Text {
+    other == name or @writes.get(other) == (old @writes).get(other)
+  }
+
   if write.row is none {
     @kept.remove(name)
     @deleted.add(name)
@@ -62,6 +77,7 @@ pub fn Draft.stage(edit self, name: Str, take write: Write) {
 
 // Notes that the writes so far were made before this rule was added.
 pub fn Draft.excuse_from(edit self, rule_name: Str) {
+  claim @has_same_rows(old self)
   claim every name, write in @writes {
     (old @writes).get(name) is some(earlier)
       and write.row == earlier.row

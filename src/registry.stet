@@ -10,6 +10,9 @@ pub type Registry { pub readonly packages: Packages, pub readonly audits: Map<Te
   // Each list has exactly the violators that its scan has passed.
   claim every _, audit in @audits { audit.is_exact(@packages) }
 
+  // Only a commit changes the rows.
+  claim every pub method except [commit] { identical(@packages, old @packages) }
+
   // A valid rule stays valid until it's dropped.
   claim every pub method except [drop_rule] {
     every rule_name, audit in old @audits {
@@ -40,17 +43,33 @@ pub fn Registry.new() -> Registry { Registry { packages: Packages.new(), audits:
 
 pub fn Registry.add_rule(edit self, rule_name: Str, rule: Rule) {
   require not @audits.has(rule_name)
+  claim @audits.get(rule_name) is some(audit)
+    and audit.rule == rule
+    and audit.progress is :unstarted
+  claim @keeps_other_rules(old self, rule_name)
 
   @audits[rule_name] = Audit { rule }
 }
 
-pub fn Registry.drop_rule(edit self, rule_name: Str) { @audits.swap_remove(rule_name) }
+pub fn Registry.drop_rule(edit self, rule_name: Str) {
+  claim not @audits.has(rule_name)
+  claim @keeps_other_rules(old self, rule_name)
+
+  @audits.swap_remove(rule_name)
+}
+
+pub spec fn Registry.keeps_other_rules(self, was: Registry, rule_name: Str) -> Bool {
+  every other: Text {
+    other == rule_name or identical(@audits.get(other), was.audits.get(other))
+  }
+}
 
 // Moves a rule's scan on to `goal`, and returns the violators that it finds on the way.
 pub fn Registry.scan(edit self, rule_name: Str, goal: Progress) -> List<Text> {
   require @audits.has(rule_name)
-  claim identical(@packages, old @packages)
   claim @audits.has(rule_name) and @audits[rule_name].progress == goal
+  claim @audits.get(rule_name)?.rule == (old @audits).get(rule_name)?.rule
+  claim @keeps_other_rules(old self, rule_name)
 
   @audits[rule_name].advance(@packages, goal)
 }
