@@ -50,6 +50,51 @@ pub type Database {
   // Only a commit changes the committed rows.
   claim every pub method except [commit] { identical(@registry.packages, old @registry.packages) }
 
+  // The history knows of every open transaction's snapshot.
+  claim every snapshot: Int {
+    @history.uses_of(snapshot) == uses_of(@transactions, snapshot)
+  }
+
+  // Nothing that anyone does changes the table that an open transaction reads.
+  claim every pub method {
+    every session, _ in @transactions {
+      every name: Text {
+        not (old @transactions).has(session)
+          or @snapshot_row(session, name) == (old self).snapshot_row(session, name)
+      }
+    }
+  }
+
+  // A transaction begins having missed nothing, and only a commit changes that.
+  claim every pub method except [commit] {
+    every session, _ in @transactions {
+      every name: Text {
+        @has_missed(session, name) == (old self).has_missed(session, name)
+      }
+    }
+  }
+
+spec fn uses_of(transactions: Map<Text, Transaction>, snapshot: Snapshot) -> Int {
+  transactions.values().count(transaction => transaction.snapshot == snapshot)
+}
+
+// The row in the table that the session's transaction reads, under its own writes.
+spec fn Database.snapshot_row(self, session: Str, name: Str) -> Row? {
+  transaction = try @transactions.get(session)
+  version = @history.seen(transaction.snapshot, name) else return @registry.packages.rows.get(name)
+  version.row
+}
+
+// Another transaction has committed a write of this row since the session's began.
+spec fn Database.has_missed(self, session: Str, name: Str) -> Bool {
+  @transactions.get(session) is some(transaction)
+    and @history.seen(transaction.snapshot, name) is not none
+}
+
+spec fn Database.visible_row(self, session: Str, name: Str) -> Row? {
+  if @staged(session, name) is some(write) { write.row } else { @snapshot_row(session, name) }
+}
+
 spec fn Database.keeps_other_sessions(self, was: Database, session: Str) -> Bool {
   every other: Text {
     other == session or identical(@transactions.get(other), was.transactions.get(other))
@@ -79,6 +124,10 @@ pub fn Database.new(take registry: Registry) -> Database {
 pub fn Database.begin(edit self, session: Str) {
   require not @transactions.has(session)
   claim @transactions.get(session) is some(transaction) and transaction.draft.writes.is_empty()
+  claim every name: Text {
+    @snapshot_row(session, name) == @registry.packages.rows.get(name)
+  }
+
   claim @keeps_other_sessions(old self, session)
 
   @transactions[session] = Transaction { snapshot: @history.open(), draft: Draft.new() }
@@ -94,6 +143,8 @@ pub fn Database.roll_back(edit self, session: Str) {
 
 // Returns the row as this session's transaction sees it.
 pub fn Database.get(self, session: Str, name: Str) -> Row? {
+  claim result == @visible_row(session, name)
+
   transaction = @transactions[session]
   if transaction.draft.writes.get(name) is some(write) { return write.row }
   if @history.version_at(transaction.snapshot, name) is some(version) { return version.row }
@@ -102,10 +153,18 @@ pub fn Database.get(self, session: Str, name: Str) -> Row? {
 
 // Returns every row that this session's transaction sees, in order of name.
 pub fn Database.list(self, session: Str) -> List<(Text, Row)> {
+  claim every entry in result { @visible_row(session, entry.0) == entry.1 }
+  claim every name: Text {
+    @visible_row(session, name) is none or any entry in result { entry.0 == name }
+  }
+
   var names = @registry.packages.rows.keys() + @history.names()
   names.append(@transactions[session].draft.writes.keys())
+  prove every name: Text { not @registry.packages.rows.has(name) or names.has(name) }
+  prove every name: Text { @visible_row(session, name) is none or names.has(name) }
   names.sort()
   names.dedup()
+  prove every name: Text { @visible_row(session, name) is none or names.has(name) }
   names.filter_map(name => (copy name, try @get(session, name)))
 }
 
@@ -115,6 +174,9 @@ pub fn Database.write(edit self, session: Str, name: Str, take row: Row?) {
   require @transactions.has(session)
   claim if fails { identical(self, old self) }
   claim @keeps_other_sessions(old self, session)
+
+  claim if (old self).has_missed(session, name) { fails Refusal.conflict(_) }
+  claim if fails Refusal.conflict(_) { (old self).has_missed(session, name) }
 
   // An accepted write gets into the draft, and leaves the draft's other writes alone.
   claim if succeeds {
@@ -164,6 +226,28 @@ pub fn Database.commit(edit self, session: Str) -> Change? {
     }
   }
 
+  // No update is lost: each row that it writes is still as it was when the transaction began.
+  claim every name: Text {
+    if succeeds and (old self).staged(session, name) is not none {
+      not (old self).has_missed(session, name)
+        and (old @registry).packages.rows.get(name) == (old self).snapshot_row(session, name)
+    }
+  }
+
+  // Every conflict is a real one.
+  claim if fails Refusal.conflict(name) {
+    (old self).staged(session, name) is not none and (old self).has_missed(session, name)
+  }
+
+  // The other transactions miss just the rows that this one writes.
+  claim every other, _ in @transactions {
+    every name: Text {
+      @has_missed(other, name)
+        == ((old self).has_missed(other, name)
+          or (succeeds and (old self).staged(session, name) is not none))
+    }
+  }
+
   // A transaction that began after a rule was added never adds a violation of it.
   claim every rule_name, audit in old @registry.audits {
     every name: Text {
@@ -176,21 +260,49 @@ pub fn Database.commit(edit self, session: Str) -> Change? {
 
   Transaction { snapshot, draft, .. } =
     @transactions.swap_remove(session) else panic("the session is in a transaction")
-  names = draft.writes.keys()
-  conflict = names.first_where(name => @history.version_at(snapshot, name) is not none)
+  conflict = first_conflict(@history, snapshot, draft)
   @history.close(snapshot)
-  if conflict is some(name) { fail Refusal.conflict(name) }
-  if names.is_empty() { return none }
-
-  replaced: List<(Text, Row?)>? = if @history.has_readers() {
-    names.map(name => (copy name, copy @registry.packages.rows.get(name)))
-  } else {
-    none
+  prove every _, other in @transactions { @history.uses_of(other.snapshot) > 0 }
+  prove every _, other in @transactions {
+    every name: Text {
+      @history.seen(other.snapshot, name) == (old @history).seen(other.snapshot, name)
+    }
   }
 
+  if conflict is some(name) { fail Refusal.conflict(name) }
+  if draft.writes.is_empty() { return none }
+
+  replaced = if @history.has_readers() { some(replaced_rows(@registry, draft)) } else { none }
+  prove replaced is not none or every other: Text { not @transactions.has(other) }
   @registry.commit(draft) catch blocked { fail Refusal.blocked(blocked) }
   if replaced is some(rows) { @history.record(rows) }
   :committed(draft.writes)
+}
+
+fn first_conflict(history: History, snapshot: Snapshot, draft: Draft) -> Text? {
+  claim if result is some(name) {
+    draft.writes.has(name) and history.seen(snapshot, name) is not none
+  } else {
+    every name, _ in draft.writes { history.seen(snapshot, name) is none }
+  }
+
+  for name, _ in draft.writes {
+    if history.version_at(snapshot, name) is not none { return name }
+  }
+
+  none
+}
+
+fn replaced_rows(registry: Registry, draft: Draft) -> List<(Text, Row?)> {
+  claim every entry in result {
+    draft.writes.has(entry.0) and entry.1 == registry.packages.rows.get(entry.0)
+  }
+
+  claim every name, _ in draft.writes {
+    any entry in result { entry.0 == name }
+  }
+
+  draft.writes.map((name, _) => (copy name, copy registry.packages.rows.get(name)))
 }
 
 // The rule is enforced on every write from now on.
