@@ -187,6 +187,19 @@ pub fn Database.write(edit self, session: Str, name: Str, take row: Row?) {
     other == name or @staged(session, other) == (old self).staged(session, other)
   }
 
+  // However old the transaction is, the write makes no row a violator that wasn't one already,
+  // either in the table or among the transaction's writes.
+  claim @transactions.get(session) is some(now) and every _, audit in @registry.audits {
+    now.draft.is_no_worse((old @transactions)[session].draft, @registry.packages, audit.rule)
+  }
+
+  // Apart from conflicts, a write is only refused if it adds a violation. So a delete never is.
+  claim succeeds or fails Refusal.conflict(_) or fails Refusal.blocked(_)
+  claim if fails Refusal.blocked(blocked) {
+    old row is some(refused)
+      and @registry.justifies((old @transactions)[session].draft, name, refused, blocked)
+  }
+
   edit transaction = @transactions[session]
   if @history.version_at(transaction.snapshot, name) is not none { fail Refusal.conflict(name) }
 
@@ -205,7 +218,13 @@ pub fn Database.write(edit self, session: Str, name: Str, take row: Row?) {
 // A row that was written before a rule was added is as old as a committed one, so it may be edited
 // in the same ways: it can keep its name, and can go on breaking a rule that it already breaks.
 fn lasting_excuses(registry: Registry, earlier: read Write?) -> List<Text> {
-  claim every rule_name in result { earlier is some(write) and write.excused.has(rule_name) }
+  claim every rule_name in result {
+    earlier is some(write)
+      and write.excused.has(rule_name)
+      and write.row is some(row)
+      and not (registry.audits.get(rule_name)?.rule is some(:each_row(row_rule))
+        and row_rule.accepts(row))
+  }
 
   some(Write { row: some(row), excused }) = earlier else return []
   excused.filter(rule_name => match registry.audits.get(rule_name)?.rule {
@@ -232,6 +251,12 @@ pub fn Database.commit(edit self, session: Str) -> Change? {
       not (old self).has_missed(session, name)
         and (old @registry).packages.rows.get(name) == (old self).snapshot_row(session, name)
     }
+  }
+
+  claim succeeds or fails Refusal.conflict(_) or fails Refusal.blocked(_)
+  claim if fails Refusal.blocked(blocked) {
+    (old @transactions).get(session) is some(transaction)
+      and (old @registry).is_new_violation(transaction.draft, blocked)
   }
 
   // Every conflict is a real one.

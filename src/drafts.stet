@@ -30,6 +30,14 @@ pub fn Draft.new() -> Draft {
   Draft { writes: Map(), kept: NameIndex.new(), deleted: Set() }
 }
 
+pub spec fn Draft.keeps(self, name: Str) -> Bool {
+  @writes.get(name) is some(write) and write.row is not none
+}
+
+pub spec fn Draft.deletes(self, name: Str) -> Bool {
+  @writes.get(name) is some(write) and write.row is none
+}
+
 // The row that the table would have if this draft were committed.
 pub spec fn Draft.outcome(self, packages: Packages, name: Str) -> Row? {
   if @writes.get(name) is some(write) { write.row } else { packages.rows.get(name) }
@@ -41,6 +49,15 @@ pub spec fn Draft.would_break(self, packages: Packages, rule: Rule, name: Str) -
     :each_row(row_rule) => not row_rule.accepts(row)
     :distinct_names => any other: Text {
       @outcome(packages, other) is not none and are_twins(name, other)
+    }
+  }
+}
+
+// Each row that would break the rule already breaks it, in the table or with the earlier draft.
+pub spec fn Draft.is_no_worse(self, earlier: Draft, packages: Packages, rule: Rule) -> Bool {
+  every name: Text {
+    if @would_break(packages, rule, name) {
+      packages.breaks(rule, name) or earlier.would_break(packages, rule, name)
     }
   }
 }
@@ -119,7 +136,14 @@ pub fn Draft.breach(self, packages: Packages, rule: Rule, name: Str, row: Row) -
   }
 }
 
-// If this draft deletes `name`, returns a twin that it adds to the table in its place.
+// This draft deletes `name`, and adds `twin` to the table in its place.
+pub spec fn Draft.replaces(self, packages: Packages, name: Str, twin: Str) -> Bool {
+  @deletes(name) and are_twins(name, twin) and @keeps(twin) and not packages.rows.has(twin)
+}
+
 pub fn Draft.replacement_of(self, packages: Packages, name: Str) -> Text? {
+  claim if result is some(twin) { @replaces(packages, name, twin) }
+  claim every twin: Text { result is not none or not @replaces(packages, name, twin) }
+
   if @deleted.has(name) { @kept.twin_outside(name, packages.names) } else { none }
 }

@@ -86,6 +86,10 @@ pub fn Registry.blocker(self, draft: Draft, name: Str, write: Write) -> Blocked?
     @is_new_violation(draft, blocked)
   }
 
+  claim if result is some(blocked) {
+    write.row is some(row) and @justifies(draft, name, row, blocked)
+  }
+
   row = try write.row
   for rule_name, audit in @audits {
     if is_exempt(write, rule_name, audit) { continue }
@@ -101,6 +105,14 @@ pub fn Registry.blocker(self, draft: Draft, name: Str, write: Write) -> Blocked?
 // The commit can't be left to find that. It sees only an edit of a name that the table has, and the
 // twin's write may be older than the rule.
 pub fn Registry.revival_blocker(self, draft: Draft, name: Str) -> Blocked? {
+  claim if result is none { @permits_revival(draft, name) }
+  claim if result is some(blocked) {
+    blocked.name == name
+      and @audits.get(blocked.rule_name)?.rule == :distinct_names
+      and blocked.breach is :twin(twin)
+      and draft.replaces(@packages, name, twin)
+  }
+
   twin = try draft.replacement_of(@packages, name)
   for rule_name, audit in @audits {
     if audit.rule is :distinct_names { return Blocked { name, rule_name, breach: :twin(twin) } }
@@ -109,13 +121,30 @@ pub fn Registry.revival_blocker(self, draft: Draft, name: Str) -> Blocked? {
   none
 }
 
-spec fn Registry.is_new_violation(self, draft: Draft, blocked: Blocked) -> Bool {
+pub spec fn Registry.permits_revival(self, draft: Draft, name: Str) -> Bool {
+  every _, audit in @audits {
+    every twin: Text {
+      not (audit.rule is :distinct_names and draft.replaces(@packages, name, twin))
+    }
+  }
+}
+
+// Writing this row would add a violation of the rule that the refusal names.
+pub spec fn Registry.justifies(self, draft: Draft, name: Str, row: Row, blocked: Blocked) -> Bool {
+  audit = @audits.get(blocked.rule_name) else return false
+  not draft.adds_nothing(@packages, audit.rule, name, row)
+    or (audit.rule is :distinct_names
+      and blocked.breach is :twin(twin)
+      and draft.replaces(@packages, name, twin))
+}
+
+pub spec fn Registry.is_new_violation(self, draft: Draft, blocked: Blocked) -> Bool {
   @audits.get(blocked.rule_name) is some(audit)
     and draft.would_break(@packages, audit.rule, blocked.name)
     and not @packages.breaks(audit.rule, blocked.name)
 }
 
-spec fn Registry.permits(self, draft: Draft, name: Str, write: Write) -> Bool {
+pub spec fn Registry.permits(self, draft: Draft, name: Str, write: Write) -> Bool {
   every rule_name, audit in @audits {
     if write.row is some(row) and not is_exempt(write, rule_name, audit) {
       draft.adds_nothing(@packages, audit.rule, name, row)
