@@ -9,6 +9,8 @@ import ./history { History, Snapshot }
 import ./policy { Rule }
 import ./registry { Blocked, Registry }
 import ./rows { Row }
+import ./transactions { Transaction }
+import ./packages { Packages }
 
 pub type Refusal =
   | blocked(Blocked)
@@ -16,12 +18,6 @@ pub type Refusal =
   | no_such_row(name: Text)
   | rule_exists(Text)
   | no_such_rule(Text)
-
-pub data Transaction {
-  snapshot: Snapshot,
-  draft: Draft,
-  newer_rules: Set<Text> = Set(),  // The rules that were added since it began.
-}
 
 pub type Database {
   pub readonly registry: Registry,
@@ -37,6 +33,30 @@ pub type Database {
 
   // Only a transaction that's older than a rule has writes that are excused from it.
   claim every _, transaction in @transactions { transaction.has_fair_excuses() }
+
+  // And those excuses cover nothing that it has done since the rule was added.
+  claim every _, transaction in @transactions {
+    every rule_name, audit in @registry.audits {
+      if transaction.newer_rules.has(rule_name) {
+        transaction.excuses_only_old_writes(rule_name, audit.rule)
+      }
+    }
+  }
+  claim every _, transaction in @transactions {
+    every rule_name, audit in @registry.audits {
+      if transaction.newer_rules.has(rule_name) and audit.rule is :distinct_names {
+        transaction.revives_no_replaced_name(rule_name, @registry.packages, @history)
+      }
+    }
+  }
+
+  // What it had written when a rule was added is never revised.
+  claim every pub method except [add_rule] {
+    every session, now in @transactions {
+      not (old @transactions).has(session)
+        or identical(now.drafts_before, (old @transactions)[session].drafts_before)
+    }
+  }
 
   // A transaction begins with no newer rules, and only adding a rule changes them.
   claim every pub method except [add_rule] {
@@ -109,12 +129,6 @@ spec fn Database.is_older(self, session: Str, rule_name: Str) -> Bool {
   @transactions.get(session) is some(transaction) and transaction.newer_rules.has(rule_name)
 }
 
-spec fn Transaction.has_fair_excuses(self) -> Bool {
-  every _, write in @draft.writes {
-    every rule_name in write.excused { @newer_rules.has(rule_name) }
-  }
-}
-
 pub fn Database.new(take registry: Registry) -> Database {
   claim identical(result.registry, old registry) and result.transactions.is_empty()
 
@@ -137,8 +151,29 @@ pub fn Database.roll_back(edit self, session: Str) {
   claim not @transactions.has(session)
   claim @keeps_other_sessions(old self, session)
 
+  _ = @end(session)
+}
+
+fn Database.end(edit self, session: Str) -> Transaction {
+  claim identical(some(result), (old @transactions).get(session))
+  claim not @transactions.has(session) and @keeps_other_sessions(old self, session)
+  claim identical(@registry, old @registry)
+  claim every _, other in @transactions {
+    every name: Text {
+      @history.seen(other.snapshot, name) == (old @history).seen(other.snapshot, name)
+    }
+  }
+
   transaction = @transactions.swap_remove(session) else panic("the session is in a transaction")
   @history.close(transaction.snapshot)
+  prove every _, other in @transactions { @history.uses_of(other.snapshot) > 0 }
+  prove every _, other in @transactions {
+    every name: Text {
+      @history.seen(other.snapshot, name) == (old @history).seen(other.snapshot, name)
+    }
+  }
+
+  transaction
 }
 
 // Returns the row as this session's transaction sees it.
@@ -273,46 +308,89 @@ pub fn Database.commit(edit self, session: Str) -> Change? {
     }
   }
 
-  // A transaction that began after a rule was added never adds a violation of it.
-  claim every rule_name, audit in old @registry.audits {
-    every name: Text {
-      if @registry.packages.breaks(audit.rule, name)
-          and not (old @registry).packages.breaks(audit.rule, name) {
-        (old self).is_older(session, rule_name)
-      }
-    }
-  }
+  claim (old self).accounts_for_new_violators(session, @registry.packages)
 
-  Transaction { snapshot, draft, .. } =
-    @transactions.swap_remove(session) else panic("the session is in a transaction")
-  conflict = first_conflict(@history, snapshot, draft)
-  @history.close(snapshot)
-  prove every _, other in @transactions { @history.uses_of(other.snapshot) > 0 }
-  prove every _, other in @transactions {
-    every name: Text {
-      @history.seen(other.snapshot, name) == (old @history).seen(other.snapshot, name)
-    }
-  }
-
+  conflict = first_conflict(@history, @transactions[session])
+  Transaction { draft, .. } = @end(session)
   if conflict is some(name) { fail Refusal.conflict(name) }
   if draft.writes.is_empty() { return none }
 
   replaced = if @history.has_readers() { some(replaced_rows(@registry, draft)) } else { none }
   prove replaced is not none or every other: Text { not @transactions.has(other) }
   @registry.commit(draft) catch blocked { fail Refusal.blocked(blocked) }
+  proof commit_adds_only_old_violators(old self, session, @registry.packages)
   if replaced is some(rows) { @history.record(rows) }
+  prove every _, other in @transactions {
+    every name: Text {
+      if draft.writes.has(name) and (old @history).seen(other.snapshot, name) is none {
+        @history.seen(other.snapshot, name) is some(version)
+          and version.row == (old @registry).packages.rows.get(name)
+      } else {
+        @history.seen(other.snapshot, name) == (old @history).seen(other.snapshot, name)
+      }
+    }
+  }
+
+  prove every name: Text {
+    draft.writes.has(name)
+      or @registry.packages.rows.has(name) == (old @registry).packages.rows.has(name)
+  }
+
   :committed(draft.writes)
 }
 
-fn first_conflict(history: History, snapshot: Snapshot, draft: Draft) -> Text? {
-  claim if result is some(name) {
-    draft.writes.has(name) and history.seen(snapshot, name) is not none
-  } else {
-    every name, _ in draft.writes { history.seen(snapshot, name) is none }
+// A row only becomes a violator if the session's transaction is older than the rule, and the writes
+// that it had made when the rule was added would have been enough to make that row one.
+spec fn Database.accounts_for_new_violators(self, session: Str, after: Packages) -> Bool {
+  every rule_name, audit in @registry.audits {
+    every name: Text {
+      if after.breaks(audit.rule, name) and not @registry.packages.breaks(audit.rule, name) {
+        @transactions.get(session) is some(transaction)
+          and transaction.broke_it_earlier(@registry.packages, rule_name, audit.rule, name)
+      }
+    }
+  }
+}
+
+proof fn commit_adds_only_old_violators(before: Database, session: Str, after: Packages) {
+  require before.transactions.has(session)
+
+  spec transaction = before.transactions[session]
+  spec registry = before.registry
+
+  require every name, write in transaction.draft.writes {
+    registry.permits(transaction.draft, name, write) and not before.has_missed(session, name)
   }
 
-  for name, _ in draft.writes {
-    if history.version_at(snapshot, name) is not none { return name }
+  require every name: Text {
+    after.rows.get(name) == transaction.draft.outcome(registry.packages, name)
+  }
+
+  claim before.accounts_for_new_violators(session, after)
+
+  prove every rule_name, audit in registry.audits {
+    every name: Text {
+      if after.breaks(audit.rule, name) and not registry.packages.breaks(audit.rule, name) {
+        transaction.broke_it_earlier(registry.packages, rule_name, audit.rule, name)
+      }
+    }
+  } by {
+    prove transaction.draft.would_break(registry.packages, audit.rule, name)
+    transactions.new_violators_come_from_old_writes(
+      transaction, registry, before.history, rule_name, audit.rule, name,
+    )
+  }
+}
+
+fn first_conflict(history: History, transaction: Transaction) -> Text? {
+  claim if result is some(name) {
+    transaction.draft.writes.has(name) and history.seen(transaction.snapshot, name) is not none
+  } else {
+    every name, _ in transaction.draft.writes { history.seen(transaction.snapshot, name) is none }
+  }
+
+  for name, _ in transaction.draft.writes {
+    if history.version_at(transaction.snapshot, name) is not none { return name }
   }
 
   none
@@ -334,6 +412,13 @@ fn replaced_rows(registry: Registry, draft: Draft) -> List<(Text, Row?)> {
 pub fn Database.add_rule(edit self, rule_name: Str, rule: Rule) -> Change {
   claim if fails { identical(self, old self) }
 
+  claim every session, was in old @transactions {
+    if succeeds {
+      @transactions.get(session) is some(now)
+        and identical(now.drafts_before, was.drafts_before.with_entry(rule_name, was.draft))
+    }
+  }
+
   // The same transactions are open, with the same writes.
   claim every session: Text {
     @transactions.has(session) == (old @transactions).has(session)
@@ -353,19 +438,22 @@ pub fn Database.add_rule(edit self, rule_name: Str, rule: Rule) -> Change {
   if @registry.audits.has(rule_name) { fail Refusal.rule_exists(rule_name) }
   @registry.add_rule(rule_name, rule)
   for _, edit transaction in @transactions { transaction.predate(rule_name) }
-
-  :rule_added(rule_name, rule)
-}
-
-fn Transaction.predate(edit self, rule_name: Str) {
-  claim @snapshot == old @snapshot and @draft.has_same_rows(old @draft)
-  claim if (old self).has_fair_excuses() { @has_fair_excuses() }
-  claim every other: Text {
-    @newer_rules.has(other) == (other == rule_name or (old @newer_rules).has(other))
+  prove every session, now in @transactions {
+    every other, audit in @registry.audits {
+      if now.newer_rules.has(other) and audit.rule is :distinct_names {
+        now.revives_no_replaced_name(other, @registry.packages, @history)
+      }
+    }
+  } by {
+    spec was = (old @transactions)[session]
+    if other != rule_name {
+      prove was.newer_rules.has(other) and was.snapshot == now.snapshot
+      prove (old @registry).audits.get(other)?.rule == audit.rule
+      prove was.revives_no_replaced_name(other, @registry.packages, @history)
+    }
   }
 
-  @newer_rules.add(rule_name)
-  @draft.excuse_from(rule_name)
+  :rule_added(rule_name, rule)
 }
 
 // Transactions may go on naming the rule. That's harmless, since another rule of the same name

@@ -158,6 +158,10 @@ pub fn Registry.commit(edit self, draft: Draft) {
   claim if fails { identical(self, old self) }
   claim if fails Blocked(blocked) { (old self).is_new_violation(draft, blocked) }
   claim if succeeds {
+    every name, write in draft.writes { (old self).permits(draft, name, write) }
+  }
+
+  claim if succeeds {
     every name: Text {
       @packages.rows.get(name) == draft.outcome(old @packages, name)
     }
