@@ -98,16 +98,27 @@ fn Audit.recheck(edit self, packages: Packages, name: Str) {
   }
 }
 
+// `found` has the violators from the scan's place up to `goal`, in order.
+pub spec fn Audit.finds(self, packages: Packages, goal: Progress, found: [Text]) -> Bool {
+  found.strictly_sorted((a, b) => a < b) and every name: Text {
+    found.has(name)
+      == (goal.covers(name) and not @progress.covers(name) and packages.breaks(@rule, name))
+  }
+}
+
 // Checks the rows from the scan's place up to `goal`, and returns the violators among them.
 pub fn Audit.advance(edit self, packages: Packages, take goal: Progress) -> List<Text> {
   require @progress.is_before(goal)
   proved require @is_exact(packages)
   claim @rule == old @rule and @progress == old goal
   claim @is_exact(packages)
+  claim (old self).finds(packages, old goal, result)
 
   var found = List<Text>()
   loop {
     invariant @is_exact(packages) and @rule == old @rule
+    invariant @progress == old @progress or (old @progress).is_before(@progress)
+    invariant (old self).finds(packages, @progress, found)
     invariant every name: Text {
       if @progress.covers(name) { goal.covers(name) }
     }

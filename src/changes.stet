@@ -3,7 +3,7 @@ import bytes { Bytes }
 import ./audits { Progress }
 import ./drafts { Draft, Write }
 import ./policy { Rule }
-import ./registry { Registry }
+import ./registry { Registry, has_same_scans }
 
 const rows_per_checkpoint_record = 1000
 
@@ -14,6 +14,42 @@ pub type Change =
   | scanned(rule_name: Text, goal: Progress, found: List<Text>)
 
 pub Change is Bytes { is_saved = true }
+
+// This change can be made to `was`, and is all that sets `now` apart from it. The lists aren't
+// mentioned, since they follow from the rows and the scans' places.
+pub spec fn Change.leads(self, was: Registry, now: Registry) -> Bool {
+  match self {
+    :committed(writes) => any draft: Draft { draft.writes == writes and is_commit(draft, was, now) }
+    :rule_added(rule_name, rule) => changes_only_rule(rule_name, was, now)
+      and not was.audits.has(rule_name)
+      and now.audits.get(rule_name)?.rule == rule
+      and now.audits.get(rule_name)?.progress == :unstarted
+    :rule_dropped(rule_name) => changes_only_rule(rule_name, was, now)
+      and was.audits.has(rule_name)
+      and not now.audits.has(rule_name)
+    :scanned(rule_name, goal, found) => changes_only_rule(rule_name, was, now)
+      and was.audits.get(rule_name) is some(audit)
+      and audit.progress.is_before(goal)
+      and audit.finds(was.packages, goal, found)
+      and now.audits.get(rule_name)?.rule == audit.rule
+      and now.audits.get(rule_name)?.progress == goal
+  }
+}
+
+pub spec fn is_commit(draft: Draft, was: Registry, now: Registry) -> Bool {
+  was.permits_all(draft) and has_same_scans(now.audits, was.audits) and every name: Text {
+    now.packages.rows.get(name) == draft.outcome(was.packages, name)
+  }
+}
+
+spec fn changes_only_rule(rule_name: Str, was: Registry, now: Registry) -> Bool {
+  identical(now.packages, was.packages) and now.keeps_other_rules(was, rule_name)
+}
+
+// There's nothing to save but this change, or nothing at all if there's none.
+pub spec fn is_whole_change(change: Change?, was: Registry, now: Registry) -> Bool {
+  if change is some(made) { made.leads(was, now) } else { identical(now, was) }
+}
 
 // Applies one record, and returns false if it can't have followed the ones before it. It goes
 // through the same methods as the change did at first, so a saved list is never taken on trust.

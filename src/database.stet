@@ -3,7 +3,7 @@
 // Each session has at most one open transaction, which goes by the session's name. A method that
 // changes what's durable returns that Change, for the caller to save before it tells anyone.
 import ./audits { BatchSize }
-import ./changes { Change }
+import ./changes { Change, is_whole_change }
 import ./drafts { Draft, Write }
 import ./history { History, Snapshot }
 import ./policy { Rule }
@@ -69,6 +69,11 @@ pub type Database {
 
   // Only a commit changes the committed rows.
   claim every pub method except [commit] { identical(@registry.packages, old @registry.packages) }
+
+  // The registry only changes in a method that returns the change.
+  claim every pub method except [commit, add_rule, drop_rule, scan] {
+    identical(@registry, old @registry)
+  }
 
   // The history knows of every open transaction's snapshot.
   claim every snapshot: Int {
@@ -274,6 +279,7 @@ pub fn Database.commit(edit self, session: Str) -> Change? {
   claim not @transactions.has(session)
   claim @keeps_other_sessions(old self, session)
   claim if fails { identical(@registry, old @registry) }
+  claim if succeeds { is_whole_change(result, old @registry, @registry) }
   claim if succeeds and (old @transactions).get(session) is some(transaction) {
     every name: Text {
       @registry.packages.rows.get(name) == transaction.draft.outcome(old @registry.packages, name)
@@ -318,6 +324,7 @@ pub fn Database.commit(edit self, session: Str) -> Change? {
   replaced = if @history.has_readers() { some(replaced_rows(@registry, draft)) } else { none }
   prove replaced is not none or every other: Text { not @transactions.has(other) }
   @registry.commit(draft) catch blocked { fail Refusal.blocked(blocked) }
+  prove changes.is_commit(draft, old @registry, @registry)
   proof commit_adds_only_old_violators(old self, session, @registry.packages)
   if replaced is some(rows) { @history.record(rows) }
   prove every _, other in @transactions {
@@ -410,6 +417,9 @@ fn replaced_rows(registry: Registry, draft: Draft) -> List<(Text, Row?)> {
 
 // The rule is enforced on every write from now on.
 pub fn Database.add_rule(edit self, rule_name: Str, rule: Rule) -> Change {
+  claim fails == (old @registry).audits.has(rule_name)
+  claim if succeeds { result == :rule_added(rule_name, rule) }
+  claim if succeeds { result.leads(old @registry, @registry) }
   claim if fails { identical(self, old self) }
 
   claim every session, was in old @transactions {
@@ -459,6 +469,10 @@ pub fn Database.add_rule(edit self, rule_name: Str, rule: Rule) -> Change {
 // Transactions may go on naming the rule. That's harmless, since another rule of the same name
 // would be newer than all of them too.
 pub fn Database.drop_rule(edit self, rule_name: Str) -> Change {
+  claim succeeds == (old @registry).audits.has(rule_name)
+  claim if succeeds { result == :rule_dropped(rule_name) }
+  claim if succeeds { result.leads(old @registry, @registry) }
+  claim if fails { identical(@registry, old @registry) }
   claim identical(@transactions, old @transactions)
 
   if not @registry.audits.has(rule_name) { fail Refusal.no_such_rule(rule_name) }
@@ -477,6 +491,9 @@ pub fn Database.older_sessions(self, rule_name: Str) -> List<Text> {
 
 // Checks the next batch of rows. Returns none if the scan has to wait, or is already complete.
 pub fn Database.scan(edit self, rule_name: Str, size: BatchSize) -> Change? {
+  claim succeeds == (old @registry).audits.has(rule_name)
+  claim if succeeds { is_whole_change(result, old @registry, @registry) }
+  claim if fails { identical(@registry, old @registry) }
   claim identical(@transactions, old @transactions)
 
   // Nothing but an older transaction holds a scan up.

@@ -69,6 +69,9 @@ pub fn Registry.scan(edit self, rule_name: Str, goal: Progress) -> List<Text> {
   require @audits.has(rule_name)
   claim @audits.has(rule_name) and @audits[rule_name].progress == goal
   claim @audits.get(rule_name)?.rule == (old @audits).get(rule_name)?.rule
+  claim (old @audits).get(rule_name) is some(audit)
+    and audit.progress.is_before(goal)
+    and audit.finds(@packages, goal, result)
   claim @keeps_other_rules(old self, rule_name)
 
   @audits[rule_name].advance(@packages, goal)
@@ -81,7 +84,7 @@ fn is_exempt(write: Write, rule_name: Str, audit: Audit) -> Bool {
 
 // Returns a rule that this write would add a violation of, if it were committed with the draft.
 pub fn Registry.blocker(self, draft: Draft, name: Str, write: Write) -> Blocked? {
-  claim if result is none { @permits(draft, name, write) }
+  claim (result is none) == @permits(draft, name, write)
   claim if result is some(blocked) and draft.writes.get(name) == write {
     @is_new_violation(draft, blocked)
   }
@@ -152,15 +155,16 @@ pub spec fn Registry.permits(self, draft: Draft, name: Str, write: Write) -> Boo
   }
 }
 
+pub spec fn Registry.permits_all(self, draft: Draft) -> Bool {
+  every name, write in draft.writes { @permits(draft, name, write) }
+}
+
 // Makes all of a draft's writes, or fails with `Blocked` and makes none. They're judged against the
 // table as it is now, since other commits may have come between the writes and this.
 pub fn Registry.commit(edit self, draft: Draft) {
   claim if fails { identical(self, old self) }
   claim if fails Blocked(blocked) { (old self).is_new_violation(draft, blocked) }
-  claim if succeeds {
-    every name, write in draft.writes { (old self).permits(draft, name, write) }
-  }
-
+  claim succeeds == (old self).permits_all(draft)
   claim if succeeds {
     every name: Text {
       @packages.rows.get(name) == draft.outcome(old @packages, name)
@@ -278,7 +282,7 @@ fn Registry.write(edit self, name: Str, row: Row?) {
 }
 
 // The same rules are there, and each one's scan is in the same place.
-spec fn has_same_scans(now: Map<Text, Audit>, was: Map<Text, Audit>) -> Bool {
+pub spec fn has_same_scans(now: Map<Text, Audit>, was: Map<Text, Audit>) -> Bool {
   every rule_name: Text {
     now.get(rule_name)?.rule == was.get(rule_name)?.rule
       and now.get(rule_name)?.progress == was.get(rule_name)?.progress

@@ -1,6 +1,6 @@
 // Runs a script's commands for its sessions, and says what to save and what to print for each.
 import ./audits { BatchSize }
-import ./changes { Change }
+import ./changes { Change, is_whole_change }
 import ./database { Database, Refusal }
 import ./registry { Registry }
 import ./reports
@@ -25,41 +25,53 @@ pub fn Sessions.new(take registry: Registry) -> Sessions {
 // Passes each reply to `deliver`. Only `finish` has more than one, a batch at a time.
 pub fn Sessions.run<E>(edit self, line: Line, deliver: fn(Reply) fails E) {
   loop {
-    unproven = @unproven_rules()
-    var reply = @answer(line.session, line.command) catch e { refusal(reports.refusal_reason(e)) }
-    label(line.session, edit reply.lines)
-
-    // A scan's own reply says if the rule has become valid, but a commit's doesn't.
-    if reply.change is some(:committed(_)) {
-      for rule_name in unproven {
-        if @database.registry.audits[rule_name].is_valid() {
-          reply.lines.push(reports.standing_line(@database, rule_name))
-        }
-      }
-    }
-
+    reply = @step(line)
     deliver(reply)
     has_more = reply.change is some(:scanned(_, :through(_), _))
     if not (has_more and line.command is :policy(:finish(_, _))) { return }
   }
 }
 
+fn Sessions.step(edit self, line: Line) -> Reply {
+  claim is_whole_change(result.change, old @database.registry, @database.registry)
+
+  unproven = @unproven_rules()
+  var reply = @answer(line.session, line.command) catch e { refusal(reports.refusal_reason(e)) }
+  label(line.session, edit reply.lines)
+
+  // A scan's own reply says if the rule has become valid, but a commit's doesn't.
+  if reply.change is some(:committed(_)) {
+    for rule_name in unproven {
+      if @database.registry.audits[rule_name].is_valid() {
+        reply.lines.push(reports.standing_line(@database, rule_name))
+      }
+    }
+  }
+
+  reply
+}
+
 // Takes every scan that's free to go one batch further. Only a scan's end is announced.
 pub fn Sessions.advance_scans<E>(edit self, size: BatchSize, deliver: fn(Reply) fails E) {
-  for rule_name in @unproven_rules() {
-    next = @database.scan(rule_name, size) catch _ { panic("the rule was just listed") }
-    change = next else continue
-    var reply = Reply { change, lines: [] }
-    if change is :scanned(_, :complete, _) {
-      reply.lines.push(reports.standing_line(@database, rule_name))
-    }
+  for rule_name in @unproven_rules() { deliver(@advance_scan(rule_name, size)) }
+}
 
-    deliver(reply)
+fn Sessions.advance_scan(edit self, rule_name: Str, size: BatchSize) -> Reply {
+  claim is_whole_change(result.change, old @database.registry, @database.registry)
+
+  change = @database.scan(rule_name, size) catch _ { panic("the rule was just listed") }
+  var reply = Reply { change, lines: [] }
+  if reply.change is some(:scanned(_, :complete, _)) {
+    reply.lines.push(reports.standing_line(@database, rule_name))
   }
+
+  reply
 }
 
 // Rolls back the transactions that the script left open, and returns a line about each.
 pub fn Sessions.close(edit self) -> Reply {
+  claim result.change is none and identical(@database.registry, old @database.registry)
+
   var reply = Reply { lines: [] }
   for session in @database.transactions.keys().sorted() {
     @database.roll_back(session)
@@ -86,6 +98,12 @@ fn Sessions.unproven_rules(self) -> List<Text> {
 }
 
 fn Sessions.answer(edit self, session: Str, command: Command) -> Reply {
+  claim if succeeds {
+    is_whole_change(result.change, old @database.registry, @database.registry)
+  }
+
+  claim if fails { identical(@database.registry, old @database.registry) }
+
   is_open = @database.transactions.has(session)
   is_aborted = @aborted.has(session)
   match command {
@@ -124,6 +142,8 @@ fn Sessions.answer(edit self, session: Str, command: Command) -> Reply {
 }
 
 fn run_statement(edit database: Database, session: Str, statement: Statement) -> List<Text> {
+  claim identical(database.registry, old database.registry)
+
   match statement {
     :put(name, row) => {
       database.write(session, name, row)
@@ -148,6 +168,12 @@ fn run_statement(edit database: Database, session: Str, statement: Statement) ->
 }
 
 fn Sessions.run_policy_command(edit self, command: PolicyCommand) -> Reply {
+  claim if succeeds {
+    is_whole_change(result.change, old @database.registry, @database.registry)
+  }
+
+  claim if fails { identical(@database.registry, old @database.registry) }
+
   match command {
     :add_rule(rule_name, rule) => {
       change = @database.add_rule(rule_name, rule)
