@@ -3,7 +3,7 @@ import bytes { Bytes }
 import ./audits { Progress }
 import ./drafts { Draft, Write }
 import ./policy { Rule }
-import ./registry { Registry, has_same_scans }
+import ./registry { Registry, has_same_scans, matching_violators }
 
 const rows_per_checkpoint_record = 1000
 
@@ -54,12 +54,43 @@ pub spec fn is_whole_change(change: Change?, was: Registry, now: Registry) -> Bo
 // Applies one record, and returns false if it can't have followed the ones before it. It goes
 // through the same methods as the change did at first, so a saved list is never taken on trust.
 pub fn replay(edit registry: Registry, record: [u8]) -> Bool {
+  // A change that's been saved does the same to a copy of the registry as it did to the original.
+  claim every saved: Change {
+    every was: Registry {
+      every now: Registry {
+        if bytes.spells(record, saved) and saved.leads(was, now) and (old registry).matches(was) {
+          result and registry.matches(now)
+        }
+      }
+    }
+  }
+
   change = bytes.try_decode<Change>(record) else return false
+  spec before = registry
+  spec decoded = change
+  is_applied = apply(edit registry, change)
+  prove every was: Registry {
+    every now: Registry {
+      if decoded.leads(was, now) and before.matches(was) { is_applied and registry.matches(now) }
+    }
+  } by {
+    fits_a_copy(decoded, was, now, before)
+    leads_to_a_copy(decoded, was, now, before, registry)
+  }
+
+  is_applied
+}
+
+fn apply(edit registry: Registry, take change: Change) -> Bool {
+  claim if (old change).fits(old registry) { result }
+  claim if result { (old change).leads(old registry, registry) }
+
   match take change {
     :committed(writes) => {
-      var draft = Draft.new()
-      for (name, write) in writes.into_list() { draft.stage(name, write) }
+      draft = Draft.of(writes)
+      prove old change is :committed(saved) and draft.writes == saved
       registry.commit(draft) catch _ { return false }
+      prove is_commit(draft, old registry, registry)
     }
     :rule_added(rule_name, rule) => {
       if registry.audits.has(rule_name) { return false }
@@ -71,11 +102,77 @@ pub fn replay(edit registry: Registry, record: [u8]) -> Bool {
     }
     :scanned(rule_name, goal, found) => {
       audit = registry.audits.get(rule_name) else return false
-      return audit.progress.is_before(goal) and registry.scan(rule_name, goal) == found
+      if not audit.progress.is_before(goal) { return false }
+      violators = registry.scan(rule_name, goal)
+      prove if (old change).fits(old registry) { violators == found } by {
+        prove every name: Text { violators.has(name) == found.has(name) }
+        same_members_sorted(violators, found, (a, b) => a < b)
+      }
+
+      return violators == found
     }
   }
 
   true
+}
+
+spec fn Change.fits(self, registry: Registry) -> Bool {
+  match self {
+    :committed(writes) => every draft: Draft {
+      draft.writes != writes or registry.permits_all(draft)
+    }
+    :rule_added(rule_name, _) => not registry.audits.has(rule_name)
+    :rule_dropped(rule_name) => registry.audits.has(rule_name)
+    :scanned(rule_name, goal, found) => registry.audits.get(rule_name) is some(audit)
+      and audit.progress.is_before(goal)
+      and audit.finds(registry.packages, goal, found)
+  }
+}
+
+proof fn fits_a_copy(change: Change, was: Registry, now: Registry, before: Registry) {
+  require change.leads(was, now), before.matches(was)
+  claim change.fits(before)
+
+  if change is :committed(writes) {
+    prove every draft: Draft {
+      every original: Draft {
+        if draft.writes == writes and original.writes == writes and was.permits_all(original) {
+          before.permits_all(draft)
+        }
+      }
+    } by {
+      permits_a_copy(was, original, before, draft)
+    }
+  }
+
+  if change is :scanned(rule_name, _, _) {
+    matching_violators(before, was, was.audits[rule_name].rule)
+  }
+}
+
+proof fn permits_a_copy(was: Registry, original: Draft, before: Registry, draft: Draft) {
+  require before.matches(was), was.permits_all(original)
+  require every name: Text { draft.writes.get(name) == original.writes.get(name) }
+  claim before.permits_all(draft)
+
+  prove every name: Text {
+    draft.outcome(before.packages, name) == original.outcome(was.packages, name)
+  }
+
+  prove every name, write in draft.writes { before.permits(draft, name, write) } by {
+    prove was.permits(original, name, write)
+  }
+}
+
+proof fn leads_to_a_copy(
+  change: Change,
+  was: Registry,
+  now: Registry,
+  before: Registry,
+  after: Registry,
+) {
+  require change.leads(was, now), change.leads(before, after), before.matches(was)
+  claim after.matches(now)
 }
 
 // Gives `put` a short history that ends in this registry. The rows come first, since the rules

@@ -30,6 +30,14 @@ pub fn Draft.new() -> Draft {
   Draft { writes: Map(), kept: NameIndex.new(), deleted: Set() }
 }
 
+pub fn Draft.of(take writes: Map<Text, Write>) -> Draft {
+  claim every name: Text { result.writes.get(name) == (old writes).get(name) }
+
+  var draft = Draft.new()
+  for (name, write) in writes.into_list() { draft.stage(name, write) }
+  draft
+}
+
 pub spec fn Draft.keeps(self, name: Str) -> Bool {
   @writes.get(name) is some(write) and write.row is not none
 }

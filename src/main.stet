@@ -31,7 +31,11 @@ fn storage_failure(doing: Str, cause: error.Error) -> Failure {
 
 fn deliver(edit store: Store, reply: Reply) {
   // No change is acknowledged before it's on disk.
-  claim before io.write_stdout { reply.change is none or Store.save returned _ }
+  claim before io.write_stdout {
+    if reply.change is some(change) { Store.save(_, change) returned _ }
+  }
+
+  claim if succeeds and reply.change is some(change) { Store.save(_, change) returned _ }
 
   if reply.change is some(change) {
     store.save(change) catch e {

@@ -39,6 +39,28 @@ pub proof fn rules_that_hold_are_valid(registry: Registry, rule_name: Text) {
   }
 }
 
+// Both have the same rows and the same rules, and each scan is in the same place.
+pub spec fn Registry.matches(self, other: Registry) -> Bool {
+  has_same_scans(@audits, other.audits)
+    and every name: Text { @packages.rows.get(name) == other.packages.rows.get(name) }
+}
+
+// Registries that match have the same lists too.
+pub proof fn matching_lists(a: Registry, b: Registry, rule_name: Text, name: Text) {
+  require a.matches(b), a.audits.has(rule_name)
+  claim b.audits.get(rule_name) is some(audit)
+    and audit.violators.has(name) == a.audits[rule_name].violators.has(name)
+
+  matching_violators(a, b, a.audits[rule_name].rule)
+}
+
+pub proof fn matching_violators(a: Registry, b: Registry, rule: Rule) {
+  require a.matches(b)
+  claim every name: Text {
+    a.packages.breaks(rule, name) == b.packages.breaks(rule, name)
+  }
+}
+
 pub fn Registry.new() -> Registry { Registry { packages: Packages.new(), audits: Map() } }
 
 pub fn Registry.add_rule(edit self, rule_name: Str, rule: Rule) {

@@ -20,7 +20,11 @@ pub fn open(folder: Path, checkpoint_bytes: Size) -> (Store, Registry) {
 
 // Returns once the change is on disk.
 pub fn Store.save(edit self, change: Change) {
-  claim if succeeds { wal.BlockingLog.append returned _ }
+  claim if succeeds {
+    any wal.BlockingLog.append(_, record) returned _ { bytes.spells(record, change) }
+  }
+
+  claim wal.BlockingLog.append.calls.size <= 1
 
   @log.append(bytes.encode(change))
 }
