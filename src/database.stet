@@ -116,11 +116,11 @@ spec fn Database.has_missed(self, session: Str, name: Str) -> Bool {
     and @history.seen(transaction.snapshot, name) is not none
 }
 
-spec fn Database.visible_row(self, session: Str, name: Str) -> Row? {
+pub spec fn Database.visible_row(self, session: Str, name: Str) -> Row? {
   if @staged(session, name) is some(write) { write.row } else { @snapshot_row(session, name) }
 }
 
-spec fn Database.keeps_other_sessions(self, was: Database, session: Str) -> Bool {
+pub spec fn Database.keeps_other_sessions(self, was: Database, session: Str) -> Bool {
   every other: Text {
     other == session or identical(@transactions.get(other), was.transactions.get(other))
   }

@@ -29,12 +29,16 @@ pub fn Row.of(take facts: List<Fact>) -> Row {
 
 // Returns this row with each of `fields` emptied, and then `facts` added.
 pub fn Row.edited(self, fields: [Text], facts: [Fact]) -> Row {
-  claim every fact: Fact {
-    result.facts.has(fact) == (facts.has(fact) or (@facts.has(fact) and not fields.has(fact.field)))
-  }
+  claim result.is_edit_of(self, fields, facts)
 
   replaced = Set.of(fields)
   Row.of(@facts.filter(fact => not replaced.has(fact.field)) + facts)
+}
+
+pub spec fn Row.is_edit_of(self, was: Row, fields: [Text], added: [Fact]) -> Bool {
+  every fact: Fact {
+    @facts.has(fact) == (added.has(fact) or (was.facts.has(fact) and not fields.has(fact.field)))
+  }
 }
 
 // Returns the row as a script writes it, as in `license=MIT maintainers=ann,bob`.

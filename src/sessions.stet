@@ -5,6 +5,7 @@ import ./database { Database, Refusal }
 import ./registry { Registry }
 import ./reports
 import ./script { Command, Line, PolicyCommand, Statement }
+import ./rows { Row }
 
 // `change` has to be durable before `lines` are shown.
 pub data Reply { change: Change? = none, lines: List<Text>, is_refusal: Bool = false }
@@ -104,6 +105,31 @@ fn Sessions.answer(edit self, session: Str, command: Command) -> Reply {
 
   claim if fails { identical(@database.registry, old @database.registry) }
 
+  // A session's own commands leave the other sessions' transactions alone.
+  claim command is :policy(_) or @database.keeps_other_sessions(old @database, session)
+
+  spec before = old @database.registry.packages
+  spec is_alone = not (old @database).transactions.has(session)
+
+  // The rows are only changed by a commit, or by a statement that's outside any transaction.
+  claim identical(@database.registry.packages, before)
+    or (succeeds
+      and not result.is_refusal
+      and (command is :commit or (command is :statement(_) and is_alone)))
+
+  // Unless it's refused, each of those has made all of its writes by the time that it's answered.
+  claim if succeeds and not result.is_refusal and command is :statement(statement) and is_alone {
+    every name: Text {
+      turns(statement, name, before.rows.get(name), @database.registry.packages.rows.get(name))
+    }
+  }
+
+  claim if succeeds and not result.is_refusal and command is :commit {
+    (old @database).transactions.get(session) is some(transaction) and every name: Text {
+      @database.registry.packages.rows.get(name) == transaction.draft.outcome(before, name)
+    }
+  }
+
   is_open = @database.transactions.has(session)
   is_aborted = @aborted.has(session)
   match command {
@@ -141,8 +167,30 @@ fn Sessions.answer(edit self, session: Str, command: Command) -> Reply {
   }
 }
 
+// What the statement does to the row that has this name.
+spec fn turns(statement: Statement, name: Text, was: Row?, now: Row?) -> Bool {
+  match statement {
+    :put(written, row) if written == name => now == row
+    :set(written, fields, facts) if written == name =>
+      was is some(before) and now is some(after) and after.is_edit_of(before, fields, facts)
+    :delete(deleted) if deleted == name => now is none
+    else => now == was
+  }
+}
+
 fn run_statement(edit database: Database, session: Str, statement: Statement) -> List<Text> {
   claim identical(database.registry, old database.registry)
+  claim database.keeps_other_sessions(old database, session)
+  claim if succeeds {
+    every name: Text {
+      turns(
+        statement,
+        name,
+        (old database).visible_row(session, name),
+        database.visible_row(session, name),
+      )
+    }
+  }
 
   match statement {
     :put(name, row) => {
