@@ -6,7 +6,7 @@ import error
 import io
 import system
 import ./audits { BatchSize }
-import ./script
+import ./script { Line }
 import ./sessions { Reply, Sessions }
 import ./store { Store }
 
@@ -50,6 +50,41 @@ fn deliver(edit store: Store, reply: Reply) {
   }
 }
 
+// Every reply so far has been delivered, and so its change has been saved.
+spec fn is_caught_up() -> Bool {
+  deliver never failed
+    and deliver.calls.size == Sessions.step.calls.size + Sessions.advance_scan.calls.size
+}
+
+// Returns true if the command was refused.
+fn run_line(edit sessions: Sessions, edit store: Store, line: Line, auto_scan: BatchSize?) -> Bool {
+  // Each change is saved before the next is made, and before any checkpoint.
+  claim before Sessions.step { is_caught_up() }
+  claim before Sessions.advance_scan { is_caught_up() }
+  claim before Store.compact_if_due { is_caught_up() }
+  claim if succeeds { is_caught_up() }
+  claim before deliver(_, reply) {
+    if Sessions.advance_scan called {
+      last Sessions.advance_scan returned scanned and identical(scanned, reply)
+    } else {
+      last Sessions.step returned answered and identical(answered, reply)
+    }
+  }
+
+  var was_refused = false
+  sessions.run(line, reply => {
+    deliver(edit store, reply)
+    if reply.is_refusal { was_refused = true }
+  })
+
+  if auto_scan is some(size) {
+    sessions.advance_scans(size, reply => deliver(edit store, reply))
+  }
+
+  store.compact_if_due(sessions.database.registry)
+  was_refused
+}
+
 // Returns true if any command was refused.
 fn run(options: Options) -> Bool {
   input = io.reader_or_stdin(options.script?.path())
@@ -62,16 +97,7 @@ fn run(options: Options) -> Bool {
     line_number += 1
     parsed = script.parse(text) catch e { fail script_failure("line {line_number}: {e.message}") }
     line = parsed else return
-    sessions.run(line, reply => {
-      deliver(edit store, reply)
-      if reply.is_refusal { was_refused = true }
-    })
-
-    if options.auto_scan is some(size) {
-      sessions.advance_scans(size, reply => deliver(edit store, reply))
-    }
-
-    store.compact_if_due(sessions.database.registry)
+    if run_line(edit sessions, edit store, line, options.auto_scan) { was_refused = true }
   })
 
   deliver(edit store, sessions.close())

@@ -1,6 +1,7 @@
 // The words in which the engine reports on rules, rows and refusals.
 import ./database { Database, Refusal }
-import ./policy { Rule, stem }
+import ./names { are_twins }
+import ./policy { Rule, RowRule, stem }
 import ./packages { Packages }
 import ./rows { Row }
 
@@ -76,15 +77,59 @@ fn listing(take heading: Text, names: [Text]) -> List<Text> {
 // Returns a rule's violators in order. It's a second opinion on the list, so it reads only the
 // rows, and not the index of twins.
 fn fresh_check(packages: Packages, rule: Rule) -> List<Text> {
+  claim every name: Text { result.has(name) == packages.breaks(rule, name) }
+
   match rule {
-    :each_row(row_rule) => packages.rows.iter().filter_map((name, row) => {
-      if row_rule.accepts(row) { none } else { copy name }
-    })
+    :each_row(row_rule) => names_of_bad_rows(packages, row_rule)
     :distinct_names => {
       names = packages.rows.keys()
-      var uses = Map<Text, Int>()
-      for name in names { uses.increment(stem(name)) }
-      names.filter(name => uses[stem(name)] > 1)
+      prove every name: Text { names.has(name) == packages.rows.has(name) }
+      names_with_twins(names)
     }
   }
+}
+
+fn names_of_bad_rows(packages: Packages, rule: RowRule) -> List<Text> {
+  claim every name: Text {
+    result.has(name) == (packages.rows.get(name) is some(row) and not rule.accepts(row))
+  }
+
+  var names = List<Text>()
+  spec all = packages.rows.entries()
+  for done, entry in packages.rows.iter() {
+    invariant 0 <= done <= all.size and _rest.entries() == all[done..]
+    invariant every other: Text {
+      names.has(other)
+        == any i in 0..done { all[i].key == other and not rule.accepts(all[i].value) }
+    }
+
+    if not rule.accepts(entry.value) { names.push(entry.key) }
+  }
+
+  prove every entry in all { packages.rows.get(entry.key) == entry.value }
+  names
+}
+
+fn names_with_twins(names: [Text]) -> List<Text> {
+  proved require names.all_distinct(name => name)
+  claim every name: Text {
+    result.has(name) == (names.has(name) and any other in names { are_twins(name, other) })
+  }
+
+  var seen = Set<Text>(), repeated = Set<Text>()
+  for at, name in names {
+    invariant every key: Text {
+      seen.has(key) == any i in 0..at { stem(names[i]) == key }
+    }
+
+    invariant every key: Text {
+      repeated.has(key) == any j in 0..at {
+        stem(names[j]) == key and any i in 0..j { stem(names[i]) == key }
+      }
+    }
+
+    if not seen.add(stem(name)) { repeated.add(stem(name)) }
+  }
+
+  names.filter(name => repeated.has(stem(name)))
 }
