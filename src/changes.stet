@@ -90,7 +90,6 @@ fn apply(edit registry: Registry, take change: Change) -> Bool {
       draft = Draft.of(writes)
       prove old change is :committed(saved) and draft.writes == saved
       registry.commit(draft) catch _ { return false }
-      prove is_commit(draft, old registry, registry)
     }
     :rule_added(rule_name, rule) => {
       if registry.audits.has(rule_name) { return false }

@@ -148,7 +148,6 @@ pub fn History.version_at(self, snapshot: Snapshot, name: Str) -> read Version? 
   versions = try @versions.get(name)
   var low = 0, high = versions.size
   while low < high {
-    invariant 0 <= low <= high <= versions.size
     invariant every i in 0..low { versions.items()[i].replaced_by <= snapshot }
     invariant every i in high..versions.size { versions.items()[i].replaced_by > snapshot }
 

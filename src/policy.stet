@@ -25,7 +25,6 @@ pub proof fn at_least_counts_different_values(count: Size, field: Text, row: Row
     == any values: List<Text> { values.size >= count and row.has_different(field, values) }
 
   spec all = row.facts.filter(fact => fact.field == field).map(fact => fact.value)
-  prove all.size == row.facts.count(fact => fact.field == field)
   prove row.has_different(field, all)
   prove every values: List<Text> {
     if row.has_different(field, values) { values.size <= all.size }

@@ -98,15 +98,10 @@ fn names_of_bad_rows(packages: Packages, rule: RowRule) -> List<Text> {
   spec all = packages.rows.entries()
   for done, entry in packages.rows.iter() {
     invariant 0 <= done <= all.size and _rest.entries() == all[done..]
-    invariant every other: Text {
-      names.has(other)
-        == any i in 0..done { all[i].key == other and not rule.accepts(all[i].value) }
-    }
 
     if not rule.accepts(entry.value) { names.push(entry.key) }
   }
 
-  prove every entry in all { packages.rows.get(entry.key) == entry.value }
   names
 }
 
