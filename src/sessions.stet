@@ -20,6 +20,8 @@ pub type Sessions {
 }
 
 pub fn Sessions.new(take registry: Registry) -> Sessions {
+  claim identical(result.database.registry, old registry)
+
   Sessions { database: Database(registry) }
 }
 
@@ -127,6 +129,21 @@ fn Sessions.answer(edit self, session: Str, command: Command) -> Reply {
   claim if succeeds and not result.is_refusal and command is :commit {
     (old @database).transactions.get(session) is some(transaction) and every name: Text {
       @database.registry.packages.rows.get(name) == transaction.draft.outcome(before, name)
+    }
+  }
+
+  // In a transaction, it's what the transaction sees that a statement changes.
+  claim if succeeds
+      and not result.is_refusal
+      and command is :statement(statement)
+      and not is_alone {
+    every name: Text {
+      turns(
+        statement,
+        name,
+        (old @database).visible_row(session, name),
+        @database.visible_row(session, name),
+      )
     }
   }
 
