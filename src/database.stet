@@ -6,11 +6,13 @@ import ./audits { BatchSize }
 import ./changes { Change, is_whole_change }
 import ./drafts { Draft, Write }
 import ./history { History, Snapshot }
+import ./packages { Packages }
 import ./policy { Rule }
 import ./registry { Blocked, Registry }
 import ./rows { Row }
 import ./transactions { Transaction }
-import ./packages { Packages }
+
+part proofs/database
 
 pub type Refusal =
   | blocked(Blocked)
@@ -314,6 +316,7 @@ pub fn Database.commit(edit self, session: Str) -> Change? {
     }
   }
 
+  // Nothing that it wrote after a rule was added makes a new violator of that rule.
   claim (old self).accounts_for_new_violators(session, @registry.packages)
 
   conflict = first_conflict(@history, @transactions[session])
@@ -356,36 +359,6 @@ spec fn Database.accounts_for_new_violators(self, session: Str, after: Packages)
           and transaction.broke_it_earlier(@registry.packages, rule_name, audit.rule, name)
       }
     }
-  }
-}
-
-proof fn commit_adds_only_old_violators(before: Database, session: Str, after: Packages) {
-  require before.transactions.has(session)
-
-  spec transaction = before.transactions[session]
-  spec registry = before.registry
-
-  require every name, write in transaction.draft.writes {
-    registry.permits(transaction.draft, name, write) and not before.has_missed(session, name)
-  }
-
-  require every name: Text {
-    after.rows.get(name) == transaction.draft.outcome(registry.packages, name)
-  }
-
-  claim before.accounts_for_new_violators(session, after)
-
-  prove every rule_name, audit in registry.audits {
-    every name: Text {
-      if after.breaks(audit.rule, name) and not registry.packages.breaks(audit.rule, name) {
-        transaction.broke_it_earlier(registry.packages, rule_name, audit.rule, name)
-      }
-    }
-  } by {
-    prove transaction.draft.would_break(registry.packages, audit.rule, name)
-    transactions.new_violators_come_from_old_writes(
-      transaction, registry, before.history, rule_name, audit.rule, name,
-    )
   }
 }
 

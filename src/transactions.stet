@@ -6,6 +6,8 @@ import ./packages { Packages }
 import ./policy { Rule }
 import ./registry { Registry }
 
+part proofs/transactions
+
 pub data Transaction {
   snapshot: Snapshot,
   draft: Draft,
@@ -110,57 +112,4 @@ pub spec fn Transaction.broke_it_earlier(
   @newer_rules.has(rule_name)
     and @drafts_before.get(rule_name) is some(earlier)
     and earlier.would_break(packages, rule, name)
-}
-
-pub proof fn new_violators_come_from_old_writes(
-  transaction: Transaction,
-  registry: Registry,
-  history: History,
-  rule_name: Text,
-  rule: Rule,
-  name: Text,
-) {
-  spec draft = transaction.draft
-  spec packages = registry.packages
-
-  require registry.audits.get(rule_name)?.rule == rule, transaction.has_fair_excuses()
-  require if transaction.newer_rules.has(rule_name) {
-    transaction.excuses_only_old_writes(rule_name, rule)
-      and (rule is not :distinct_names
-        or transaction.revives_no_replaced_name(rule_name, packages, history))
-  }
-
-  require every written, write in draft.writes {
-    registry.permits(draft, written, write) and history.seen(transaction.snapshot, written) is none
-  }
-
-  require draft.would_break(packages, rule, name), not packages.breaks(rule, name)
-
-  claim transaction.broke_it_earlier(packages, rule_name, rule, name)
-
-  prove every written, write in draft.writes {
-    if write.row is some(row) {
-      draft.is_excused(rule_name, written) or draft.adds_nothing(packages, rule, written, row)
-    }
-  }
-
-  if rule is :distinct_names {
-    // One of the two twins is new, so it's excused. The other was there too, or it'd be revived.
-    prove every twin: Text {
-      if draft.outcome(packages, twin) is not none and are_twins(name, twin) {
-        transaction.newer_rules.has(rule_name)
-          and transaction.drafts_before.get(rule_name) is some(earlier)
-          and earlier.outcome(packages, name) is not none
-          and earlier.outcome(packages, twin) is not none
-      }
-    } by {
-      prove are_twins(twin, name)
-      prove not (packages.rows.has(name) and packages.rows.has(twin))
-      prove packages.rows.has(name) or draft.is_excused(rule_name, name)
-      prove packages.rows.has(twin) or draft.is_excused(rule_name, twin)
-      prove transaction.newer_rules.has(rule_name)
-      prove packages.rows.has(twin) or not transaction.has_revived(rule_name, name, twin)
-      prove packages.rows.has(name) or not transaction.has_revived(rule_name, twin, name)
-    }
-  }
 }

@@ -1,0 +1,48 @@
+// Why a change does the same to any two registries that match.
+part of changes
+
+proof fn fits_a_copy(change: Change, was: Registry, now: Registry, before: Registry) {
+  require change.leads(was, now), before.matches(was)
+  claim change.fits(before)
+
+  if change is :committed(writes) {
+    prove every draft: Draft {
+      every original: Draft {
+        if draft.writes == writes and original.writes == writes and was.permits_all(original) {
+          before.permits_all(draft)
+        }
+      }
+    } by {
+      permits_a_copy(was, original, before, draft)
+    }
+  }
+
+  if change is :scanned(rule_name, _, _) {
+    matching_violators(before, was, was.audits[rule_name].rule)
+  }
+}
+
+proof fn permits_a_copy(was: Registry, original: Draft, before: Registry, draft: Draft) {
+  require before.matches(was), was.permits_all(original)
+  require every name: Text { draft.writes.get(name) == original.writes.get(name) }
+  claim before.permits_all(draft)
+
+  prove every name: Text {
+    draft.outcome(before.packages, name) == original.outcome(was.packages, name)
+  }
+
+  prove every name, write in draft.writes { before.permits(draft, name, write) } by {
+    prove was.permits(original, name, write)
+  }
+}
+
+proof fn leads_to_a_copy(
+  change: Change,
+  was: Registry,
+  now: Registry,
+  before: Registry,
+  after: Registry,
+) {
+  require change.leads(was, now), change.leads(before, after), before.matches(was)
+  claim after.matches(now)
+}

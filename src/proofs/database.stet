@@ -1,0 +1,32 @@
+// Carries what's proved of one transaction's excuses over to a commit.
+part of database
+
+proof fn commit_adds_only_old_violators(before: Database, session: Str, after: Packages) {
+  require before.transactions.has(session)
+
+  spec transaction = before.transactions[session]
+  spec registry = before.registry
+
+  require every name, write in transaction.draft.writes {
+    registry.permits(transaction.draft, name, write) and not before.has_missed(session, name)
+  }
+
+  require every name: Text {
+    after.rows.get(name) == transaction.draft.outcome(registry.packages, name)
+  }
+
+  claim before.accounts_for_new_violators(session, after)
+
+  prove every rule_name, audit in registry.audits {
+    every name: Text {
+      if after.breaks(audit.rule, name) and not registry.packages.breaks(audit.rule, name) {
+        transaction.broke_it_earlier(registry.packages, rule_name, audit.rule, name)
+      }
+    }
+  } by {
+    prove transaction.draft.would_break(registry.packages, audit.rule, name)
+    transactions.new_violators_come_from_old_writes(
+      transaction, registry, before.history, rule_name, audit.rule, name,
+    )
+  }
+}
