@@ -58,6 +58,8 @@ spec fn is_caught_up() -> Bool {
 
 // Returns true if the command was refused.
 fn run_line(edit sessions: Sessions, edit store: Store, line: Line, auto_scan: BatchSize?) -> Bool {
+  claim Sessions.step(_, line) called
+
   // Each change is saved before the next is made, and before any checkpoint.
   claim before Sessions.step { is_caught_up() }
   claim before Sessions.advance_scan { is_caught_up() }
