@@ -70,30 +70,62 @@ open at a time. The table is held in memory: a million packages took 73 MB on di
 
 ## What's proved
 
-These are proved of the engine in memory, for any table and any order of writes and batches.
+These are proved for any table, and any order of sessions, writes and batches. They start from a
+command that has been parsed, and end at the bytes that are handed to the log. They're about calls
+that return, so they don't rule out a panic or running out of memory.
 
+Rules
+- `at-least` accepts a row just if the field has that many different values, and `only` just if the
+  field has no other value.
 - No committed row breaks a rule that's called valid, and the rule stays valid until it's dropped.
   A rule that no row breaks is called valid once its scan is complete.
 - A rule's list holds exactly the violators that its scan has passed, and so all of them after it.
-- A transaction that began after a rule was added never adds a violation of it. No transaction does
-  once the rule's scan has started.
-- A rule refuses a commit only for a row that would be a new violator, so old ones can be edited.
-- A commit makes all of its writes or none.
+  A fresh `check` finds exactly the violators too.
+- However old its transaction is, an accepted write makes no row a violator unless it already was
+  one, in the table or with that transaction's earlier writes.
+- A commit only makes a row a violator if its transaction is older than the rule, and the writes
+  that it had made when the rule was added would have been enough to do so. No commit does once the
+  rule's scan has started.
+- A rule never refuses a delete, or an edit of a committed violator. It refuses a commit only for a
+  row that would be a new violator.
 - A rule's scan doesn't start while an older transaction is open, and nothing else holds it up.
 
-It's also proved that a reply which carries a change is printed only after the change is saved.
+Transactions
+- An accepted `put`, `set` or `delete` changes the row that it names, as it says, and no other. A
+  session's commands leave the other sessions' writes alone, and so do commands about rules.
+- Only a commit changes the committed rows, and it makes all of its writes or none. A write outside
+  a transaction is committed by the time that it's answered.
+- A transaction reads the table as it was when it began, with its own writes.
+- A transaction never commits a write of a row that another has committed since it began, and
+  nothing else counts as a conflict.
+
+Saving
+- Each reply carries a change that accounts for all that its command did to the rows, the rules and
+  the scans. That goes for the batches of `finish` and `--auto-scan` too.
+- The log has accepted that change before the reply is printed, and before the next batch or a
+  checkpoint is made. A line only succeeds once the log has accepted all of its changes.
+- Replaying the saved bytes on a registry with the same rows, rules and scans succeeds, and gives
+  the same rows, rules, scans and lists as the command did.
 
 ## What's only tested
 
-- Whether one row meets `at-least` or `only`, and what counts as punctuation. The proofs take both
-  as the definition of a violation.
-- Which of an older transaction's writes count as made before the rule, and the early refusal of a
-  write before its commit.
-- What a transaction reads, and conflicts between transactions.
-- How far a batch goes, the fresh `check`, reading scripts, and the wording of replies.
-- That each reply carries its change, and that the log and its checkpoints bring back the same
-  state. Tests compare interleaved sessions with a plain model, and simulate crashes, power cuts and
-  disk faults. test/large.sh kills the real program in the middle of a scan of 200,000 packages.
+- Which names differ only in punctuation. The proofs about `distinct-names` take that as given.
+- That a write which was made before a rule is let off it, and can then be edited and committed.
+  The proofs only show that no other write is let off.
+- That a refused write aborts its transaction, and when `begin`, `commit` and `rollback` are refused
+  as out of place, or `set` and `delete` for want of a package.
+- How far a batch goes, that `finish` goes to the end, and which scans `--auto-scan` advances.
+- Reading scripts, stopping at a failure, exit codes, and the wording and order of what's printed.
+- That a checkpoint holds the whole registry, and that opening a folder replays every record that
+  the log accepted. Tests simulate crashes, power cuts and disk faults, and damage the log's last
+  record and earlier ones. test/large.sh kills the real program in the middle of a scan of 200,000
+  packages.
 
-One thing is checked at run time. Opening a folder replays its log through the rules, and refuses
-the folder if a saved commit or list doesn't agree with the rows.
+Tests also compare interleaved sessions with a plain model. They draw every kind of write and rule,
+scans, `finish`, automatic scans, restarts, and rules that are redefined under an open transaction.
+
+## What's checked at run time
+
+- Opening a folder replays its log through the rules, and refuses the folder if a saved commit or
+  list doesn't agree with the rows.
+- A row's values are in order with no repeats, and each batch moves its scan forward.
