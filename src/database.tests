@@ -94,3 +94,22 @@ test "an old twin can be deleted and put back in one transaction" {
   database.write("s", "a_b", kept_by(["bob"]))
   expect database.commit("s") is not none
 }
+
+// Has the old twins a-b and a_b. Session s has added a.b before the rule, and has deleted a_b.
+fn database_with_three_twins(is_delete_older: Bool) -> Database {
+  var database = Database(Registry.new())
+  for name in ["a-b", "a_b"] { database.publish(name, []) }
+  database.begin("s")
+  database.write("s", "a.b", kept_by([]))
+  if is_delete_older { database.write("s", "a_b", none) }
+  _ = database.add_rule("rule", :distinct_names)
+  if not is_delete_older { database.write("s", "a_b", none) }
+  database
+}
+
+test "an old violator can be put back beside a new twin that's a violator without it" {
+  var database = database_with_three_twins(each(true, false))
+  database.write("s", "a_b", kept_by(["ann"]))
+  _ = database.commit("s")
+  expect database.scan("rule", 10) == :scanned("rule", :complete, ["a-b", "a.b", "a_b"])
+}
