@@ -70,6 +70,12 @@ pub spec fn Draft.is_no_worse(self, earlier: Draft, packages: Packages, rule: Ru
   }
 }
 
+pub spec fn Draft.is_after_put(self, earlier: Draft, name: Str, row: Row) -> Bool {
+  @writes.get(name) is some(write) and write.row == row and every other: Text {
+    other == name or @writes.get(other) == earlier.writes.get(other)
+  }
+}
+
 // Both drafts write and delete the same rows, though their excuses may differ.
 pub spec fn Draft.has_same_rows(self, other: Draft) -> Bool {
   every name: Text {

@@ -154,13 +154,15 @@ pub spec fn Registry.permits_revival(self, draft: Draft, name: Str) -> Bool {
   }
 }
 
-// Writing this row would add a violation of the rule that the refusal names.
+// Under the rule that the refusal names, this row would be a violator that the table doesn't have,
+// or writing it would make one of another row.
 pub spec fn Registry.justifies(self, draft: Draft, name: Str, row: Row, blocked: Blocked) -> Bool {
   audit = @audits.get(blocked.rule_name) else return false
-  not draft.adds_nothing(@packages, audit.rule, name, row)
-    or (audit.rule is :distinct_names
-      and blocked.breach is :twin(twin)
-      and draft.replaces(@packages, name, twin))
+  blocked.name == name and every staged: Draft {
+    if staged.is_after_put(draft, name, row) {
+      @is_new_violation(staged, blocked) or not staged.is_no_worse(draft, @packages, audit.rule)
+    }
+  }
 }
 
 pub spec fn Registry.is_new_violation(self, draft: Draft, blocked: Blocked) -> Bool {
