@@ -42,8 +42,8 @@ Rules
 - Every name that has a twin is a violator, whichever came first. So an older transaction's write
   can make a violator of a package that was published after the rule.
 - A new name is refused if it has a twin, even if the same transaction deletes another of its twins.
-- A transaction can't put back a name that it has deleted while it also adds a twin of that name,
-  even if it wrote the twin before the rule was added.
+- A transaction can put back a name that it has deleted, unless that makes a new violator of the
+  name or of a twin. That goes even for a twin that it wrote before the rule was added.
 - During a scan, `violations` shows only the rows that the scan has passed, in order of name.
 
 Scripts and files

@@ -86,8 +86,8 @@ Rules
 - A commit only makes a row a violator if its transaction is older than the rule, and the writes
   that it had made when the rule was added would have been enough to do so. No commit does once the
   rule's scan has started.
-- A rule never refuses a delete, or an edit of a committed violator. It refuses a commit only for a
-  row that would be a new violator.
+- A rule never refuses a delete. It refuses a write only if that row would be a new violator, or if
+  the write would make one of another row. It refuses a commit only for a row that would be one.
 - A rule's scan doesn't start while an older transaction is open, and nothing else holds it up.
 
 Transactions

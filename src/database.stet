@@ -47,7 +47,7 @@ pub type Database {
   claim every _, transaction in @transactions {
     every rule_name, audit in @registry.audits {
       if transaction.newer_rules.has(rule_name) and audit.rule is :distinct_names {
-        transaction.revives_no_replaced_name(rule_name, @registry.packages, @history)
+        transaction.remembers_draft_before(rule_name)
       }
     }
   }
@@ -320,8 +320,10 @@ pub fn Database.commit(edit self, session: Str) -> Change? {
   claim (old self).accounts_for_new_violators(session, @registry.packages)
 
   conflict = first_conflict(@history, @transactions[session])
+  late_twin = @transactions[session].late_twin(@registry)
   Transaction { draft, .. } = @end(session)
   if conflict is some(name) { fail Refusal.conflict(name) }
+  if late_twin is some(blocked) { fail Refusal.blocked(blocked) }
   if draft.writes.is_empty() { return none }
 
   replaced = if @history.has_readers() { some(replaced_rows(@registry, draft)) } else { none }
@@ -420,22 +422,7 @@ pub fn Database.add_rule(edit self, rule_name: Str, rule: Rule) -> Change {
 
   if @registry.audits.has(rule_name) { fail Refusal.rule_exists(rule_name) }
   @registry.add_rule(rule_name, rule)
-  for _, edit transaction in @transactions { transaction.predate(rule_name) }
-  prove every session, now in @transactions {
-    every other, audit in @registry.audits {
-      if now.newer_rules.has(other) and audit.rule is :distinct_names {
-        now.revives_no_replaced_name(other, @registry.packages, @history)
-      }
-    }
-  } by {
-    spec was = (old @transactions)[session]
-    if other != rule_name {
-      prove was.newer_rules.has(other) and was.snapshot == now.snapshot
-      prove (old @registry).audits.get(other)?.rule == audit.rule
-      prove was.revives_no_replaced_name(other, @registry.packages, @history)
-    }
-  }
-
+  for _, edit transaction in @transactions { transaction.predate(rule_name, rule) }
   :rule_added(rule_name, rule)
 }
 

@@ -113,3 +113,21 @@ test "an old violator can be put back beside a new twin that's a violator withou
   _ = database.commit("s")
   expect database.scan("rule", 10) == :scanned("rule", :complete, ["a-b", "a.b", "a_b"])
 }
+
+test "once the third twin is gone, a name that was put back can't commit a violation of its own" {
+  is_delete_older = each(true, false)
+  var database = database_with_three_twins(is_delete_older)
+  database.write("s", "a_b", kept_by(["ann"]))
+  database.begin("other")
+  database.write("other", "a-b", none)
+  _ = database.commit("other")
+
+  if is_delete_older {
+    expect database.commit("s") fails Refusal.blocked(_)
+    expect database.registry.packages.rows.keys() == ["a_b"]
+  } else {
+    // When the rule was added, s already had a.b beside a_b.
+    _ = database.commit("s")
+    expect database.registry.packages.rows.keys() == ["a.b", "a_b"]
+  }
+}

@@ -42,7 +42,7 @@ pub spec fn Draft.keeps(self, name: Str) -> Bool {
   @writes.get(name) is some(write) and write.row is not none
 }
 
-pub spec fn Draft.deletes(self, name: Str) -> Bool {
+pub fn Draft.deletes(self, name: Str) -> Bool {
   @writes.get(name) is some(write) and write.row is none
 }
 
@@ -144,20 +144,29 @@ pub fn Draft.breach(self, packages: Packages, rule: Rule, name: Str, row: Row) -
     }
     :distinct_names => {
       if packages.rows.has(name) { return none }
-      twin = packages.names.twin_of(name, @deleted) else @kept.twin_of(name, Set())
-      :twin(try twin)
+      :twin(try @twin_of(packages, name))
     }
   }
 }
 
-// This draft deletes `name`, and adds `twin` to the table in its place.
-pub spec fn Draft.replaces(self, packages: Packages, name: Str, twin: Str) -> Bool {
-  @deletes(name) and are_twins(name, twin) and @keeps(twin) and not packages.rows.has(twin)
+// Returns a twin that the name would have if this draft were committed.
+pub fn Draft.twin_of(self, packages: Packages, name: Str) -> Text? {
+  claim if result is some(twin) {
+    are_twins(name, twin) and @outcome(packages, twin) is not none
+  } else {
+    every other: Text {
+      not are_twins(name, other) or @outcome(packages, other) is none
+    }
+  }
+
+  @kept.twin_of(name, Set()) else packages.names.twin_of(name, @deleted)
 }
 
-pub fn Draft.replacement_of(self, packages: Packages, name: Str) -> Text? {
-  claim if result is some(twin) { @replaces(packages, name, twin) }
-  claim every twin: Text { result is not none or not @replaces(packages, name, twin) }
+// Returns true if the name breaks distinct-names in the table, or would with this draft.
+pub fn Draft.is_known_twin(self, packages: Packages, name: Str) -> Bool {
+  claim result
+    == (packages.breaks(:distinct_names, name) or @would_break(packages, :distinct_names, name))
 
-  if @deleted.has(name) { @kept.twin_outside(name, packages.names) } else { none }
+  remains = if @writes.has(name) { not @deleted.has(name) } else { packages.rows.has(name) }
+  packages.is_violator(:distinct_names, name) or (remains and @twin_of(packages, name) is not none)
 }

@@ -53,6 +53,9 @@ pub data Transaction {
   written_by_others: Set<Name> = Set(),
   older_than: Set<RuleName> = Set(),
   old_writes: Set<(RuleName, Name)> = Set(),  // The writes that count as older than a rule.
+
+  // What it had written when each rule was added. A delete has no package.
+  written_before: Map<RuleName, List<(Name, Package?)>> = Map(),
 }
 
 pub data Rule { policy: Policy, passed: Set<Name> = Set(), is_scanned: Bool = false }
@@ -84,7 +87,7 @@ pub fn Model.listed(self, rule: Rule) -> List<Name> {
 
 // The table as it would be if this session's writes were committed.
 pub fn Model.pending_rows(self, session: Session) -> Table {
-  if @open.get(session) is some(transaction) { @rows_after(transaction) } else { @rows }
+  if @open.get(session) is some(transaction) { @rows_after(transaction.writes()) } else { @rows }
 }
 
 // Returns false if the step is refused.
@@ -106,6 +109,7 @@ pub fn Model.take_step(edit self, step: Step) -> Bool {
       @rules[rule_name] = Rule { policy }
       for _, edit transaction in @open {
         transaction.older_than.add(rule_name)
+        transaction.written_before[rule_name] = transaction.writes()
         for name in transaction.written { transaction.old_writes.add((rule_name, name)) }
       }
     }
@@ -148,6 +152,7 @@ fn Model.write(edit self, session: Session, name: Name, write: Write) -> Bool {
   is_open = @open.has(session)
   var transaction = @open.swap_remove(session) else Transaction { view: @rows }
   was = copy transaction.view.get(name)
+  rows_before = @rows_after(transaction.writes())
 
   // An old write stays old through an edit if it's a name that's kept, or a row that's still bad.
   for rule_name, rule in @rules {
@@ -164,8 +169,8 @@ fn Model.write(edit self, session: Session, name: Name, write: Write) -> Bool {
   transaction.written.add(name)
 
   is_missing = was is none and write is not :put(_)
-  has_been_replaced = was is none and @adds_twin(transaction, name)
-  if is_missing or has_been_replaced or not @allows(transaction, name) {
+  is_worse = @rules.any((_, rule) => @adds_violator(transaction, rule.policy, rows_before))
+  if is_missing or is_worse or not @allows(transaction, name) {
     if is_open { @aborted.add(session) }
     return false
   }
@@ -188,16 +193,20 @@ fn set_row(edit rows: Table, name: Name, row: Package?) {
   if row is some(package) { rows[name] = package } else { rows.swap_remove(name) }
 }
 
-fn Model.rows_after(self, transaction: Transaction) -> Table {
+fn Transaction.writes(self) -> List<(Name, Package?)> {
+  @written.map(name => (name, copy @view.get(name)))
+}
+
+fn Model.rows_after(self, writes: [(Name, Package?)]) -> Table {
   var rows = copy @rows
-  for name in transaction.written { set_row(edit rows, name, transaction.view.get(name)) }
+  for (name, row) in writes { set_row(edit rows, name, row) }
   rows
 }
 
-fn Model.adds_twin(self, transaction: Transaction, name: Name) -> Bool {
-  @rules.any((_, rule) => rule.policy is :names) and transaction.written.any(other => {
-    are_twins(name, other) and transaction.view.has(other) and not @rows.has(other)
-  })
+// The transaction's writes make a violator that neither the table nor `earlier` has.
+fn Model.adds_violator(self, transaction: Transaction, policy: Policy, earlier: Table) -> Bool {
+  known = violators(@rows, policy) + violators(earlier, policy)
+  violators(@rows_after(transaction.writes()), policy).any(name => not known.has(name))
 }
 
 fn Model.allows(self, transaction: Transaction, name: Name) -> Bool {
@@ -205,13 +214,18 @@ fn Model.allows(self, transaction: Transaction, name: Name) -> Bool {
     transaction.old_writes.has((rule_name, name))
       or (rule.policy is :names and @rows.has(name))  // An edit doesn't change a name.
       or violators(@rows, rule.policy).has(name)
-      or not violators(@rows_after(transaction), rule.policy).has(name)
+      or not violators(@rows_after(transaction.writes()), rule.policy).has(name)
   })
 }
 
 fn Model.commit(edit self, transaction: Transaction) -> Bool {
   if not transaction.written.all(name => @allows(transaction, name)) { return false }
-  @rows = @rows_after(transaction)
+  for rule_name, rule in @rules {
+    old_writes = transaction.written_before.get(rule_name) else []
+    if @adds_violator(transaction, rule.policy, @rows_after(old_writes)) { return false }
+  }
+
+  @rows = @rows_after(transaction.writes())
   for _, edit other in @open { other.written_by_others.add_all(transaction.written) }
   true
 }

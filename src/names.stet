@@ -52,25 +52,3 @@ pub fn NameIndex.twin_of(self, name: Str, ignored: Set<Text>) -> Text? {
 
   none
 }
-
-// Returns a twin of `name` that's in this index and not in `others`.
-pub fn NameIndex.twin_outside(self, name: Str, others: NameIndex) -> Text? {
-  claim if result is some(twin) {
-    @has(twin) and are_twins(name, twin) and not others.has(twin)
-  }
-
-  claim if result is none {
-    every other: Text {
-      if @has(other) and are_twins(name, other) { others.has(other) }
-    }
-  }
-
-  key = stem(name)
-  group = try @by_stem.get(key)
-  for other in group {
-    is_shared = others.by_stem.get(key) is some(theirs) and theirs.has(other)
-    if other != name and not is_shared { return other }
-  }
-
-  none
-}

@@ -126,21 +126,21 @@ pub fn Registry.blocker(self, draft: Draft, name: Str, write: Write) -> Blocked?
   none
 }
 
-// Returns a rule that would be broken by putting back a name that the draft has replaced by a twin.
-// The commit can't be left to find that. It sees only an edit of a name that the table has, and the
-// twin's write may be older than the rule.
+// Returns a rule that would gain a violator if the draft put back a name that it has deleted.
+// `blocker` can't find that, since it sees only an edit of a name that the table has.
 pub fn Registry.revival_blocker(self, draft: Draft, name: Str) -> Blocked? {
   claim if result is none { @permits_revival(draft, name) }
   claim if result is some(blocked) {
-    blocked.name == name
-      and @audits.get(blocked.rule_name)?.rule == :distinct_names
-      and blocked.breach is :twin(twin)
-      and draft.replaces(@packages, name, twin)
+    every row: Row { @justifies(draft, name, row, blocked) }
   }
 
-  twin = try draft.replacement_of(@packages, name)
+  if not draft.deletes(name) { return none }
   for rule_name, audit in @audits {
-    if audit.rule is :distinct_names { return Blocked { name, rule_name, breach: :twin(twin) } }
+    if audit.rule is not :distinct_names { continue }
+    twin = try draft.twin_of(@packages, name)
+    if not (draft.is_known_twin(@packages, name) and draft.is_known_twin(@packages, twin)) {
+      return Blocked { name, rule_name, breach: :twin(twin) }
+    }
   }
 
   none
@@ -149,7 +149,13 @@ pub fn Registry.revival_blocker(self, draft: Draft, name: Str) -> Blocked? {
 pub spec fn Registry.permits_revival(self, draft: Draft, name: Str) -> Bool {
   every _, audit in @audits {
     every twin: Text {
-      not (audit.rule is :distinct_names and draft.replaces(@packages, name, twin))
+      if audit.rule is :distinct_names
+          and draft.deletes(name)
+          and are_twins(name, twin)
+          and draft.outcome(@packages, twin) is not none {
+        @packages.breaks(audit.rule, name)
+          and (@packages.breaks(audit.rule, twin) or draft.would_break(@packages, audit.rule, twin))
+      }
     }
   }
 }

@@ -300,3 +300,21 @@ test "the engine agrees with a plain model while rules are redefined under one t
 
   expect_as_model(steps + [Step.commit(:ann), :finish(:first, 1)], none)
 }
+
+test "the engine agrees with a plain model while three twins come and go around a new rule" {
+  var rng = random.new(each(0..1500)), steps = List<Step>(), present = Set<Name>()
+  twins = [Name.dash, :dot, :underscore]
+  publish = Write.put(Package { maintainers: :ann, license: :mit })
+  for next in [Step.begin(:ann), :add_rule(:first, :names), :write(:bob, :dash, :delete)] {
+    for _ in 0..=rng.below(3) {
+      name = pick(edit rng, twins)
+      is_deleted = present.swap_remove(name)
+      if not is_deleted { present.add(name) }
+      steps.push(:write(:ann, name, if is_deleted { :delete } else { publish }))
+    }
+
+    steps.push(next)
+  }
+
+  expect_as_model(steps + [Step.commit(:ann), :restart, :finish(:first, 1)], none)
+}

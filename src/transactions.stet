@@ -1,10 +1,10 @@
 // An open transaction, and which of its writes are older than a rule.
 import ./drafts { Draft }
-import ./history { History, Snapshot }
+import ./history { Snapshot }
 import ./names { are_twins }
 import ./packages { Packages }
 import ./policy { Rule }
-import ./registry { Registry }
+import ./registry { Blocked, Registry }
 
 part proofs/transactions
 
@@ -15,6 +15,9 @@ pub data Transaction {
 
   // The draft as it was when each of those rules was added.
   drafts_before: ProofOnly<SpecMap<Text, Draft>> = proof_only(SpecMap<Text, Draft>()),
+
+  // Of those drafts, the code only keeps the ones for distinct-names, which `late_twin` needs.
+  drafts_before_names: Map<Text, Draft> = Map(),
 }
 
 pub spec fn Transaction.has_fair_excuses(self) -> Bool {
@@ -24,7 +27,7 @@ pub spec fn Transaction.has_fair_excuses(self) -> Bool {
 }
 
 // Notes that a rule has just been added.
-pub fn Transaction.predate(edit self, rule_name: Str) {
+pub fn Transaction.predate(edit self, rule_name: Str, added: Rule) {
   claim @snapshot == old @snapshot and @draft.has_same_rows(old @draft)
   claim if (old self).has_fair_excuses() { @has_fair_excuses() }
   claim every other: Text {
@@ -41,15 +44,14 @@ pub fn Transaction.predate(edit self, rule_name: Str) {
   }
 
   claim every other: Text {
-    every name: Text {
-      every twin: Text {
-        if @has_revived(other, name, twin) {
-          other != rule_name and (old self).has_revived(other, name, twin)
-        }
-      }
+    if other == rule_name {
+      added is not :distinct_names or @remembers_draft_before(other)
+    } else {
+      @remembers_draft_before(other) == (old self).remembers_draft_before(other)
     }
   }
 
+  if added is :distinct_names { @drafts_before_names[rule_name] = @draft }
   @drafts_before = proof_only(@drafts_before.with_entry(rule_name, @draft))
   @newer_rules.add(rule_name)
   @draft.excuse_from(rule_name)
@@ -74,28 +76,43 @@ spec fn has_bad_row(draft: Draft, rule: Rule, name: Str) -> Bool {
     and not row_rule.accepts(row)
 }
 
-// Since the rule was added, it has put back `name`, which it had deleted, beside an excused twin.
-pub spec fn Transaction.has_revived(self, rule_name: Text, name: Text, twin: Text) -> Bool {
-  @drafts_before.get(rule_name) is some(earlier)
-    and earlier.deletes(name)
-    and @draft.keeps(name)
-    and are_twins(name, twin)
-    and @draft.keeps(twin)
-    and @draft.is_excused(rule_name, twin)
+pub spec fn Transaction.remembers_draft_before(self, rule_name: Text) -> Bool {
+  identical(@drafts_before_names.get(rule_name), @drafts_before.get(rule_name))
 }
 
-// It has only done that beside a twin that's in the table. If someone else has deleted that twin
-// since, the transaction can't commit anyway.
-pub spec fn Transaction.revives_no_replaced_name(
-  self,
-  rule_name: Text,
-  packages: Packages,
-  history: History,
-) -> Bool {
-  every name: Text {
-    every twin: Text {
-      if @has_revived(rule_name, name, twin) {
-        packages.rows.has(twin) or history.seen(@snapshot, twin) is not none
+// Returns a name that would become a violator of distinct-names only through writes that are newer
+// than the rule. A name that was put back may have added no violator at the time, thanks to a third
+// twin that another transaction has since deleted.
+pub fn Transaction.late_twin(self, registry: Registry) -> Blocked? {
+  claim if result is some(blocked) {
+    registry.is_new_violation(@draft, blocked)
+      and @drafts_before_names.get(blocked.rule_name) is some(earlier)
+      and not earlier.would_break(registry.packages, :distinct_names, blocked.name)
+  } else {
+    @has_no_late_twin(registry)
+  }
+
+  for rule_name, earlier in @drafts_before_names {
+    if registry.audits.get(rule_name)?.rule != :distinct_names { continue }
+    for name, write in @draft.writes {
+      if write.row is not none
+          and @draft.twin_of(registry.packages, name) is some(twin)
+          and not earlier.is_known_twin(registry.packages, name) {
+        return Blocked { name, rule_name, breach: :twin(twin) }
+      }
+    }
+  }
+
+  none
+}
+
+pub spec fn Transaction.has_no_late_twin(self, registry: Registry) -> Bool {
+  every rule_name, earlier in @drafts_before_names {
+    every name, _ in @draft.writes {
+      if registry.audits.get(rule_name)?.rule == :distinct_names
+          and @draft.would_break(registry.packages, :distinct_names, name) {
+        registry.packages.breaks(:distinct_names, name)
+          or earlier.would_break(registry.packages, :distinct_names, name)
       }
     }
   }

@@ -7,10 +7,7 @@ proof fn commit_adds_only_old_violators(before: Database, session: Str, after: P
   spec transaction = before.transactions[session]
   spec registry = before.registry
 
-  require every name, write in transaction.draft.writes {
-    registry.permits(transaction.draft, name, write) and not before.has_missed(session, name)
-  }
-
+  require registry.permits_all(transaction.draft), transaction.has_no_late_twin(registry)
   require every name: Text {
     after.rows.get(name) == transaction.draft.outcome(registry.packages, name)
   }
@@ -26,7 +23,7 @@ proof fn commit_adds_only_old_violators(before: Database, session: Str, after: P
   } by {
     prove transaction.draft.would_break(registry.packages, audit.rule, name)
     transactions.new_violators_come_from_old_writes(
-      transaction, registry, before.history, rule_name, audit.rule, name,
+      transaction, registry, rule_name, audit.rule, name,
     )
   }
 }

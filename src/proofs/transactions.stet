@@ -4,7 +4,6 @@ part of transactions
 pub proof fn new_violators_come_from_old_writes(
   transaction: Transaction,
   registry: Registry,
-  history: History,
   rule_name: Text,
   rule: Rule,
   name: Text,
@@ -15,14 +14,10 @@ pub proof fn new_violators_come_from_old_writes(
   require registry.audits.get(rule_name)?.rule == rule, transaction.has_fair_excuses()
   require if transaction.newer_rules.has(rule_name) {
     transaction.excuses_only_old_writes(rule_name, rule)
-      and (rule is not :distinct_names
-        or transaction.revives_no_replaced_name(rule_name, packages, history))
+      and (rule is not :distinct_names or transaction.remembers_draft_before(rule_name))
   }
 
-  require every written, write in draft.writes {
-    registry.permits(draft, written, write) and history.seen(transaction.snapshot, written) is none
-  }
-
+  require registry.permits_all(draft), transaction.has_no_late_twin(registry)
   require draft.would_break(packages, rule, name), not packages.breaks(rule, name)
 
   claim transaction.broke_it_earlier(packages, rule_name, rule, name)
@@ -34,13 +29,10 @@ pub proof fn new_violators_come_from_old_writes(
   }
 
   if rule is :distinct_names {
-    // One of the two twins is new, so it's excused. The other was there too, or it'd be revived.
+    // One of the two twins is new, so it's excused, and the transaction is older than the rule.
     prove every twin: Text {
       if draft.outcome(packages, twin) is not none and are_twins(name, twin) {
-        transaction.newer_rules.has(rule_name)
-          and transaction.drafts_before.get(rule_name) is some(earlier)
-          and earlier.outcome(packages, name) is not none
-          and earlier.outcome(packages, twin) is not none
+        transaction.broke_it_earlier(packages, rule_name, rule, name)
       }
     } by {
       prove are_twins(twin, name)
@@ -48,8 +40,6 @@ pub proof fn new_violators_come_from_old_writes(
       prove packages.rows.has(name) or draft.is_excused(rule_name, name)
       prove packages.rows.has(twin) or draft.is_excused(rule_name, twin)
       prove transaction.newer_rules.has(rule_name)
-      prove packages.rows.has(twin) or not transaction.has_revived(rule_name, name, twin)
-      prove packages.rows.has(name) or not transaction.has_revived(rule_name, twin, name)
     }
   }
 }
