@@ -37,7 +37,7 @@ Transactions
 
 Rules
 - A field's values are a set, so `maintainers=ann,ann` is one maintainer.
-- `only` accepts a package that doesn't have the field.
+- `only` accepts a package that doesn't have the field. `status` shows its values in order, once each.
 - Punctuation is ASCII's, and Unicode's category P. Other symbols, such as emoji, tell names apart.
 - Every name that has a twin is a violator, whichever came first. So an older transaction's write
   can make a violator of a package that was published after the rule.

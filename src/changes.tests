@@ -1,3 +1,4 @@
+import codec
 import ./samples { kept_by, two_maintainers }
 
 fn publish(name: Str) -> Change {
@@ -26,6 +27,14 @@ test "a record that contradicts the ones before it is refused" {
   )
   var registry = registry_with_violator()
   expect not replay(edit registry, bytes.encode(change))
+}
+
+test "a saved rule that lists a value twice is still read" {
+  // An earlier build saved this for `add-rule r only license MIT,BSD,MIT`.
+  saved = "c2b16f4172c194ecc26914476c6963656e736563434d495443425344434d4954"
+  var registry = Registry.new()
+  expect replay(edit registry, codec.from_hex(saved) else panic("it's hex"))
+  expect registry.audits["r"].rule.describe() == "only license BSD,MIT"
 }
 
 test "no record makes a replay panic" (change: Change, noise: List<u8>) {

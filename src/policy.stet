@@ -1,6 +1,7 @@
 // What each kind of rule asks of a package.
 import bytes { Bytes }
 import unicode
+import ./allowed { Allowed }
 import ./rows { Row }
 
 pub type Rule =
@@ -8,7 +9,7 @@ pub type Rule =
   | distinct_names  // No two names differ only in punctuation.
 
 // A rule that one row can be judged by, without looking at the others.
-pub type RowRule = at_least(count: Size, field: Text) | only(field: Text, allowed: List<Text>)
+pub type RowRule = at_least(count: Size, field: Text) | only(field: Text, allowed: Allowed)
 
 pub Rule is Bytes
 
@@ -35,7 +36,7 @@ pub proof fn at_least_counts_different_values(count: Size, field: Text, row: Row
 
 // `only` accepts a row just if the field has no value that isn't allowed.
 pub proof fn only_forbids_other_values(field: Text, allowed: List<Text>, row: Row) {
-  claim RowRule.only(field, allowed).accepts(row)
+  claim RowRule.only(field, Allowed.of(allowed)).accepts(row)
     == not any value: Text { row.has(field, value) and not allowed.has(value) }
 }
 
@@ -60,7 +61,7 @@ fn is_punctuation(char: Char) -> Bool {
 pub fn Rule.describe(self) -> Text {
   match self {
     :each_row(:at_least(count, field)) => "at-least {count} {field}"
-    :each_row(:only(field, allowed)) => "only {field} {allowed.join(",")}"
+    :each_row(:only(field, allowed)) => "only {field} {allowed.values.join(",")}"
     :distinct_names => "distinct-names"
   }
 }

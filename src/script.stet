@@ -1,4 +1,5 @@
 // Reads one line of a script. README.md lists the commands.
+import ./allowed { Allowed }
 import ./audits { BatchSize }
 import ./policy { Rule }
 import ./rows { Fact, Row }
@@ -98,7 +99,7 @@ fn parse_rule(words: [Str]) -> Rule {
       count = whole_number(digits) else fail SyntaxError { message: "{digits} isn't a count" }
       :each_row(:at_least(count, parse_name(field)))
     }
-    ["only", field, values] => :each_row(:only(parse_name(field), parse_values(values)))
+    ["only", field, values] => :each_row(:only(parse_name(field), Allowed.of(parse_values(values))))
     ["distinct-names"] => :distinct_names
     else => fail misuse("add-rule")
   }
