@@ -79,6 +79,8 @@ Rules
   field has no other value.
 - No committed row breaks a rule that's called valid, and the rule stays valid until it's dropped.
   A rule that no row breaks is called valid once its scan is complete.
+- `add-rule` adds the rule that it's given, and `drop-rule` drops the one that it names. Commands
+  about rules add, drop or redefine no other.
 - A rule's list holds exactly the violators that its scan has passed, and so all of them after it.
   A fresh `check` finds exactly the violators too.
 - However old its transaction is, an accepted write makes no row a violator unless it already was
@@ -89,6 +91,7 @@ Rules
 - A rule never refuses a delete. It refuses a write only if that row would be a new violator, or if
   the write would make one of another row. It refuses a commit only for a row that would be one.
 - A rule's scan doesn't start while an older transaction is open, and nothing else holds it up.
+  Each batch moves it forward.
 
 Transactions
 - An accepted `put`, `set` or `delete` changes the row that it names, as it says, and no other. A
@@ -110,12 +113,13 @@ Saving
 ## What's only tested
 
 - Which names differ only in punctuation. The proofs about `distinct-names` take that as given.
-- That a write which was made before a rule is let off it, and can then be edited and committed.
-  The proofs only show that no other write is let off.
+- That a write which was made before a rule can then be edited and committed. The proofs only show
+  that it's let off when the rule is added, and that no other write is.
 - That a refused write aborts its transaction, and when `begin`, `commit` and `rollback` are refused
   as out of place, or `set` and `delete` for want of a package.
 - How far a batch goes, that `finish` goes to the end, and which scans `--auto-scan` advances.
-- Reading scripts, stopping at a failure, exit codes, and the wording and order of what's printed.
+- Reading scripts, stopping at a failure, exit codes, and the wording and order of what's printed,
+  including that `get`, `list`, `violations` and `check` print all that they found.
 - That a checkpoint holds the whole registry, and that opening a folder replays every record that
   the log accepted. Tests simulate crashes, power cuts and disk faults, and damage the log's last
   record and earlier ones. test/large.sh kills the real program in the middle of a scan of 200,000
@@ -128,4 +132,4 @@ scans, `finish`, automatic scans, restarts, and rules that are redefined under a
 
 - Opening a folder replays its log through the rules, and refuses the folder if a saved commit or
   list doesn't agree with the rows.
-- A row's values are in order with no repeats, and each batch moves its scan forward.
+- A row's values are in order with no repeats.

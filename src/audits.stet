@@ -46,8 +46,12 @@ fn Progress.next_row(self, packages: Packages) -> Text? {
 
 // Returns where the scan will be once it has checked `size` more rows.
 pub fn Progress.after_batch(self, packages: Packages, size: BatchSize) -> Progress {
+  claim self is :complete or @is_before(result)
+
   var place = copy self
-  for _ in 0..size {
+  for done in 0..size {
+    invariant if done == 0 { place == self } else { @is_before(place) }
+
     place = :through(place.next_row(packages) else return :complete)
   }
 

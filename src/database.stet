@@ -404,6 +404,11 @@ pub fn Database.add_rule(edit self, rule_name: Str, rule: Rule) -> Change {
     }
   }
 
+  // Every write so far is let off the new rule.
+  claim every _, transaction in @transactions {
+    every _, write in transaction.draft.writes { fails or write.excused.has(rule_name) }
+  }
+
   // The same transactions are open, with the same writes.
   claim every session: Text {
     @transactions.has(session) == (old @transactions).has(session)

@@ -109,6 +109,7 @@ pub fn Draft.stage(edit self, name: Str, take write: Write) {
 // Notes that the writes so far were made before this rule was added.
 pub fn Draft.excuse_from(edit self, rule_name: Str) {
   claim @has_same_rows(old self)
+  claim every _, write in @writes { write.excused.has(rule_name) }
   claim every name, write in @writes {
     (old @writes).get(name) is some(earlier)
       and write.row == earlier.row

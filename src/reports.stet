@@ -22,6 +22,9 @@ pub fn refusal_reason(refusal: Refusal) -> Text {
 
 // Says where a rule stands. The rule has to exist.
 pub fn standing(database: Database, rule_name: Str) -> Text {
+  claim database.registry.audits.get(rule_name) is some(known)
+    and (result == "valid") == known.is_valid()
+
   audit = database.registry.audits[rule_name]
   if audit.is_valid() { return "valid" }
 

@@ -239,6 +239,22 @@ fn Sessions.run_policy_command(edit self, command: PolicyCommand) -> Reply {
 
   claim if fails { identical(@database.registry, old @database.registry) }
 
+  // Every transaction stays open, with the same writes.
+  claim every session, was in (old @database).transactions {
+    @database.transactions.get(session) is some(now) and now.draft.has_same_rows(was.draft)
+  }
+
+  // A rule is added or dropped just as the command says, and no other rule is.
+  claim if succeeds {
+    every rule_name: Text {
+      @database.registry.audits.get(rule_name)?.rule == match command {
+        :add_rule(added, rule) if added == rule_name => some(rule)
+        :drop_rule(dropped) if dropped == rule_name => none
+        else => (old @database).registry.audits.get(rule_name)?.rule
+      }
+    }
+  }
+
   match command {
     :add_rule(rule_name, rule) => {
       change = @database.add_rule(rule_name, rule)

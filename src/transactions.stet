@@ -29,6 +29,7 @@ pub spec fn Transaction.has_fair_excuses(self) -> Bool {
 // Notes that a rule has just been added.
 pub fn Transaction.predate(edit self, rule_name: Str, added: Rule) {
   claim @snapshot == old @snapshot and @draft.has_same_rows(old @draft)
+  claim every _, write in @draft.writes { write.excused.has(rule_name) }
   claim if (old self).has_fair_excuses() { @has_fair_excuses() }
   claim every other: Text {
     @newer_rules.has(other) == (other == rule_name or (old @newer_rules).has(other))
