@@ -9,6 +9,9 @@
 - **May an old violator be made worse?** Here it may, as from one maintainer to none, since a
   violation is a rule and a row, and that pair is already there.
 - **Do `Left-Pad` and `leftpad` differ only in punctuation?** Here they don't: case counts.
+- **Should a log that has lost its end be refused?** Here it usually opens, without the changes that
+  were lost, as after a copy that was cut short or damage to the file's whole last block. No crash
+  does that. To refuse it, the engine would have to note the log's length in a second file.
 
 ## Rules that must always hold
 1. A rule is called valid only when every committed row satisfies it, and then it stays valid.
@@ -51,5 +54,7 @@ Scripts and files
   `=`, and a value has no comma.
 - Once a record is synced, the log adds a mark after it. If a crash has left the last record without
   its mark, damage in it can't be told from a torn write, so that record alone is dropped, with a
-  notice on standard error, and kept in registry.torn. Damage in any other record, including a last
-  one that has its mark, keeps the folder from opening.
+  notice on standard error, and kept in registry.torn. Damage that has a sound record or mark after
+  it keeps the folder from opening.
+- Damage that runs to the log's end looks like a torn write too, however many records it covers. If
+  the log was cut between two records, there's no notice.

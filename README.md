@@ -121,9 +121,9 @@ Saving
 - Reading scripts, stopping at a failure, exit codes, and the wording and order of what's printed,
   including that `get`, `list`, `violations` and `check` print all that they found.
 - That a checkpoint holds the whole registry, and that opening a folder replays every record that
-  the log accepted. Tests simulate crashes, power cuts and disk faults, and damage the log's last
-  record and earlier ones. test/large.sh kills the real program in the middle of a scan of 200,000
-  packages.
+  the log accepted. Tests simulate crashes, power cuts and disk faults, damage the log's last
+  record and earlier ones, and cut it short. test/large.sh kills the real program in the middle of a
+  scan of 200,000 packages.
 
 Tests also compare interleaved sessions with a plain model. They draw every kind of write and rule,
 scans, `finish`, automatic scans, restarts, and rules that are redefined under an open transaction.

@@ -202,3 +202,18 @@ test "a last record that a crash may have torn is dropped alone, with a notice" 
     expect run_script("list") == CommandResult { stdout: "second m=x\n" }
   })
 }
+
+test "a log that has lost its end opens as it was after its last whole record" with scenarios {
+  with_tool(() => {
+    _ = run_script(earlier_records)
+    before = run_script("status\nlist\nviolations one").stdout
+    _ = run_script("{last_commit}\nput later m=x")
+
+    var log = read_log()
+    (start, _) = find_record(log, "last")
+    log.truncate(start - 1)
+    write_file(log_path, log)
+
+    expect run_script("status\nlist\nviolations one") == CommandResult { stdout: before }
+  })
+}
