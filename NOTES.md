@@ -6,9 +6,15 @@
   rows. Here the line is drawn at each write. One that was made before the rule was added may still
   commit, and counts as an old violation. One that's made afterward is checked, even in an older
   transaction.
-- **May an old violator be made worse?** Here it may, as from one maintainer to none, since a
-  violation is a rule and a row, and that pair is already there.
+- **May an old violator be made worse?** Here it may, as from one maintainer to none, or by gaining
+  a second value that `only` forbids, since a violation is a rule and a row, and that pair is already
+  there. The alternative is to refuse an edit that takes a row further from the rule.
 - **Do `Left-Pad` and `leftpad` differ only in punctuation?** Here they don't: case counts.
+- **Should characters that can't be seen, or that look like punctuation, be refused or ignored?**
+  Here they're like letters. So a soft hyphen, a zero-width space or a minus sign (U+2212) gets a name
+  past `distinct-names`, and a lone no-break space counts as a second maintainer.
+- **Should a last line with no newline be run?** Here it is. So if the writer of a pipe dies partway
+  through `delete left-pad`, the package `left` may be deleted. The alternative is to refuse the line.
 - **Should a log that has lost its end be refused?** Here it usually opens, without the changes that
   were lost, as after a copy that was cut short or damage to the file's whole last block. No crash
   does that. To refuse it, the engine would have to note the log's length in a second file.
@@ -50,8 +56,8 @@ Rules
 - During a scan, `violations` shows only the rows that the scan has passed, in order of name.
 
 Scripts and files
-- Names and values have no spaces or control characters. The name of a package or a field has no
-  `=`, and a value has no comma.
+- Names and values have no ASCII spaces or control characters. The name of a package or a field has
+  no `=`, and a value has no comma.
 - Once a record is synced, the log adds a mark after it. If a crash has left the last record without
   its mark, damage in it can't be told from a torn write, so that record alone is dropped, with a
   notice on standard error, and kept in registry.torn. Damage that has a sound record or mark after
