@@ -21,7 +21,6 @@ proof fn commit_adds_only_old_violators(before: Database, session: Str, after: P
       }
     }
   } by {
-    prove transaction.draft.would_break(registry.packages, audit.rule, name)
     transactions.new_violators_come_from_old_writes(
       transaction, registry, rule_name, audit.rule, name,
     )
