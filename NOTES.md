@@ -1,23 +1,7 @@
 # Notes
 
 ## Open questions
-- **May a transaction that's older than a rule commit a row that breaks it?** SPEC.md says that no
-  write may add a violation, and also that the engine waits out older transactions and counts their
-  rows. Here the line is drawn at each write. One that was made before the rule was added may still
-  commit, and counts as an old violation. One that's made afterward is checked, even in an older
-  transaction.
-- **May an old violator be made worse?** Here it may, as from one maintainer to none, or by gaining
-  a second value that `only` forbids, since a violation is a rule and a row, and that pair is already
-  there. The alternative is to refuse an edit that takes a row further from the rule.
-- **Do `Left-Pad` and `leftpad` differ only in punctuation?** Here they don't: case counts.
-- **Should characters that can't be seen, or that look like punctuation, be refused or ignored?**
-  Here they're like letters. So a soft hyphen, a zero-width space or a minus sign (U+2212) gets a name
-  past `distinct-names`, and a lone no-break space counts as a second maintainer.
-- **Should a last line with no newline be run?** Here it is. So if the writer of a pipe dies partway
-  through `delete left-pad`, the package `left` may be deleted. The alternative is to refuse the line.
-- **Should a log that has lost its end be refused?** Here it usually opens, without the changes that
-  were lost, as after a copy that was cut short or damage to the file's whole last block. No crash
-  does that. To refuse it, the engine would have to note the log's length in a second file.
+None.
 
 ## Rules that must always hold
 1. A rule is called valid only when every committed row satisfies it, and then it stays valid.
@@ -30,6 +14,11 @@
    A commit survives whole or not at all.
 6. A transaction reads the table as it was when it began, with its own writes, and never overwrites
    a change that it didn't see.
+7. No write that's made after an `at-least` or `only` rule makes a package worse for it. Such a rule
+   never refuses an edit that's no worse, at the write or at the commit.
+8. A script that's cut at any byte runs only whole lines of the original.
+9. A folder that an earlier version saved opens with the same packages, rules and lists, even if it
+   holds writes that would now be refused.
 
 ## Other rules
 Transactions
@@ -39,6 +28,9 @@ Transactions
   refused, and nobody waits.
 - A write is judged against the latest committed table and the transaction's own writes, not its
   snapshot: once when it's made, and again at the commit.
+- A write that was made before a rule was added may commit as an old violation, even if that lists
+  a twin that was published after the rule. One that's made afterward is checked, even in an older
+  transaction.
 - Commands about rules take effect at once. They're never part of a transaction.
 - A transaction that's open when the script ends or stops is rolled back.
 - An older transaction holds up a scan even if it has written nothing. `scan` and `finish` then say
@@ -47,9 +39,16 @@ Transactions
 Rules
 - A field's values are a set, so `maintainers=ann,ann` is one maintainer.
 - `only` accepts a package that doesn't have the field. `status` shows its values in order, once each.
+- One version of a package is no worse than another for `at-least` if it has as many values in the
+  field, or more, and for `only` if the other has each forbidden value that it has.
+- A `put` or `set` that leaves a package breaking such a rule has to leave it no worse than the latest
+  committed version, or else than the one that its transaction last wrote (a delete leaves none).
+  Each rule is judged separately, from when it's added, wherever its scan is.
+- Otherwise the write "would break rule RULE further", which names the first such rule in order of
+  name. A conflict, or a new violation of any rule, is reported in place of that.
 - Punctuation is ASCII's, and Unicode's category P. Other symbols, such as emoji, tell names apart.
-- Every name that has a twin is a violator, whichever came first. So an older transaction's write
-  can make a violator of a package that was published after the rule.
+- Case counts in names, so `Left-Pad` and `leftpad` aren't twins.
+- Every name that has a twin is a violator, whichever came first.
 - A new name is refused if it has a twin, even if the same transaction deletes another of its twins.
 - A transaction can put back a name that it has deleted, unless that makes a new violator of the
   name or of a twin. That goes even for a twin that it wrote before the rule was added.
@@ -58,9 +57,18 @@ Rules
 Scripts and files
 - Names and values have no ASCII spaces or control characters. The name of a package or a field has
   no `=`, and a value has no comma.
+- A character is unseen if its Unicode category is Cf, Zs, Zl or Zp. A line is bad if it has one in
+  the name that `put` publishes, in a value that `put` or `set` gives, or in that value's field. The
+  message gives the first, as in `U+00AD`, unless the line is bad anyway.
+- `get`, `delete` and `set` can name a package that has unseen characters, and `FIELD=` such a field.
+  Rules count them as letters. But U+2028, U+2029 and the marks that change the direction of text
+  count as control characters, which no command can have.
+- A last line with no newline is bad, unless it's blank or a comment. The message has the word
+  `newline`, unless the line is bad anyway. A comment that isn't UTF-8 is bad, even if a cut made it so.
 - Once a record is synced, the log adds a mark after it. If a crash has left the last record without
   its mark, damage in it can't be told from a torn write, so that record alone is dropped, with a
   notice on standard error, and kept in registry.torn. Damage that has a sound record or mark after
   it keeps the folder from opening.
 - Damage that runs to the log's end looks like a torn write too, however many records it covers. If
-  the log was cut between two records, there's no notice.
+  the log was cut between two records, there's no notice. Either way, a log that has lost its end
+  usually opens, without the changes that were lost.
