@@ -1,4 +1,5 @@
 // These tests run the real main on a simulated machine.
+import codec
 import server/scenarios {
   CommandResult, check_all_or_nothing, check_concurrent, power_loss, read_file_bytes, run_command,
   start_command, write_file,
@@ -215,5 +216,49 @@ test "a log that has lost its end opens as it was after its last whole record" w
     write_file(log_path, log)
 
     expect run_script("status\nlist\nviolations one") == CommandResult { stdout: before }
+  })
+}
+
+// The log's two files in base64, as a build saved them that refused neither worse violators nor
+// unseen characters. The first has lost its padding of zeros. After the three rules come the writes
+// `set a license=GPL,SSPL m=`, of `a license=GPL m=ann`, and then a second leftpad.
+const earlier_log = """
+  CjIxODQyMTM0OTYgMSAKCjE0MDY0OTU1MzYgMTUgwbZtYkFhgnVZEOGBrIyiAuUFlJFHbGljZW5zZUNHUExBbUNhbm5gCgox
+  NzUzMDc3OTg5IDcwIMG2bWJHbGVmdHBhZIJ1WRDhgayMogLlBZSRQW1DYW5uQW1DYm9iYAoKMTQwNzkwNDQ0NiAxMjUgwrFv
+  Q3R3b8GU7MIMywJBbQoKMzExNDcxMjU3OSAxNTggwrFvQ2xpY8GU7MJpFEdsaWNlbnNlYUNNSVQKCjIzNTI3OTUzMjcgMjAx
+  IMKxb0VuYW1lc8A9EAoKMTY3OTgxMjk2IDIzMCDDE3dDdHdvwEi4YUFhCgozOTkxMzMyNDUzIDI1OSDDE3dDbGljwfU1QWFh
+  QWEKCjIyODM0MjIzOTEgMjkxIMMTd0VuYW1lc8BIuGAKCjM4NTkwMzQ3NDQgMzIxIMG2bWJBYYJ1WRDhgayMogLlBZSRR2xp
+  Y2Vuc2VDR1BMR2xpY2Vuc2VEU1NQTGAKCjE4OTczNTQ4NDIgMzg0IMG2bWJJbGVmdMKtcGFkgnVZEOGBrIyjAuUFlJFBbUNh
+  bm5BbULCoER24oCLQTFgCgoyNjQ2ODI0NTY5ID00NDgK
+  """
+const earlier_spare_log = """
+  Ci0tLS0tLS0tLS0tLS0tLS0tLS0tLS0tLS0tLS0tLS0tLS0tLS0tLS0tLS0tLS0tLS0tLS0tLS0tLS0tLS0tCg==
+  """
+
+fn restore_earlier_folder() {
+  for (path, saved) in [(log_path, earlier_log), ("db/registry.1", earlier_spare_log)] {
+    write_file(path, codec.from_base64(saved.replace("\n", "")) else panic("it's base64"))
+  }
+}
+
+test "a folder from an earlier build opens with the same packages, rules and lists" with scenarios {
+  with_tool(() => {
+    restore_earlier_folder()
+    expect run_script("status\nlist\nviolations two\nviolations lic\n") == CommandResult {
+      stdout: """
+        3 packages, 3 rules
+        rule lic (only license MIT): scanned through a, 1 violation so far
+        rule names (distinct-names): valid
+        rule two (at-least 2 m): scan complete, 1 violation to fix
+        a license=GPL,SSPL
+        leftpad m=ann,bob
+        left\u{ad}pad m=ann,\u{a0} v\u{200b}=1
+        rule two: scan complete, 1 violation to fix
+          a
+        rule lic: scanned through a, 1 violation so far
+          a
+
+        """,
+    }
   })
 }
