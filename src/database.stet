@@ -235,11 +235,22 @@ pub fn Database.write(edit self, session: Str, name: Str, take row: Row?) {
     now.draft.is_no_worse((old @transactions)[session].draft, @registry.packages, audit.rule)
   }
 
-  // Apart from conflicts, a write is only refused if it adds a violation. So a delete never is.
+  // Apart from conflicts, a write is only refused if it adds a violation or makes one worse. So a
+  // delete never is.
   claim succeeds or fails Refusal.conflict(_) or fails Refusal.blocked(_)
   claim if fails Refusal.blocked(blocked) {
     old row is some(refused)
-      and @registry.justifies((old @transactions)[session].draft, name, refused, blocked)
+      and if blocked.breach is :worse_row {
+        blocked.name == name
+          and @registry.worsens(
+            (old @transactions)[session].draft,
+            name,
+            refused,
+            blocked.rule_name,
+          )
+      } else {
+        @registry.justifies((old @transactions)[session].draft, name, refused, blocked)
+      }
   }
 
   edit transaction = @transactions[session]
@@ -251,6 +262,11 @@ pub fn Database.write(edit self, session: Str, name: Str, take row: Row?) {
   }
 
   if write.row is not none and @registry.revival_blocker(transaction.draft, name) is some(blocked) {
+    fail Refusal.blocked(blocked)
+  }
+
+  if write.row is some(new_row)
+      and @registry.worsening_blocker(transaction.draft, name, new_row) is some(blocked) {
     fail Refusal.blocked(blocked)
   }
 

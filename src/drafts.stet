@@ -2,7 +2,7 @@
 import bytes { Bytes }
 import ./names { NameIndex, are_twins }
 import ./packages { Packages }
-import ./policy { Rule }
+import ./policy { RowRule, Rule }
 import ./rows { Row }
 
 pub data Write {
@@ -13,7 +13,7 @@ pub data Write {
 pub Write is Bytes
 
 // Why a write breaks a rule.
-pub type Breach = bad_row | twin(Text)
+pub type Breach = bad_row | worse_row | twin(Text)
 
 // `kept` and `deleted` split the names in `writes`, so that finding a twin needs no search.
 pub type Draft { pub readonly writes: Map<Text, Write>, kept: NameIndex, deleted: Set<Text> }
@@ -148,6 +148,18 @@ pub fn Draft.breach(self, packages: Packages, rule: Rule, name: Str, row: Row) -
       :twin(try @twin_of(packages, name))
     }
   }
+}
+
+// Returns true if the row breaks the rule, and is worse than each version that it may be judged by:
+// the committed one, and the one that this draft last wrote.
+pub fn Draft.would_worsen(self, packages: Packages, rule: RowRule, name: Str, row: Row) -> Bool {
+  if rule.accepts(row) { return false }
+  if packages.rows.get(name) is some(committed) and rule.is_no_worse(row, committed) {
+    return false
+  }
+
+  some(Write { row: some(written), .. }) = @writes.get(name) else return true
+  not rule.is_no_worse(row, written)
 }
 
 // Returns a twin that the name would have if this draft were committed.

@@ -13,6 +13,7 @@ pub table Name | text: Str | letters: Str {
 pub table Maintainers | values: Str {
   nobody              | ""
   ann                 | "ann"
+  bob                 | "bob"
   both                | "ann,bob"
 }
 
@@ -20,6 +21,8 @@ pub table License | values: Str {
   missing         | ""
   mit             | "MIT"
   dual            | "GPL,MIT"
+  sspl            | "SSPL"
+  copyleft        | "GPL,SSPL"
 }
 
 pub table Policy | definition: Str {
@@ -75,9 +78,24 @@ pub fn violators(rows: Table, policy: Policy) -> List<Name> {
       :names => rows.any((other, _) => are_twins(name, other))
       :two => rows[name].maintainers is not :both
       :licensed => rows[name].license is :missing
-      :permissive => rows[name].license is :dual
+      :permissive => rows[name].license is :dual | :sspl | :copyleft
     }
   )
+}
+
+fn listed_values(values: Str) -> List<Str> { values.split(',').filter(value => value != "") }
+
+fn is_no_worse(policy: Policy, package: Package, than: Package?) -> Bool {
+  other = than else return false
+  licenses = listed_values(package.license.values)
+  other_licenses = listed_values(other.license.values)
+  match policy {
+    :names => true
+    :two =>
+      listed_values(package.maintainers.values).size >= listed_values(other.maintainers.values).size
+    :licensed => licenses.size >= other_licenses.size
+    :permissive => licenses.all(license => license == "MIT" or other_licenses.has(license))
+  }
 }
 
 // The violators that the engine should have listed.
@@ -152,6 +170,7 @@ fn Model.write(edit self, session: Session, name: Name, write: Write) -> Bool {
   is_open = @open.has(session)
   var transaction = @open.swap_remove(session) else Transaction { view: @rows }
   was = copy transaction.view.get(name)
+  last_written = if transaction.written.has(name) { was } else { none }
   rows_before = @rows_after(transaction.writes())
 
   // An old write stays old through an edit if it's a name that's kept, or a row that's still bad.
@@ -170,7 +189,14 @@ fn Model.write(edit self, session: Session, name: Name, write: Write) -> Bool {
 
   is_missing = was is none and write is not :put(_)
   is_worse = @rules.any((_, rule) => @adds_violator(transaction, rule.policy, rows_before))
-  if is_missing or is_worse or not @allows(transaction, name) {
+  breaks_further = transaction.view.get(name) is some(package) and @rules.any((_, rule) => {
+    rule.policy is not :names
+      and violators(transaction.view, rule.policy).has(name)
+      and not is_no_worse(rule.policy, package, @rows.get(name))
+      and not is_no_worse(rule.policy, package, last_written)
+  })
+
+  if is_missing or is_worse or breaks_further or not @allows(transaction, name) {
     if is_open { @aborted.add(session) }
     return false
   }

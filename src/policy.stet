@@ -15,8 +15,18 @@ pub Rule is Bytes
 
 pub fn RowRule.accepts(self, row: Row) -> Bool {
   match self {
-    :at_least(count, field) => row.facts.count(fact => fact.field == field) >= count
+    :at_least(count, field) => row.count_values(field) >= count
     :only(field, allowed) => row.facts.all(fact => fact.field != field or allowed.has(fact.value))
+  }
+}
+
+// Compares two versions of a package.
+pub fn RowRule.is_no_worse(self, row: Row, other: Row) -> Bool {
+  match self {
+    :at_least(_, field) => row.count_values(field) >= other.count_values(field)
+    :only(field, allowed) => row.facts.all(fact => {
+      fact.field != field or allowed.has(fact.value) or other.has_fact(fact)
+    })
   }
 }
 

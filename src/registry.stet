@@ -22,7 +22,7 @@ pub type Registry { pub readonly packages: Packages, pub readonly audits: Map<Te
     }
   }
 
-// A write that would have added a violation.
+// A write that would have added a violation, or made one worse.
 pub data Blocked { name: Text, rule_name: Text, breach: Breach }
 
 // No committed row breaks a rule that's called valid.
@@ -158,6 +158,27 @@ pub spec fn Registry.permits_revival(self, draft: Draft, name: Str) -> Bool {
       }
     }
   }
+}
+
+// Returns the first rule, in order of name, that this write would make its package worse for.
+//
+// A commit doesn't ask again. If the committed version has changed since, that's a conflict. And
+// the log is replayed through `commit`, though an earlier build may have saved such a write in it.
+pub fn Registry.worsening_blocker(self, draft: Draft, name: Str, row: Row) -> Blocked? {
+  var first: Text? = none
+  for rule_name, audit in @audits {
+    if first is some(earlier) and earlier < rule_name { continue }
+    if audit.rule is :each_row(rule) and draft.would_worsen(@packages, rule, name, row) {
+      first = rule_name
+    }
+  }
+
+  Blocked { name, rule_name: try first, breach: :worse_row }
+}
+
+pub spec fn Registry.worsens(self, draft: Draft, name: Str, row: Row, rule_name: Str) -> Bool {
+  @audits.get(rule_name)?.rule is some(:each_row(rule))
+    and draft.would_worsen(@packages, rule, name, row)
 }
 
 // Under the rule that the refusal names, this row would be a violator that the table doesn't have,

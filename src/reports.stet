@@ -11,7 +11,11 @@ pub fn refusal_reason(refusal: Refusal) -> Text {
   match refusal {
     :blocked(blocked) => {
       reason = "{blocked.name} would break rule {blocked.rule_name}"
-      if blocked.breach is :twin(twin) { "{reason}, as a twin of {twin}" } else { reason }
+      match blocked.breach {
+        :bad_row => reason
+        :worse_row => "{reason} further"
+        :twin(twin) => "{reason}, as a twin of {twin}"
+      }
     }
     :conflict(name) => "{name} was changed after this transaction began"
     :no_such_row(name) => "there's no package {name}"

@@ -27,6 +27,14 @@ pub fn Row.of(take facts: List<Fact>) -> Row {
   Row { facts }
 }
 
+pub fn Row.has_fact(self, fact: Fact) -> Bool {
+  claim result == @facts.has(fact)
+
+  @facts.get(@facts.partition_point(other => other < fact)) == fact
+}
+
+pub fn Row.count_values(self, field: Str) -> Int { @facts.count(fact => fact.field == field) }
+
 // Returns this row with each of `fields` emptied, and then `facts` added.
 pub fn Row.edited(self, fields: [Text], facts: [Fact]) -> Row {
   claim result.is_edit_of(self, fields, facts)
