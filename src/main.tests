@@ -65,6 +65,25 @@ test "a mistake stops the script, and keeps only what was committed" with scenar
   })
 }
 
+test "an unseen character stops the script" with scenarios {
+  with_tool(() => {
+    script =
+      "put leftpad m=ann\nput left\u{2212}pad m=zo\u{eb}\nput left\u{ad}pad m=ann\u{200b}\nlist\n"
+    expect run_script(script) == CommandResult {
+      exit_code: 2,
+      stdout: "wrote leftpad\nwrote left\u{2212}pad\n",
+      stderr: "{created_notice}tighten: line 3: the line has U+00AD, a character that can't be seen\n",
+    }
+
+    next_script = "set leftpad m\u{200b}=\nget left\u{ad}pad\nset leftpad m=ann,\u{a0}\nlist\n"
+    expect run_script(next_script) == CommandResult {
+      exit_code: 2,
+      stdout: "wrote leftpad\nthere's no package left\u{ad}pad\n",
+      stderr: "tighten: line 3: the line has U+00A0, a character that can't be seen\n",
+    }
+  })
+}
+
 test "the command line" with scenarios {
   with_tool(() => {
     expect run_command("db missing") == CommandResult {
@@ -257,6 +276,24 @@ test "a folder from an earlier build opens with the same packages, rules and lis
           a
         rule lic: scanned through a, 1 violation so far
           a
+
+        """,
+    }
+  })
+}
+
+test "saved unseen characters are judged as before, and can be cleaned up" with scenarios {
+  with_tool(() => {
+    restore_earlier_folder()
+    name = "left\u{ad}pad"
+    script = "set {name} v\u{200b}=\nset {name} m=ann\nget {name}\ndelete {name}\n"
+    expect run_script(script) == CommandResult {
+      exit_code: 1,
+      stdout: """
+        wrote {name}
+        refused: {name} would break rule two
+        {name} m=ann,\u{a0}
+        deleted {name}
 
         """,
     }

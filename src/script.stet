@@ -1,4 +1,5 @@
 // Reads one line of a script. README.md lists the commands.
+import unicode
 import ./allowed { Allowed }
 import ./audits { BatchSize }
 import ./policy { Rule }
@@ -53,13 +54,18 @@ fn parse_command(words: [Str]) -> Command {
     ["begin"] => :begin
     ["commit"] => :commit
     ["rollback"] => :rollback
-    ["put", name, ..] => {
+    ["put", word, ..] => {
       (_, facts) = parse_fields(words[2..])
-      :statement(:put(parse_name(name), Row.of(facts)))
+      name = parse_name(word)
+      refuse_unseen(name)
+      refuse_unseen_facts(facts)
+      :statement(:put(name, Row.of(facts)))
     }
-    ["set", name, _, ..] => {
+    ["set", word, _, ..] => {
       (fields, facts) = parse_fields(words[2..])
-      :statement(:set(parse_name(name), fields, facts))
+      name = parse_name(word)
+      refuse_unseen_facts(facts)
+      :statement(:set(name, fields, facts))
     }
     ["delete", name] => :statement(:delete(parse_name(name)))
     ["get", name] => :statement(:get(parse_name(name)))
@@ -140,4 +146,26 @@ fn parse_values(text: Str) -> List<Text> {
   values: List<Text> = text.split(',').map(value => copy value)
   if values.has("") { fail SyntaxError { message: "{text} has an empty value" } }
   values
+}
+
+// Only what a line would store is checked, so that what's already saved can be named to clean it
+// up.
+fn refuse_unseen_facts(facts: [Fact]) {
+  for fact in facts {
+    refuse_unseen(fact.field)
+    refuse_unseen(fact.value)
+  }
+}
+
+fn refuse_unseen(text: Str) {
+  for char in text.chars {
+    if is_unseen(char) {
+      code = Int(char).hex(4).upper_ascii()
+      fail SyntaxError { message: "the line has U+{code}, a character that can't be seen" }
+    }
+  }
+}
+
+fn is_unseen(char: Char) -> Bool {
+  unicode.category(char) is :format | :space_separator | :line_separator | :paragraph_separator
 }

@@ -42,6 +42,39 @@ test "each mistake has its message" {
   expect parse([0xff]) fails SyntaxError { .. }
 }
 
+test "a line can't store an unseen character, and the message gives the first" {
+  for (line, code) in [
+    ("put left\u{ad}pad m=ann\u{200b}", "00AD"),
+    ("s: put a m=ann,\u{a0}", "00A0"),
+    ("put a z=z\u{3000}\u{ad},a\u{a0} b=\u{200b}", "3000"),
+    ("put a m\u{feff}=\u{a0}", "FEFF"),
+    ("put a\u{e0001}", "E0001"),
+    ("set a m\u{200d}=ann", "200D"),
+    ("set a\u{ad} m\u{200b}= v=\u{2003}", "2003"),
+  ] {
+    expect parse(line) fails SyntaxError(problem)
+      and problem.message == "the line has U+{code}, a character that can't be seen"
+  }
+
+  expect parse(each("put a\u{2028}", "set a m=\u{2029}", "put a m=\u{202e}")) fails SyntaxError {
+    message: "the line has a control character",
+  }
+}
+
+test "a line can have unseen characters that no package would gain, and any look-alike" {
+  line = each(
+    "get a\u{ad}",
+    "delete a\u{ad}",
+    "set a\u{ad} m=ann",
+    "set a m\u{200b}=",
+    "put a m\u{200b}=",
+    "s\u{a0}: put a",
+    "add-rule r\u{ad} only m\u{200b} \u{a0}",
+    "put l\u{435}ft\u{2212}pad m=zo\u{eb},zoe\u{308}",
+  )
+  expect parse(line) is not none
+}
+
 test "no line makes the parser panic" (words: List<Text>) {
   verb = each("", "s: put", "set", "add-rule r only", "add-rule r at-least", "scan")
   _ = parse("{verb} {words.join(" ")}") catch _ { none }
