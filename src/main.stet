@@ -10,6 +10,8 @@ import ./script { Line }
 import ./sessions { Reply, Sessions }
 import ./store { Store }
 
+const byte_order_mark = "\u{feff}"
+
 // Runs a script of sessions and rules against a package registry that's kept in FOLDER.
 data Options {
   folder: cli.File,  // where the registry is kept; it's created if it's missing
@@ -87,20 +89,32 @@ fn run_line(edit sessions: Sessions, edit store: Store, line: Line, auto_scan: B
   was_refused
 }
 
+// Returns the next line, with its newline if it has one. The Reader's own methods all drop that.
+fn read_line(edit input: io.Reader) -> List<u8>? {
+  start = input.position()
+  var text = try input.read_until('\n')
+  if input.position() - start > text.size { text.push('\n') }
+  if start == 0 and text.starts_with(byte_order_mark) { text.remove_range(0, byte_order_mark.size) }
+  text
+}
+
 // Returns true if any command was refused.
 fn run(options: Options) -> Bool {
-  input = io.reader_or_stdin(options.script?.path())
+  var input = io.reader_or_stdin(options.script?.path())
   var (store, registry) = store.open(options.folder.path(), options.checkpoint_bytes) catch e {
     fail storage_failure("can't open the registry", e)
   }
 
   var sessions = Sessions(registry), line_number = 0, was_refused = false
-  input.each_line(text => {
+  while read_line(edit input) is some(text) {
     line_number += 1
-    parsed = script.parse(text) catch e { fail script_failure("line {line_number}: {e.message}") }
-    line = parsed else return
+    parsed = script.parse_whole(text) catch e {
+      fail script_failure("line {line_number}: {e.message}")
+    }
+
+    line = parsed else continue
     if run_line(edit sessions, edit store, line, options.auto_scan) { was_refused = true }
-  })
+  }
 
   deliver(edit store, sessions.close())
   was_refused

@@ -24,11 +24,12 @@ test "rows, rules, a scan's place and its list last from one run to the next" wi
       s: rollback
       add-rule two at-least 2 maintainers
       scan two 2
+
       """)
     expect first.exit_code == 0
     power_loss()
 
-    expect run_script("violations two\nscan two 1\nput d") == CommandResult {
+    expect run_script("violations two\nscan two 1\nput d\n") == CommandResult {
       exit_code: 1,
       stdout: """
         rule two: scanned through b, 1 violation so far
@@ -43,9 +44,9 @@ test "rows, rules, a scan's place and its list last from one run to the next" wi
 
 test "with --auto-scan, the engine waits and scans by itself between commands" with scenarios {
   with_tool(() => {
-    script = "put a\nput b\ns: begin\nadd-rule r distinct-names\nput c\ns: commit\nput d"
+    script = "put a\nput b\ns: begin\nadd-rule r distinct-names\nput c\ns: commit\nput d\n"
     expect run_command("db --auto-scan 1", input: script).stdout.ends_with("wrote d\n")
-    expect run_command("db --auto-scan 1", input: "violations r\nget a") == CommandResult {
+    expect run_command("db --auto-scan 1", input: "violations r\nget a\n") == CommandResult {
       stdout: "rule r: scanned through b, 0 violations so far\na\nrule r: valid\n",
     }
 
@@ -55,7 +56,7 @@ test "with --auto-scan, the engine waits and scans by itself between commands" w
 
 test "a mistake stops the script, and keeps only what was committed" with scenarios {
   with_tool(() => {
-    expect run_script("put a\nbegin\nput b\n\noops\ncommit") == CommandResult {
+    expect run_script("put a\nbegin\nput b\n\noops\ncommit\n") == CommandResult {
       exit_code: 2,
       stdout: "wrote a\nbegan\nwrote b\n",
       stderr: "{created_notice}tighten: line 5: unknown command oops\n",
@@ -84,6 +85,49 @@ test "an unseen character stops the script" with scenarios {
   })
 }
 
+test "a last line with no newline isn't run, from standard input or from a file" with scenarios {
+  with_tool(() => {
+    message = "tighten: line 3: the line has no newline, so it may have been cut short\n"
+    expect run_script("put left\nput left-pad\ndelete left") == CommandResult {
+      exit_code: 2,
+      stdout: "wrote left\nwrote left-pad\n",
+      stderr: created_notice + message,
+    }
+
+    write_file("cut.txt", "s: begin\ns: delete left-pad\ns: commit")
+    expect run_command("db cut.txt")
+      == CommandResult { exit_code: 2, stdout: "s: began\ns: deleted left-pad\n", stderr: message }
+
+    for last in ["# the end", " \t\r"] {
+      expect run_script("list\n{last}") == CommandResult { stdout: "left\nleft-pad\n" }
+    }
+
+    expect run_script("dele").stderr == "tighten: line 1: unknown command dele\n"
+  })
+}
+
+test "a script that's cut at any byte runs only its whole lines" with scenarios {
+  script = "\u{feff}put left\r\nput left-pad m=zo\u{eb}\ndelete left-pad\r\n"
+  replies = ["wrote left", "wrote left-pad", "deleted left-pad"]
+  tables = ["", "left\n", "left\nleft-pad m=zo\u{eb}\n", "left\n"]
+  cut = script.bytes[..each(0..=script.size)]
+  with_tool(() => {
+    whole_lines = cut.count(byte => byte == '\n')
+    is_whole = cut.is_empty() or cut == "\u{feff}".bytes or cut.ends_with("\n")
+    result = run_command("db", input: cut)
+    expect result.exit_code == if is_whole { 0 } else { 2 }
+    expect result.stdout.lines() == replies[..whole_lines]
+    expect run_script("list\n").stdout == tables[whole_lines]
+  })
+}
+
+test "a byte-order mark is only dropped at the start of the script" with scenarios {
+  with_tool(() => {
+    result = run_script("\u{feff}put a\n\u{feff}put b\n")
+    expect result.exit_code == 2 and result.stdout == "wrote a\n"
+  })
+}
+
 test "the command line" with scenarios {
   with_tool(() => {
     expect run_command("db missing") == CommandResult {
@@ -106,24 +150,26 @@ test "a run stops when its output is lost" with scenarios {
 
 test "whatever fails, a transaction is saved whole or not at all" with scenarios {
   with_tool(() => {
-    expect run_script("put a\nput b\nadd-rule two at-least 2 m\nfinish two").exit_code == 0
-    check_all_or_nothing("db", input: "begin\nput a m=x,y\nput b m=x,y\ncommit", reads: ["db show"])
+    expect run_script("put a\nput b\nadd-rule two at-least 2 m\nfinish two\n").exit_code == 0
+    check_all_or_nothing("db", input: "begin\nput a m=x,y\nput b m=x,y\ncommit\n", reads: [
+      "db show",
+    ])
   })
 }
 
 // Each of these saves one change. Each is answered with one line, and the last with a second.
 const tightening: List<Text> = [
-  "add-rule names distinct-names",
-  "scan names 1",
-  "put c",
-  "scan names 5",
-  "delete a_b",
+  "add-rule names distinct-names\n",
+  "scan names 1\n",
+  "put c\n",
+  "scan names 5\n",
+  "delete a_b\n",
 ]
 
-const twins = "put a-b\nput a_b"
+const twins = "put a-b\nput a_b\n"
 
 fn state_of(folder: Str) -> CommandResult {
-  result = run_command(folder, input: "status\nlist\nviolations names")
+  result = run_command(folder, input: "status\nlist\nviolations names\n")
   CommandResult { ..result, stderr: "" }  // A recovery may be logged.
 }
 
@@ -140,7 +186,7 @@ test "whatever fails, all that was acknowledged is kept, and the work can be res
     }
 
     expect run_script(twins).exit_code == 0
-    result = simulate(() => run_command(options, input: tightening.join("\n")))
+    result = simulate(() => run_command(options, input: tightening.join("")))
     power_loss()
 
     // The change after the last acknowledged one may have been saved too.
@@ -148,21 +194,21 @@ test "whatever fails, all that was acknowledged is kept, and the work can be res
     done = states.find(state_of("db")) else panic("the state is one that the script went through")
     expect acknowledged <= done <= acknowledged + 1
 
-    expect run_script(tightening[done..].join("\n")).exit_code == 0
+    expect run_script(tightening[done..].join("")).exit_code == 0
     expect state_of("db").stdout.ends_with("rule names: valid\n")
   })
 }
 
 test "two runs on one folder act as if one came after the other" with scenarios {
   with_tool(() => {
-    _ = run_script("put a")
+    _ = run_script("put a\n")
     check_concurrent(
       "db",
       "db",
       reads: ["db show"],
       busy: ["another process"],
-      first_input: "put a-b\nput a_b",
-      second_input: "add-rule names distinct-names\nfinish names",
+      first_input: "put a-b\nput a_b\n",
+      second_input: "add-rule names distinct-names\nfinish names\n",
     )
   })
 }
@@ -177,14 +223,14 @@ fn find_record(log: [u8], text: Str) -> (Int, Int) {
   ((log[..at].find_last('\n') else panic("a line")) + 1, at + log[at..].find_or_end('\n'))
 }
 
-const last_commit = "begin\ndelete first\nput last m=x\ncommit"
-const earlier_records = "put first\nput second m=x\nadd-rule one at-least 1 m\nfinish one"
+const last_commit = "begin\ndelete first\nput last m=x\ncommit\n"
+const earlier_records = "put first\nput second m=x\nadd-rule one at-least 1 m\nfinish one\n"
 
 test "a damaged log is reported, and not read in part" with scenarios {
   options = each("db", "db --checkpoint-bytes 1")
   damaged = each("second", "last")
   with_tool(() => {
-    _ = run_command(options, input: "{earlier_records}\n{last_commit}")
+    _ = run_command(options, input: earlier_records + last_commit)
     var log = read_log()
     log[log.find_bytes(damaged) else panic("the record")] = 'X'
     write_file(log_path, log)
@@ -200,7 +246,7 @@ test "a last record that a crash may have torn is dropped alone, with a notice" 
   quarter = each(0..=4)
   with_tool(() => {
     _ = run_script(earlier_records)
-    before = run_script("status\nlist\nviolations one").stdout
+    before = run_script("status\nlist\nviolations one\n").stdout
     _ = run_script(last_commit)
 
     // A crash during the sync would have left out the mark that follows the record.
@@ -211,30 +257,30 @@ test "a last record that a crash may have torn is dropped alone, with a notice" 
     if not is_cut_short { log[at] ^= 1 }
     write_file(log_path, log)
 
-    result = run_script("status\nlist\nviolations one")
+    result = run_script("status\nlist\nviolations one\n")
     expect result.exit_code == 0 and result.stdout == before
     expect result.stderr.contains("they're being removed. They were saved in registry.torn")
     expect read_file_bytes("db/registry.torn") is some(torn) and torn.contains(log[start..])
 
     // The notice comes once, and the log takes new records.
-    expect run_script("delete first")
+    expect run_script("delete first\n")
       == CommandResult { stdout: "deleted first\nrule one: valid\n" }
-    expect run_script("list") == CommandResult { stdout: "second m=x\n" }
+    expect run_script("list\n") == CommandResult { stdout: "second m=x\n" }
   })
 }
 
 test "a log that has lost its end opens as it was after its last whole record" with scenarios {
   with_tool(() => {
     _ = run_script(earlier_records)
-    before = run_script("status\nlist\nviolations one").stdout
-    _ = run_script("{last_commit}\nput later m=x")
+    before = run_script("status\nlist\nviolations one\n").stdout
+    _ = run_script("{last_commit}put later m=x\n")
 
     var log = read_log()
     (start, _) = find_record(log, "last")
     log.truncate(start - 1)
     write_file(log_path, log)
 
-    expect run_script("status\nlist\nviolations one") == CommandResult { stdout: before }
+    expect run_script("status\nlist\nviolations one\n") == CommandResult { stdout: before }
   })
 }
 

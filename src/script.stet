@@ -32,6 +32,16 @@ pub type PolicyCommand =
 
 pub data SyntaxError { message: Text }
 
+// Parses a line as it was read. If it has no newline, it may be the start of some other command.
+pub fn parse_whole(bytes: [u8]) -> Line? {
+  line = try parse(bytes)
+  if bytes.last() != '\n' {
+    fail SyntaxError { message: "the line has no newline, so it may have been cut short" }
+  }
+
+  line
+}
+
 // Returns none for a blank line or a comment.
 pub fn parse(bytes: [u8]) -> Line? {
   text = bytes.utf8() else fail SyntaxError { message: "the line isn't UTF-8" }
