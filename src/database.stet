@@ -235,19 +235,20 @@ pub fn Database.write(edit self, session: Str, name: Str, take row: Row?) {
     now.draft.is_no_worse((old @transactions)[session].draft, @registry.packages, audit.rule)
   }
 
+  // Nor does it make its package worse for any rule.
+  claim if succeeds and old row is some(accepted) {
+    every rule_name: Text {
+      not @registry.worsens((old @transactions)[session].draft, name, accepted, rule_name)
+    }
+  }
+
   // Apart from conflicts, a write is only refused if it adds a violation or makes one worse. So a
   // delete never is.
   claim succeeds or fails Refusal.conflict(_) or fails Refusal.blocked(_)
   claim if fails Refusal.blocked(blocked) {
     old row is some(refused)
       and if blocked.breach is :worse_row {
-        blocked.name == name
-          and @registry.worsens(
-            (old @transactions)[session].draft,
-            name,
-            refused,
-            blocked.rule_name,
-          )
+        @registry.is_first_worsened((old @transactions)[session].draft, name, refused, blocked)
       } else {
         @registry.justifies((old @transactions)[session].draft, name, refused, blocked)
       }

@@ -132,6 +132,7 @@ pub spec fn Draft.adds_nothing(self, packages: Packages, rule: Rule, name: Str, 
 // Says why committing `row` under `name`, along with this draft, would add a violation of the rule.
 pub fn Draft.breach(self, packages: Packages, rule: Rule, name: Str, row: Row) -> Breach? {
   claim (result is none) == @adds_nothing(packages, rule, name, row)
+  claim result != :worse_row
   claim if rule is :distinct_names and result is some(breach) {
     not packages.rows.has(name)
       and breach is :twin(twin)
@@ -150,9 +151,22 @@ pub fn Draft.breach(self, packages: Packages, rule: Rule, name: Str, row: Row) -
   }
 }
 
-// Returns true if the row breaks the rule, and is worse than each version that it may be judged by:
-// the committed one, and the one that this draft last wrote.
+// The row meets the rule, or is no worse than the committed version or this draft's own.
+pub spec fn Draft.is_fair_edit(
+  self,
+  packages: Packages,
+  rule: RowRule,
+  name: Str,
+  row: Row,
+) -> Bool {
+  rule.accepts(row)
+    or (packages.rows.get(name) is some(committed) and rule.is_no_worse(row, committed))
+    or (@writes.get(name)?.row is some(written) and rule.is_no_worse(row, written))
+}
+
 pub fn Draft.would_worsen(self, packages: Packages, rule: RowRule, name: Str, row: Row) -> Bool {
+  claim result == not @is_fair_edit(packages, rule, name, row)
+
   if rule.accepts(row) { return false }
   if packages.rows.get(name) is some(committed) and rule.is_no_worse(row, committed) {
     return false

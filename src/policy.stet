@@ -50,6 +50,28 @@ pub proof fn only_forbids_other_values(field: Text, allowed: List<Text>, row: Ro
     == not any value: Text { row.has(field, value) and not allowed.has(value) }
 }
 
+// For `at-least`, a version is no worse just if it meets every minimum that the other does.
+pub proof fn no_worse_keeps_every_minimum(count: Size, field: Text, row: Row, other: Row) {
+  claim RowRule.at_least(count, field).is_no_worse(row, other) == every minimum: Size {
+    RowRule.at_least(minimum, field).accepts(row)
+      or not RowRule.at_least(minimum, field).accepts(other)
+  }
+
+  prove RowRule.at_least(other.count_values(field), field).accepts(other)
+}
+
+// For `only`, a version is no worse just if the other has each forbidden value that it has.
+pub proof fn no_worse_gains_no_forbidden_value(
+  field: Text,
+  allowed: List<Text>,
+  row: Row,
+  other: Row,
+) {
+  claim RowRule.only(field, Allowed.of(allowed)).is_no_worse(row, other) == every value: Text {
+    if row.has(field, value) and not allowed.has(value) { other.has(field, value) }
+  }
+}
+
 // Returns the name without its punctuation. Two names that have the same stem are twins.
 pub fn stem(name: Str) -> Text {
   var kept = ""

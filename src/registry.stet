@@ -112,7 +112,9 @@ pub fn Registry.blocker(self, draft: Draft, name: Str, write: Write) -> Blocked?
   }
 
   claim if result is some(blocked) {
-    write.row is some(row) and @justifies(draft, name, row, blocked)
+    blocked.breach is not :worse_row
+      and write.row is some(row)
+      and @justifies(draft, name, row, blocked)
   }
 
   row = try write.row
@@ -131,7 +133,7 @@ pub fn Registry.blocker(self, draft: Draft, name: Str, write: Write) -> Blocked?
 pub fn Registry.revival_blocker(self, draft: Draft, name: Str) -> Blocked? {
   claim if result is none { @permits_revival(draft, name) }
   claim if result is some(blocked) {
-    every row: Row { @justifies(draft, name, row, blocked) }
+    blocked.breach is :twin(_) and every row: Row { @justifies(draft, name, row, blocked) }
   }
 
   if not draft.deletes(name) { return none }
@@ -165,6 +167,12 @@ pub spec fn Registry.permits_revival(self, draft: Draft, name: Str) -> Bool {
 // A commit doesn't ask again. If the committed version has changed since, that's a conflict. And
 // the log is replayed through `commit`, though an earlier build may have saved such a write in it.
 pub fn Registry.worsening_blocker(self, draft: Draft, name: Str, row: Row) -> Blocked? {
+  claim if result is some(blocked) {
+    blocked.breach is :worse_row and @is_first_worsened(draft, name, row, blocked)
+  } else {
+    every rule_name: Text { not @worsens(draft, name, row, rule_name) }
+  }
+
   var first: Text? = none
   for rule_name, audit in @audits {
     if first is some(earlier) and earlier < rule_name { continue }
@@ -178,7 +186,19 @@ pub fn Registry.worsening_blocker(self, draft: Draft, name: Str, row: Row) -> Bl
 
 pub spec fn Registry.worsens(self, draft: Draft, name: Str, row: Row, rule_name: Str) -> Bool {
   @audits.get(rule_name)?.rule is some(:each_row(rule))
-    and draft.would_worsen(@packages, rule, name, row)
+    and not draft.is_fair_edit(@packages, rule, name, row)
+}
+
+pub spec fn Registry.is_first_worsened(
+  self,
+  draft: Draft,
+  name: Str,
+  row: Row,
+  blocked: Blocked,
+) -> Bool {
+  blocked.name == name and @worsens(draft, name, row, blocked.rule_name) and every other: Text {
+    if @worsens(draft, name, row, other) { blocked.rule_name <= other }
+  }
 }
 
 // Under the rule that the refusal names, this row would be a violator that the table doesn't have,
