@@ -52,6 +52,15 @@ pub type Database {
     }
   }
 
+  // No write that can still commit has made its package worse since a rule was added.
+  claim every _, transaction in @transactions {
+    every name: Text {
+      if @history.seen(transaction.snapshot, name) is none {
+        transaction.worsens_no_rule(@registry, name)
+      }
+    }
+  }
+
   // What it had written when a rule was added is never revised.
   claim every pub method except [add_rule] {
     every session, now in @transactions {
@@ -254,11 +263,18 @@ pub fn Database.write(edit self, session: Str, name: Str, take row: Row?) {
       }
   }
 
+  // `at-least` and `only` never refuse an edit that's no worse.
+  claim if fails Refusal.blocked(blocked) and old row is some(refused) {
+    @registry.audits.get(blocked.rule_name)?.rule == :distinct_names
+      or @registry.worsens((old @transactions)[session].draft, name, refused, blocked.rule_name)
+  }
+
   edit transaction = @transactions[session]
   if @history.version_at(transaction.snapshot, name) is not none { fail Refusal.conflict(name) }
 
   write = Write { row, excused: lasting_excuses(@registry, transaction.draft.writes.get(name)) }
   if @registry.blocker(transaction.draft, name, write) is some(blocked) {
+    proof row_rules_only_block_worse_edits(old self, session, name, write, blocked.rule_name)
     fail Refusal.blocked(blocked)
   }
 
@@ -271,7 +287,13 @@ pub fn Database.write(edit self, session: Str, name: Str, take row: Row?) {
     fail Refusal.blocked(blocked)
   }
 
+  spec was = transaction
   transaction.draft.stage(name, write)
+  prove every other: Text {
+    if was.worsens_no_rule(@registry, other) { transaction.worsens_no_rule(@registry, other) }
+  } by {
+    transactions.fair_edits_add_up(was, transaction, @registry, name, other)
+  }
 }
 
 // A row that was written before a rule was added is as old as a committed one, so it may be edited
@@ -284,6 +306,8 @@ fn lasting_excuses(registry: Registry, earlier: read Write?) -> List<Text> {
       and not (registry.audits.get(rule_name)?.rule is some(:each_row(row_rule))
         and row_rule.accepts(row))
   }
+
+  claim registry.carries_excuses(earlier, result)
 
   some(Write { row: some(row), excused }) = earlier else return []
   excused.filter(rule_name => match registry.audits.get(rule_name)?.rule {
@@ -319,6 +343,15 @@ pub fn Database.commit(edit self, session: Str) -> Change? {
       and (old @registry).is_new_violation(transaction.draft, blocked)
   }
 
+  // `at-least` and `only` never refuse a commit, and no commit makes a package worse for one.
+  claim if fails Refusal.blocked(blocked) {
+    (old @registry).audits.get(blocked.rule_name)?.rule == :distinct_names
+  }
+
+  claim if succeeds and (old @transactions).get(session) is some(transaction) {
+    every name: Text { transaction.worsens_no_rule(old @registry, name) }
+  }
+
   // Every conflict is a real one.
   claim if fails Refusal.conflict(name) {
     (old self).staged(session, name) is not none and (old self).has_missed(session, name)
@@ -345,7 +378,11 @@ pub fn Database.commit(edit self, session: Str) -> Change? {
 
   replaced = if @history.has_readers() { some(replaced_rows(@registry, draft)) } else { none }
   prove replaced is not none or every other: Text { not @transactions.has(other) }
-  @registry.commit(draft) catch blocked { fail Refusal.blocked(blocked) }
+  @registry.commit(draft) catch blocked {
+    proof row_rules_block_no_commit(old self, session, blocked.name, blocked.rule_name)
+    fail Refusal.blocked(blocked)
+  }
+
   prove changes.is_commit(draft, old @registry, @registry)
   proof commit_adds_only_old_violators(old self, session, @registry.packages)
   if replaced is some(rows) { @history.record(rows) }
@@ -444,7 +481,18 @@ pub fn Database.add_rule(edit self, rule_name: Str, rule: Rule) -> Change {
 
   if @registry.audits.has(rule_name) { fail Refusal.rule_exists(rule_name) }
   @registry.add_rule(rule_name, rule)
-  for _, edit transaction in @transactions { transaction.predate(rule_name, rule) }
+  for _, edit transaction in @transactions {
+    spec was = transaction
+    transaction.predate(rule_name, rule)
+    proof transactions.new_rules_find_nothing_worse(
+      was,
+      transaction,
+      old @registry,
+      @registry,
+      rule_name,
+    )
+  }
+
   :rule_added(rule_name, rule)
 }
 

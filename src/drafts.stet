@@ -88,6 +88,14 @@ pub spec fn Draft.is_excused(self, rule_name: Str, name: Str) -> Bool {
   @writes.get(name) is some(write) and write.excused.has(rule_name)
 }
 
+pub spec fn Draft.keeps_excuses(self, earlier: Draft) -> Bool {
+  every rule_name: Text {
+    every name: Text {
+      @is_excused(rule_name, name) or not earlier.is_excused(rule_name, name)
+    }
+  }
+}
+
 // Replaces any earlier write of the same name.
 pub fn Draft.stage(edit self, name: Str, take write: Write) {
   claim @writes.get(name) == old write
@@ -108,7 +116,7 @@ pub fn Draft.stage(edit self, name: Str, take write: Write) {
 
 // Notes that the writes so far were made before this rule was added.
 pub fn Draft.excuse_from(edit self, rule_name: Str) {
-  claim @has_same_rows(old self)
+  claim @has_same_rows(old self) and @keeps_excuses(old self)
   claim every _, write in @writes { write.excused.has(rule_name) }
   claim every name, write in @writes {
     (old @writes).get(name) is some(earlier)

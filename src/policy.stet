@@ -72,6 +72,19 @@ pub proof fn no_worse_gains_no_forbidden_value(
   }
 }
 
+// A version that's no worse than another meets the rule if that does, and beats all that it beats.
+pub proof fn no_worse_carries_over(rule: RowRule) {
+  claim every row: Row {
+    every other: Row {
+      if rule.is_no_worse(row, other) {
+        (rule.accepts(row) or not rule.accepts(other)) and every third: Row {
+          rule.is_no_worse(row, third) or not rule.is_no_worse(other, third)
+        }
+      }
+    }
+  }
+}
+
 // Returns the name without its punctuation. Two names that have the same stem are twins.
 pub fn stem(name: Str) -> Text {
   var kept = ""

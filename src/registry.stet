@@ -104,6 +104,15 @@ fn is_exempt(write: Write, rule_name: Str, audit: Audit) -> Bool {
   audit.progress is :unstarted and write.excused.has(rule_name)
 }
 
+// An edit keeps the earlier write's excuse from each rule that its row was breaking.
+pub spec fn Registry.carries_excuses(self, earlier: Write?, excused: [Text]) -> Bool {
+  every rule_name, audit in @audits {
+    if earlier is some(write) and write.row is some(row) and audit.rule is :each_row(rule) {
+      excused.has(rule_name) or rule.accepts(row) or not write.excused.has(rule_name)
+    }
+  }
+}
+
 // Returns a rule that this write would add a violation of, if it were committed with the draft.
 pub fn Registry.blocker(self, draft: Draft, name: Str, write: Write) -> Blocked? {
   claim (result is none) == @permits(draft, name, write)
@@ -115,6 +124,10 @@ pub fn Registry.blocker(self, draft: Draft, name: Str, write: Write) -> Blocked?
     blocked.breach is not :worse_row
       and write.row is some(row)
       and @justifies(draft, name, row, blocked)
+  }
+
+  claim if result is some(blocked) {
+    blocked.name == name and @forbids(draft, name, write, blocked.rule_name)
   }
 
   row = try write.row
@@ -133,7 +146,9 @@ pub fn Registry.blocker(self, draft: Draft, name: Str, write: Write) -> Blocked?
 pub fn Registry.revival_blocker(self, draft: Draft, name: Str) -> Blocked? {
   claim if result is none { @permits_revival(draft, name) }
   claim if result is some(blocked) {
-    blocked.breach is :twin(_) and every row: Row { @justifies(draft, name, row, blocked) }
+    blocked.breach is :twin(_)
+      and @audits.get(blocked.rule_name)?.rule == :distinct_names
+      and every row: Row { @justifies(draft, name, row, blocked) }
   }
 
   if not draft.deletes(name) { return none }
@@ -226,6 +241,13 @@ pub spec fn Registry.permits(self, draft: Draft, name: Str, write: Write) -> Boo
   }
 }
 
+pub spec fn Registry.forbids(self, draft: Draft, name: Str, write: Write, rule_name: Str) -> Bool {
+  @audits.get(rule_name) is some(audit)
+    and write.row is some(row)
+    and not is_exempt(write, rule_name, audit)
+    and not draft.adds_nothing(@packages, audit.rule, name, row)
+}
+
 pub spec fn Registry.permits_all(self, draft: Draft) -> Bool {
   every name, write in draft.writes { @permits(draft, name, write) }
 }
@@ -235,6 +257,11 @@ pub spec fn Registry.permits_all(self, draft: Draft) -> Bool {
 pub fn Registry.commit(edit self, draft: Draft) {
   claim if fails { identical(self, old self) }
   claim if fails Blocked(blocked) { (old self).is_new_violation(draft, blocked) }
+  claim if fails Blocked(blocked) {
+    draft.writes.get(blocked.name) is some(write)
+      and (old self).forbids(draft, blocked.name, write, blocked.rule_name)
+  }
+
   claim succeeds == (old self).permits_all(draft)
   claim if succeeds {
     every name: Text {

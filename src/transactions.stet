@@ -3,8 +3,9 @@ import ./drafts { Draft }
 import ./history { Snapshot }
 import ./names { are_twins }
 import ./packages { Packages }
-import ./policy { Rule }
+import ./policy { RowRule, Rule }
 import ./registry { Blocked, Registry }
+import ./rows { Row }
 
 part proofs/transactions
 
@@ -52,6 +53,10 @@ pub fn Transaction.predate(edit self, rule_name: Str, added: Rule) {
     }
   }
 
+  claim @stays_no_worse(old self, rule_name) by {
+    earlier_writes_are_no_worse(old self, self, rule_name)
+  }
+
   if added is :distinct_names { @drafts_before_names[rule_name] = @draft }
   @drafts_before = proof_only(@drafts_before.with_entry(rule_name, @draft))
   @newer_rules.add(rule_name)
@@ -77,6 +82,33 @@ spec fn has_bad_row(draft: Draft, rule: Rule, name: Str) -> Bool {
     and not row_rule.accepts(row)
 }
 
+// However often it has edited this row, that meets the rule, or is no worse than the committed
+// version, or than the one that it had written when the rule was added.
+pub spec fn Transaction.leaves_no_worse(
+  self,
+  name: Text,
+  committed: Row?,
+  rule_name: Text,
+  rule: RowRule,
+) -> Bool {
+  opaque
+  row = @draft.writes.get(name)?.row else return true
+  rule.accepts(row)
+    or (committed is some(latest) and rule.is_no_worse(row, latest))
+    or (@draft.is_excused(rule_name, name)
+      and @drafts_before.get(rule_name) is some(earlier)
+      and earlier.writes.get(name)?.row is some(written)
+      and rule.is_no_worse(row, written))
+}
+
+pub spec fn Transaction.worsens_no_rule(self, registry: Registry, name: Text) -> Bool {
+  every rule_name, audit in registry.audits {
+    if audit.rule is :each_row(rule) {
+      @leaves_no_worse(name, registry.packages.rows.get(name), rule_name, rule)
+    }
+  }
+}
+
 pub spec fn Transaction.remembers_draft_before(self, rule_name: Text) -> Bool {
   identical(@drafts_before_names.get(rule_name), @drafts_before.get(rule_name))
 }
@@ -87,6 +119,7 @@ pub spec fn Transaction.remembers_draft_before(self, rule_name: Text) -> Bool {
 pub fn Transaction.late_twin(self, registry: Registry) -> Blocked? {
   claim if result is some(blocked) {
     registry.is_new_violation(@draft, blocked)
+      and registry.audits.get(blocked.rule_name)?.rule == :distinct_names
       and @drafts_before_names.get(blocked.rule_name) is some(earlier)
       and not earlier.would_break(registry.packages, :distinct_names, blocked.name)
   } else {

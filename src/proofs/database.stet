@@ -1,4 +1,4 @@
-// Carries what's proved of one transaction's excuses over to a commit.
+// Carries what's proved of one transaction's excuses over to its writes and its commit.
 part of database
 
 proof fn commit_adds_only_old_violators(before: Database, session: Str, after: Packages) {
@@ -24,5 +24,49 @@ proof fn commit_adds_only_old_violators(before: Database, session: Str, after: P
     transactions.new_violators_come_from_old_writes(
       transaction, registry, rule_name, audit.rule, name,
     )
+  }
+}
+
+proof fn row_rules_only_block_worse_edits(
+  before: Database,
+  session: Str,
+  name: Text,
+  write: Write,
+  rule_name: Text,
+) {
+  require before.transactions.has(session), not before.has_missed(session, name)
+
+  spec transaction = before.transactions[session]
+  spec registry = before.registry
+
+  require registry.carries_excuses(transaction.draft.writes.get(name), write.excused)
+  require every excuse in write.excused { transaction.draft.is_excused(excuse, name) }
+  require registry.forbids(transaction.draft, name, write, rule_name)
+
+  claim registry.audits.get(rule_name)?.rule == :distinct_names
+    or (write.row is some(row) and registry.worsens(transaction.draft, name, row, rule_name))
+
+  if write.row is some(row) {
+    transactions.unexcused_violators_are_worse(
+      transaction, registry, name, row, write.excused, rule_name,
+    )
+  }
+}
+
+proof fn row_rules_block_no_commit(before: Database, session: Str, name: Text, rule_name: Text) {
+  require before.transactions.has(session), not before.has_missed(session, name)
+
+  spec transaction = before.transactions[session]
+  spec registry = before.registry
+
+  require transaction.draft.writes.get(name) is some(write)
+    and registry.forbids(transaction.draft, name, write, rule_name)
+
+  claim registry.audits.get(rule_name)?.rule == :distinct_names
+
+  prove not transaction.draft.is_excused(rule_name, name)
+  if registry.audits.get(rule_name)?.rule is some(:each_row(rule)) {
+    prove transaction.leaves_no_worse(name, registry.packages.rows.get(name), rule_name, rule)
+    policy.no_worse_carries_over(rule)
   }
 }
