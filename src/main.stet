@@ -100,6 +100,11 @@ fn read_line(edit input: io.Reader) -> List<u8>? {
 
 // Returns true if any command was refused.
 fn run(options: Options) -> Bool {
+  // Only what `parse_whole` has just accepted is run.
+  claim before run_line(_, _, line, _) {
+    last script.parse_whole returned accepted and accepted == line
+  }
+
   var input = io.reader_or_stdin(options.script?.path())
   var (store, registry) = store.open(options.folder.path(), options.checkpoint_bytes) catch e {
     fail storage_failure("can't open the registry", e)

@@ -34,6 +34,10 @@ pub data SyntaxError { message: Text }
 
 // Parses a line as it was read. If it has no newline, it may be the start of some other command.
 pub fn parse_whole(bytes: [u8]) -> Line? {
+  claim if succeeds and result is some(parsed) {
+    bytes.last() == '\n' and stores_nothing_unseen(parsed.command)
+  }
+
   line = try parse(bytes)
   if bytes.last() != '\n' {
     fail SyntaxError { message: "the line has no newline, so it may have been cut short" }
@@ -59,7 +63,25 @@ pub fn parse(bytes: [u8]) -> Line? {
   Line { session: "", command: parse_command(words) }
 }
 
+spec fn stores_nothing_unseen(command: Command) -> Bool {
+  match command {
+    :statement(:put(name, row)) => is_all_seen(name) and are_all_seen(row.facts)
+    :statement(:set(_, _, facts)) => are_all_seen(facts)
+    else => true
+  }
+}
+
+spec fn are_all_seen(facts: [Fact]) -> Bool {
+  every fact in facts { is_all_seen(fact.field) and is_all_seen(fact.value) }
+}
+
+spec fn is_all_seen(text: Str) -> Bool {
+  every char in text.chars.remaining() { not is_unseen(char) }
+}
+
 fn parse_command(words: [Str]) -> Command {
+  claim if succeeds { stores_nothing_unseen(result) }
+
   match words {
     ["begin"] => :begin
     ["commit"] => :commit
@@ -161,6 +183,8 @@ fn parse_values(text: Str) -> List<Text> {
 // Only what a line would store is checked, so that what's already saved can be named to clean it
 // up.
 fn refuse_unseen_facts(facts: [Fact]) {
+  claim succeeds == are_all_seen(facts)
+
   for fact in facts {
     refuse_unseen(fact.field)
     refuse_unseen(fact.value)
@@ -168,7 +192,11 @@ fn refuse_unseen_facts(facts: [Fact]) {
 }
 
 fn refuse_unseen(text: Str) {
+  claim succeeds == is_all_seen(text)
+
   for char in text.chars {
+    invariant is_all_seen(text) == is_all_seen(_rest)
+
     if is_unseen(char) {
       code = Int(char).hex(4).upper_ascii()
       fail SyntaxError { message: "the line has U+{code}, a character that can't be seen" }
