@@ -40,7 +40,8 @@ prints
 `tmp/main tmp/tour examples/tighten.txt` runs a longer story, and prints examples/tighten.out.
 
 Each line is `[SESSION:] COMMAND`, or a comment that starts with `#`. The lines run in order, so a
-script says exactly how its sessions interleave.
+script says exactly how its sessions interleave. A last line with no newline may have been cut short,
+so it's bad and isn't run, unless it's blank or a comment.
 
 | Command | What it does |
 | --- | --- |
@@ -58,6 +59,18 @@ script says exactly how its sessions interleave.
 | `check RULE` | Checks every row afresh, without using the list. |
 | `status` | Shows where each rule stands. |
 
+An old violator of `at-least` or `only` can be edited, but not made worse. While it breaks the rule,
+it can't be left with fewer values in the field, or with a new forbidden one. An edit passes if it's
+no worse than the committed version, or than the one that its own transaction last wrote. Otherwise
+the answer is `refused: NAME would break rule RULE further`.
+
+A line is bad if it would store an unseen character (Unicode's categories Cf, Zs, Zl and Zp), such
+as a soft hyphen or a no-break space, in a name, a field or a value. To clean up those that are
+already saved, `get`, `delete` and `set` can name such a package, and `FIELD=` clears such a field.
+Other look-alikes still count as letters, so they can get a name past `distinct-names`, or count as
+another value. They include a minus sign (U+2212), a Cyrillic letter, and invisible characters of
+other categories, such as a variation selector (U+FE0F) or a Hangul filler (U+3164).
+
 With `--auto-scan N`, each rule that's ready scans N more rows after every command. With
 `--checkpoint-bytes N`, the log grows by at least N bytes (4 MiB unless given) between checkpoints.
 
@@ -68,11 +81,21 @@ The folder holds a write-ahead log, which is synced for each change, and one pro
 open at a time. The table is held in memory: a million packages took 73 MB on disk, 3 seconds and
 500 MB to open, and about 4 seconds to scan and check for two rules.
 
+## Copying a folder
+
+**A copy that was cut short can open with no error, and silently lack the latest commits.** To take
+a safe one, wait until no run has the folder open, and start none until you're done. Copy the whole
+folder to a new name, and compare it with the original before you count it as a backup:
+
+    cp -Rp db backup.part && diff -r db backup.part && sync && mv backup.part backup
+
+Do the same to restore it, or to move it elsewhere.
+
 ## What's proved
 
-These are proved for any table, and any order of sessions, writes and batches. They start from a
-command that has been parsed, and end at the bytes that are handed to the log. They're about calls
-that return, so they don't rule out a panic or running out of memory.
+These are proved for any table, and any order of sessions, writes and batches. Apart from those
+about scripts, they start from a command that has been parsed, and end at the bytes that are handed
+to the log. They're about calls that return, so they don't rule out a panic or running out of memory.
 
 Rules
 - `at-least` accepts a row just if the field has that many different values, and `only` just if the
@@ -88,8 +111,14 @@ Rules
 - A commit only makes a row a violator if its transaction is older than the rule, and the writes
   that it had made when the rule was added would have been enough to do so. No commit does once the
   rule's scan has started.
-- A rule never refuses a delete. It refuses a write only if that row would be a new violator, or if
-  the write would make one of another row. It refuses a commit only for a row that would be one.
+- A rule never refuses a delete. It refuses a write only if that row would be a new violator or a
+  worse one, or if the write would make a violator of another row. It refuses a commit only for a
+  row that would be a new one.
+- No accepted write makes a package worse for an `at-least` or `only` rule. However many edits a
+  transaction makes, a violator that it commits is no worse than the version that it replaces, or
+  than the one that it had written when the rule was added.
+- `at-least` and `only` never refuse an edit that's no worse, and never refuse a commit. A write
+  that's refused as worse is refused under the first such rule in order of name.
 - A rule's scan doesn't start while an older transaction is open, and nothing else holds it up.
   Each batch moves it forward.
 
@@ -102,6 +131,11 @@ Transactions
 - A transaction never commits a write of a row that another has committed since it began, and
   nothing else counts as a conflict.
 
+Scripts
+- A line is only run if it was read with a newline at its end.
+- No `put` is run with an unseen character in its name, and no `put` or `set` with one in a value or
+  in that value's field.
+
 Saving
 - Each reply carries a change that accounts for all that its command did to the rows, the rules and
   the scans. That goes for the batches of `finish` and `--auto-scan` too.
@@ -113,8 +147,13 @@ Saving
 ## What's only tested
 
 - Which names differ only in punctuation. The proofs about `distinct-names` take that as given.
-- That a write which was made before a rule can then be edited and committed. The proofs only show
-  that it's let off when the rule is added, and that no other write is.
+- Which characters are unseen, and that a line may have them where it doesn't store them.
+- Splitting the input into lines, and noticing that the last has no newline. A test cuts a script at
+  every byte.
+- That a write which was made before `distinct-names` can then be edited and committed. The proofs
+  only show that it's let off when the rule is added, and that no other write is.
+- That a new violation is reported before a worse one.
+- That a folder from an earlier version opens, though it has writes that would now be refused.
 - That a refused write aborts its transaction, and when `begin`, `commit` and `rollback` are refused
   as out of place, or `set` and `delete` for want of a package.
 - How far a batch goes, that `finish` goes to the end, and which scans `--auto-scan` advances.
