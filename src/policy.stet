@@ -56,8 +56,6 @@ pub proof fn no_worse_keeps_every_minimum(count: Size, field: Text, row: Row, ot
     RowRule.at_least(minimum, field).accepts(row)
       or not RowRule.at_least(minimum, field).accepts(other)
   }
-
-  prove RowRule.at_least(other.count_values(field), field).accepts(other)
 }
 
 // For `only`, a version is no worse just if the other has each forbidden value that it has.

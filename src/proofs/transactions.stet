@@ -102,14 +102,7 @@ pub proof fn fair_edits_add_up(
   prove every rule_name, audit in registry.audits {
     if audit.rule is :each_row(rule) { now.leaves_no_worse(name, committed, rule_name, rule) }
   } by {
-    if audit.rule is :each_row(rule) {
-      prove was.leaves_no_worse(name, committed, rule_name, rule)
-      policy.no_worse_carries_over(rule)
-    }
-
-    prove if name == edited and now.draft.writes.get(name)?.row is some(row) {
-      not registry.worsens(was.draft, edited, row, rule_name)
-    }
+    if audit.rule is :each_row(rule) { policy.no_worse_carries_over(rule) }
   }
 }
 
@@ -131,7 +124,6 @@ pub proof fn unexcused_violators_are_worse(
   }
 
   if registry.audits.get(rule_name)?.rule is some(:each_row(rule)) {
-    prove transaction.leaves_no_worse(name, registry.packages.rows.get(name), rule_name, rule)
     policy.no_worse_carries_over(rule)
   }
 }
