@@ -89,13 +89,13 @@ fn run_line(edit sessions: Sessions, edit store: Store, line: Line, auto_scan: B
   was_refused
 }
 
-// Returns the next line, with its newline if it has one. The Reader's own methods all drop that.
-fn read_line(edit input: io.Reader) -> List<u8>? {
+// Returns the next line, and whether it ended with a newline, which the Reader's methods don't say.
+fn read_line(edit input: io.Reader) -> (List<u8>, Bool)? {
   start = input.position()
   var text = try input.read_until('\n')
-  if input.position() - start > text.size { text.push('\n') }
+  has_newline = input.position() - start > text.size
   if start == 0 and text.starts_with(byte_order_mark) { text.remove_range(0, byte_order_mark.size) }
-  text
+  (text, has_newline)
 }
 
 // Returns true if any command was refused.
@@ -111,9 +111,9 @@ fn run(options: Options) -> Bool {
   }
 
   var sessions = Sessions(registry), line_number = 0, was_refused = false
-  while read_line(edit input) is some(text) {
+  while read_line(edit input) is some((text, has_newline)) {
     line_number += 1
-    parsed = script.parse_whole(text) catch e {
+    parsed = script.parse_whole(text, has_newline) catch e {
       fail script_failure("line {line_number}: {e.message}")
     }
 

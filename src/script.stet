@@ -33,13 +33,13 @@ pub type PolicyCommand =
 pub data SyntaxError { message: Text }
 
 // Parses a line as it was read. If it has no newline, it may be the start of some other command.
-pub fn parse_whole(bytes: [u8]) -> Line? {
+pub fn parse_whole(bytes: [u8], has_newline: Bool) -> Line? {
   claim if succeeds and result is some(parsed) {
-    bytes.last() == '\n' and stores_nothing_unseen(parsed.command)
+    has_newline and stores_nothing_unseen(parsed.command)
   }
 
   line = try parse(bytes)
-  if bytes.last() != '\n' {
+  if not has_newline {
     fail SyntaxError { message: "the line has no newline, so it may have been cut short" }
   }
 
@@ -205,5 +205,6 @@ fn refuse_unseen(text: Str) {
 }
 
 fn is_unseen(char: Char) -> Bool {
+  if Int(char) < 128 { return char == ' ' }  // This saves a lookup for most text.
   unicode.category(char) is :format | :space_separator | :line_separator | :paragraph_separator
 }
