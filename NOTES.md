@@ -41,11 +41,11 @@ Rules
 - `only` accepts a package that doesn't have the field. `status` shows its values in order, once each.
 - One version of a package is no worse than another for `at-least` if it has as many values in the
   field, or more, and for `only` if the other has each forbidden value that it has.
-- A `put` or `set` that leaves a package breaking such a rule has to leave it no worse than the latest
-  committed version, or else than the one that its transaction last wrote (a delete leaves none).
-  Each rule is judged separately, from when it's added, wherever its scan is.
-- Otherwise the write "would break rule RULE further", which names the first such rule in order of
-  name. A conflict, or a new violation of any rule, is reported in place of that.
+- A `put` or `set` that leaves a package breaking such a rule has to leave it no worse than the
+  latest committed version, or else than the one that its transaction last wrote (a delete leaves
+  none). Each rule is judged separately, from when it's added, wherever its scan is.
+- Otherwise the write "would break rule RULE further", which names the first such rule in order
+  of name. A conflict, or a new violation of any rule, is reported in place of that.
 - Punctuation is ASCII's, and Unicode's category P. Other symbols, such as emoji, tell names apart.
 - Case counts in names, so `Left-Pad` and `leftpad` aren't twins.
 - Every name that has a twin is a violator, whichever came first.
@@ -64,7 +64,8 @@ Scripts and files
   Rules count them as letters. But U+2028, U+2029 and the marks that change the direction of text
   count as control characters, which no command can have.
 - A last line with no newline is bad, unless it's blank or a comment. The message has the word
-  `newline`, unless the line is bad anyway. A comment that isn't UTF-8 is bad, even if a cut made it so.
+  `newline`, unless the line is bad anyway. A comment that isn't UTF-8 is bad, even if a cut made
+  it so.
 - Once a record is synced, the log adds a mark after it. If a crash has left the last record without
   its mark, damage in it can't be told from a torn write, so that record alone is dropped, with a
   notice on standard error, and kept in registry.torn. Damage that has a sound record or mark after

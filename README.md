@@ -40,8 +40,8 @@ prints
 `tmp/main tmp/tour examples/tighten.txt` runs a longer story, and prints examples/tighten.out.
 
 Each line is `[SESSION:] COMMAND`, or a comment that starts with `#`. The lines run in order, so a
-script says exactly how its sessions interleave. A last line with no newline may have been cut short,
-so it's bad and isn't run, unless it's blank or a comment.
+script says exactly how its sessions interleave. A last line with no newline may have been cut
+short, so it's bad and isn't run, unless it's blank or a comment.
 
 | Command | What it does |
 | --- | --- |
