@@ -1,15 +1,17 @@
 # Notes
 
 ## Open questions
-None.
+- May a later write bring a package into the scope of `distinct-names` if its transaction's older
+  writes have already put it in a clash? The ticket says that they don't excuse such a write. It's
+  accepted for now, as it is for a committed violator, since it makes no new violator.
 
 ## Rules that must always hold
 1. A rule is called valid only when every committed row satisfies it, and then it stays valid.
-2. No write that's made after a rule was added adds a violation of it. An old violator can still be
-   edited or deleted.
+2. No write that's made after a rule was added adds a violation of it, even by changing what's
+   covered, in any order of sessions. An old violator can still be edited or deleted.
 3. A rule's scan doesn't start while a transaction that's older than the rule is open.
 4. Once the scan is complete, the list of violations is exactly what a fresh check finds, whatever
-   is written during the scan or after it.
+   is written during the scan or after it, and however packages move in and out of scope.
 5. What the engine has acknowledged survives a crash: commits, rules, the scan's place and the list.
    A commit survives whole or not at all.
 6. A transaction reads the table as it was when it began, with its own writes, and never overwrites
@@ -19,6 +21,8 @@ None.
 8. A script that's cut at any byte runs only whole lines of the original.
 9. A folder that an earlier version saved opens with the same packages, rules and lists, even if it
    holds writes that would now be refused.
+10. A rule never lists a package, or refuses a write of it, if that version isn't covered and, for
+    `distinct-names`, has no covered twin.
 
 ## Other rules
 Transactions
@@ -31,6 +35,8 @@ Transactions
 - A write that was made before a rule was added may commit as an old violation, even if that lists
   a twin that was published after the rule. One that's made afterward is checked, even in an older
   transaction.
+- Under `distinct-names`, such an older write stays old through edits, unless one brings the package
+  into scope while it's in no clash.
 - Commands about rules take effect at once. They're never part of a transaction.
 - A transaction that's open when the script ends or stops is rolled back.
 - An older transaction holds up a scan even if it has written nothing. `scan` and `finish` then say
@@ -40,7 +46,8 @@ Rules
 - A field's values are a set, so `maintainers=ann,ann` is one maintainer.
 - `only` accepts a package that doesn't have the field. `status` shows its values in order, once each.
 - One version of a package is no worse than another for `at-least` if it has as many values in the
-  field, or more, and for `only` if the other has each forbidden value that it has.
+  field, or more, and for `only` if the other has each forbidden value that it has. A version that
+  breaks the rule is always worse than one that isn't covered.
 - A `put` or `set` that leaves a package breaking such a rule has to leave it no worse than the
   latest committed version, or else than the one that its transaction last wrote (a delete leaves
   none). Each rule is judged separately, from when it's added, wherever its scan is.
@@ -48,8 +55,11 @@ Rules
   of name. A conflict, or a new violation of any rule, is reported in place of that.
 - Punctuation is ASCII's, and Unicode's category P. Other symbols, such as emoji, tell names apart.
 - Case counts in names, so `Left-Pad` and `leftpad` aren't twins.
-- Every name that has a twin is a violator, whichever came first.
-- A new name is refused if it has a twin, even if the same transaction deletes another of its twins.
+- Two twins clash if either is covered. Every package in a clash is a violator, covered or not,
+  whichever came first.
+- A new name is refused if it would clash, even if the same transaction deletes another of its twins.
+- A package can enter the scope unless that makes a new violator of it or of a twin. If another
+  session then gives it a twin, it's the commit that's refused, and not a further edit.
 - A transaction can put back a name that it has deleted, unless that makes a new violator of the
   name or of a twin. That goes even for a twin that it wrote before the rule was added.
 - During a scan, `violations` shows only the rows that the scan has passed, in order of name.
@@ -63,6 +73,9 @@ Scripts and files
 - `get`, `delete` and `set` can name a package that has unseen characters, and `FIELD=` such a field.
   Rules count them as letters. But U+2028, U+2029 and the marks that change the direction of text
   count as control characters, which no command can have.
+- A clause makes its line bad if it's repeated or out of order, lacks a field or values, or has an
+  empty value or an unseen character. Clauses start after the rule's own words, so `only where a=b`
+  is a rule about the field `where`.
 - A last line with no newline is bad, unless it's blank or a comment. The message has the word
   `newline`, unless the line is bad anyway. A comment that isn't UTF-8 is bad, even if a cut made
   it so.
