@@ -1,15 +1,15 @@
 // What each kind of rule asks of a package.
 import bytes { Bytes }
 import unicode
-import ./allowed { Allowed }
 import ./rows { Row }
+import ./value_sets { ValueSet }
 
 pub type Rule =
   | each_row(RowRule)
   | distinct_names  // No two names differ only in punctuation.
 
 // A rule that one row can be judged by, without looking at the others.
-pub type RowRule = at_least(count: Size, field: Text) | only(field: Text, allowed: Allowed)
+pub type RowRule = at_least(count: Size, field: Text) | only(field: Text, allowed: ValueSet)
 
 pub Rule is Bytes
 
@@ -46,7 +46,7 @@ pub proof fn at_least_counts_different_values(count: Size, field: Text, row: Row
 
 // `only` accepts a row just if the field has no value that isn't allowed.
 pub proof fn only_forbids_other_values(field: Text, allowed: List<Text>, row: Row) {
-  claim RowRule.only(field, Allowed.of(allowed)).accepts(row)
+  claim RowRule.only(field, ValueSet.of(allowed)).accepts(row)
     == not any value: Text { row.has(field, value) and not allowed.has(value) }
 }
 
@@ -65,7 +65,7 @@ pub proof fn no_worse_gains_no_forbidden_value(
   row: Row,
   other: Row,
 ) {
-  claim RowRule.only(field, Allowed.of(allowed)).is_no_worse(row, other) == every value: Text {
+  claim RowRule.only(field, ValueSet.of(allowed)).is_no_worse(row, other) == every value: Text {
     if row.has(field, value) and not allowed.has(value) { other.has(field, value) }
   }
 }

@@ -10,11 +10,11 @@ test "at-least counts different values of one field" {
 }
 
 test "only limits a field's values, and doesn't require one" {
-  rule = RowRule.only("maintainers", Allowed.of(["ann", "bob"]))
+  rule = RowRule.only("maintainers", ValueSet.of(["ann", "bob"]))
   expect rule.accepts(kept_by(["ann"]))
   expect rule.accepts(kept_by([]))
   expect not rule.accepts(kept_by(["ann", "cy"]))
-  expect RowRule.only("license", Allowed.of(["MIT"])).accepts(kept_by(["cy"]))
+  expect RowRule.only("license", ValueSet.of(["MIT"])).accepts(kept_by(["cy"]))
 }
 
 // Reads both as a script gives them.

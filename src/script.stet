@@ -1,9 +1,9 @@
 // Reads one line of a script. README.md lists the commands.
 import unicode
-import ./allowed { Allowed }
 import ./audits { BatchSize }
 import ./policy { Rule }
 import ./rows { Fact, Row }
+import ./value_sets { ValueSet }
 
 const default_batch_size = 1000
 
@@ -137,7 +137,8 @@ fn parse_rule(words: [Str]) -> Rule {
       count = whole_number(digits) else fail SyntaxError { message: "{digits} isn't a count" }
       :each_row(:at_least(count, parse_name(field)))
     }
-    ["only", field, values] => :each_row(:only(parse_name(field), Allowed.of(parse_values(values))))
+    ["only", field, values] =>
+      :each_row(:only(parse_name(field), ValueSet.of(parse_values(values))))
     ["distinct-names"] => :distinct_names
     else => fail misuse("add-rule")
   }

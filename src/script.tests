@@ -14,7 +14,7 @@ test "writes have fields with lists of values" {
 }
 
 test "a rule is read as it's described" {
-  rule = each(two_maintainers(), Rule.distinct_names, Rule.each_row(:only("license", Allowed.of([
+  rule = each(two_maintainers(), Rule.distinct_names, Rule.each_row(:only("license", ValueSet.of([
     "A", "B",
   ]))))
   expect parse("add-rule r {rule.describe()}")?.command == :policy(:add_rule("r", rule))
