@@ -4,14 +4,16 @@ import unicode
 import ./rows { Row }
 import ./value_sets { ValueSet }
 
-pub type Rule =
+pub type Rule = Kind
+
+pub type Kind =
   | each_row(RowRule)
   | distinct_names  // No two names differ only in punctuation.
 
 // A rule that one row can be judged by, without looking at the others.
 pub type RowRule = at_least(count: Size, field: Text) | only(field: Text, allowed: ValueSet)
 
-pub Rule is Bytes
+pub Kind is Bytes
 
 pub fn RowRule.accepts(self, row: Row) -> Bool {
   match self {
@@ -101,7 +103,7 @@ fn is_punctuation(char: Char) -> Bool {
 }
 
 // Returns the rule as a script writes it.
-pub fn Rule.describe(self) -> Text {
+pub fn Kind.describe(self) -> Text {
   match self {
     :each_row(:at_least(count, field)) => "at-least {count} {field}"
     :each_row(:only(field, allowed)) => "only {field} {allowed.values.join(",")}"
