@@ -1,5 +1,5 @@
 import codec
-import ./samples { kept_by, two_maintainers }
+import ./samples { distinct_names, kept_by, two_maintainers }
 
 fn publish(name: Str) -> Change {
   :committed(Map.of_pairs([(copy name, Write { row: kept_by([]) })]))
@@ -18,7 +18,7 @@ fn registry_with_violator() -> Registry {
 test "a record that contradicts the ones before it is refused" {
   change = each(
     publish("b"),
-    :rule_added("rule", :distinct_names),
+    :rule_added("rule", distinct_names()),
     :rule_dropped("other"),
     :scanned("other", :complete, []),
     :scanned("rule", :unstarted, []),

@@ -46,7 +46,7 @@ pub type Database {
   }
   claim every _, transaction in @transactions {
     every rule_name, audit in @registry.audits {
-      if transaction.newer_rules.has(rule_name) and audit.rule is :distinct_names {
+      if transaction.newer_rules.has(rule_name) and audit.rule.kind is :distinct_names {
         transaction.remembers_draft_before(rule_name)
       }
     }
@@ -265,7 +265,7 @@ pub fn Database.write(edit self, session: Str, name: Str, take row: Row?) {
 
   // `at-least` and `only` never refuse an edit that's no worse.
   claim if fails Refusal.blocked(blocked) and old row is some(refused) {
-    @registry.audits.get(blocked.rule_name)?.rule == :distinct_names
+    @registry.audits.get(blocked.rule_name)?.rule.kind == :distinct_names
       or @registry.worsens((old @transactions)[session].draft, name, refused, blocked.rule_name)
   }
 
@@ -303,17 +303,20 @@ fn lasting_excuses(registry: Registry, earlier: read Write?) -> List<Text> {
     earlier is some(write)
       and write.excused.has(rule_name)
       and write.row is some(row)
-      and not (registry.audits.get(rule_name)?.rule is some(:each_row(row_rule))
-        and row_rule.accepts(row))
+      and not (registry.audits.get(rule_name)?.rule is some(rule)
+        and rule.kind is :each_row(_)
+        and rule.accepts(row))
   }
 
   claim registry.carries_excuses(earlier, result)
 
   some(Write { row: some(row), excused }) = earlier else return []
-  excused.filter(rule_name => match registry.audits.get(rule_name)?.rule {
-    some(:each_row(row_rule)) => not row_rule.accepts(row)
-    some(:distinct_names) => true
-    none => false
+  excused.filter(rule_name => {
+    audit = registry.audits.get(rule_name) else return false
+    match audit.rule.kind {
+      :each_row(_) => not audit.rule.accepts(row)
+      :distinct_names => true
+    }
   })
 }
 
@@ -345,7 +348,7 @@ pub fn Database.commit(edit self, session: Str) -> Change? {
 
   // `at-least` and `only` never refuse a commit, and no commit makes a package worse for one.
   claim if fails Refusal.blocked(blocked) {
-    (old @registry).audits.get(blocked.rule_name)?.rule == :distinct_names
+    (old @registry).audits.get(blocked.rule_name)?.rule.kind == :distinct_names
   }
 
   claim if succeeds and (old @transactions).get(session) is some(transaction) {

@@ -1,4 +1,4 @@
-import ./samples { kept_by, two_maintainers }
+import ./samples { distinct_names, kept_by, two_maintainers }
 
 fn Database.publish(edit self, name: Str, maintainers: [Str]) {
   @begin("publisher")
@@ -52,7 +52,7 @@ test "an older transaction's new writes are checked, though it may edit its own 
 
 test "of two twins that are written at once, only the first to commit gets in" {
   var database = Database(Registry.new())
-  _ = database.add_rule("rule", :distinct_names)
+  _ = database.add_rule("rule", distinct_names())
   for session in ["a-b", "a_b"] {
     database.begin(session)
     database.write(session, session, kept_by([]))
@@ -66,11 +66,11 @@ test "a name can't be put back beside the twin that replaced it, however old tha
   is_older = each(true, false)
   var database = Database(Registry.new())
   database.publish("a_b", [])
-  if not is_older { _ = database.add_rule("rule", :distinct_names) }
+  if not is_older { _ = database.add_rule("rule", distinct_names()) }
   database.begin("s")
   database.write("s", "a_b", none)
   database.write("s", "a-b", kept_by([]))
-  if is_older { _ = database.add_rule("rule", :distinct_names) }
+  if is_older { _ = database.add_rule("rule", distinct_names()) }
 
   expect database.write("s", "a_b", kept_by([])) fails Refusal.blocked(Blocked {
     name: "a_b",
@@ -87,7 +87,7 @@ test "a name can't be put back beside the twin that replaced it, however old tha
 test "an old twin can be deleted and put back in one transaction" {
   var database = Database(Registry.new())
   for name in ["a-b", "a_b"] { database.publish(name, []) }
-  _ = database.add_rule("rule", :distinct_names)
+  _ = database.add_rule("rule", distinct_names())
   database.begin("s")
   database.write("s", "a-b", kept_by(["ann"]))
   database.write("s", "a_b", none)
@@ -102,7 +102,7 @@ fn database_with_three_twins(is_delete_older: Bool) -> Database {
   database.begin("s")
   database.write("s", "a.b", kept_by([]))
   if is_delete_older { database.write("s", "a_b", none) }
-  _ = database.add_rule("rule", :distinct_names)
+  _ = database.add_rule("rule", distinct_names())
   if not is_delete_older { database.write("s", "a_b", none) }
   database
 }

@@ -2,7 +2,7 @@
 import bytes { Bytes }
 import ./names { NameIndex, are_twins }
 import ./packages { Packages }
-import ./policy { RowRule, Rule }
+import ./policy { Rule }
 import ./rows { Row }
 
 pub data Write {
@@ -53,8 +53,8 @@ pub spec fn Draft.outcome(self, packages: Packages, name: Str) -> Row? {
 
 // Whether the row would break the rule if this draft were committed.
 pub spec fn Draft.would_break(self, packages: Packages, rule: Rule, name: Str) -> Bool {
-  @outcome(packages, name) is some(row) and match rule {
-    :each_row(row_rule) => not row_rule.accepts(row)
+  @outcome(packages, name) is some(row) and match rule.kind {
+    :each_row(_) => not rule.accepts(row)
     :distinct_names => any other: Text {
       @outcome(packages, other) is not none and are_twins(name, other)
     }
@@ -129,8 +129,8 @@ pub fn Draft.excuse_from(edit self, rule_name: Str) {
 
 // An edit of an old violator adds no violation, and nor does keeping a name that's already there.
 pub spec fn Draft.adds_nothing(self, packages: Packages, rule: Rule, name: Str, row: Row) -> Bool {
-  match rule {
-    :each_row(row_rule) => row_rule.accepts(row) or packages.breaks(rule, name)
+  match rule.kind {
+    :each_row(_) => rule.accepts(row) or packages.breaks(rule, name)
     :distinct_names => packages.rows.has(name) or every other: Text {
       if are_twins(name, other) { @outcome(packages, other) is none }
     }
@@ -141,16 +141,16 @@ pub spec fn Draft.adds_nothing(self, packages: Packages, rule: Rule, name: Str, 
 pub fn Draft.breach(self, packages: Packages, rule: Rule, name: Str, row: Row) -> Breach? {
   claim (result is none) == @adds_nothing(packages, rule, name, row)
   claim result != :worse_row
-  claim if rule is :distinct_names and result is some(breach) {
+  claim if rule.kind is :distinct_names and result is some(breach) {
     not packages.rows.has(name)
       and breach is :twin(twin)
       and are_twins(name, twin)
       and @outcome(packages, twin) is not none
   }
 
-  match rule {
-    :each_row(row_rule) => {
-      if row_rule.accepts(row) or packages.is_violator(rule, name) { none } else { :bad_row }
+  match rule.kind {
+    :each_row(_) => {
+      if rule.accepts(row) or packages.is_violator(rule, name) { none } else { :bad_row }
     }
     :distinct_names => {
       if packages.rows.has(name) { return none }
@@ -160,19 +160,13 @@ pub fn Draft.breach(self, packages: Packages, rule: Rule, name: Str, row: Row) -
 }
 
 // The row meets the rule, or is no worse than the committed version or this draft's own.
-pub spec fn Draft.is_fair_edit(
-  self,
-  packages: Packages,
-  rule: RowRule,
-  name: Str,
-  row: Row,
-) -> Bool {
+pub spec fn Draft.is_fair_edit(self, packages: Packages, rule: Rule, name: Str, row: Row) -> Bool {
   rule.accepts(row)
     or (packages.rows.get(name) is some(committed) and rule.is_no_worse(row, committed))
     or (@writes.get(name)?.row is some(written) and rule.is_no_worse(row, written))
 }
 
-pub fn Draft.would_worsen(self, packages: Packages, rule: RowRule, name: Str, row: Row) -> Bool {
+pub fn Draft.would_worsen(self, packages: Packages, rule: Rule, name: Str, row: Row) -> Bool {
   claim result == not @is_fair_edit(packages, rule, name, row)
 
   if rule.accepts(row) { return false }
@@ -198,10 +192,10 @@ pub fn Draft.twin_of(self, packages: Packages, name: Str) -> Text? {
 }
 
 // Returns true if the name breaks distinct-names in the table, or would with this draft.
-pub fn Draft.is_known_twin(self, packages: Packages, name: Str) -> Bool {
-  claim result
-    == (packages.breaks(:distinct_names, name) or @would_break(packages, :distinct_names, name))
+pub fn Draft.is_known_twin(self, packages: Packages, rule: Rule, name: Str) -> Bool {
+  proved require rule.kind is :distinct_names
+  claim result == (packages.breaks(rule, name) or @would_break(packages, rule, name))
 
   remains = if @writes.has(name) { not @deleted.has(name) } else { packages.rows.has(name) }
-  packages.is_violator(:distinct_names, name) or (remains and @twin_of(packages, name) is not none)
+  packages.is_violator(rule, name) or (remains and @twin_of(packages, name) is not none)
 }

@@ -42,6 +42,65 @@ test "rows, rules, a scan's place and its list last from one run to the next" wi
   })
 }
 
+test "a scope lasts from one run to the next, and the list follows it during the scan"
+    with scenarios {
+  with_tool(() => {
+    script = """
+      put a license=GPL org=acme
+      put b license=GPL
+      put c license=GPL org=acme status=archived
+      put d license=GPL org=acme
+      put e license=SSPL org=acme status=beta
+      add-rule lic only license MIT,BSD where org=acme unless status=waived,archived
+      scan lic 3
+
+      """
+    expect run_script(script) == CommandResult {
+      stdout: """
+        wrote a
+        wrote b
+        wrote c
+        wrote d
+        wrote e
+        rule lic: enforced, ready to scan
+        rule lic: scanned through c, 1 violation so far
+
+        """,
+      stderr: created_notice,
+    }
+
+    power_loss()
+    next_script = """
+      status
+      set c status=
+      set a status=beta,waived
+      set d org=
+      violations lic
+      finish lic
+      check lic
+      set e license=MIT
+
+      """
+    expect run_script(next_script) == CommandResult {
+      exit_code: 1,
+      stdout: """
+        5 packages, 1 rule
+        rule lic (only license BSD,MIT where org=acme unless status=archived,waived): scanned through c, 1 violation so far
+        refused: c would break rule lic
+        wrote a
+        wrote d
+        rule lic: scanned through c, 0 violations so far
+        rule lic: scan complete, 1 violation to fix
+        rule lic: a fresh check finds 1 violation and 1 covered package
+          e
+        wrote e
+        rule lic: valid
+
+        """,
+    }
+  })
+}
+
 test "with --auto-scan, the engine waits and scans by itself between commands" with scenarios {
   with_tool(() => {
     script = "put a\nput b\ns: begin\nadd-rule r distinct-names\nput c\ns: commit\nput d\n"

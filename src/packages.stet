@@ -10,8 +10,8 @@ pub type Packages { pub readonly rows: sorted.SortedMap<Text, Row>, pub readonly
 
 // The definition of a violation, which every other claim rests on. It doesn't use the index.
 pub spec fn Packages.breaks(self, rule: Rule, name: Str) -> Bool {
-  match rule {
-    :each_row(row_rule) => @rows.get(name) is some(row) and not row_rule.accepts(row)
+  match rule.kind {
+    :each_row(_) => @rows.get(name) is some(row) and not rule.accepts(row)
     :distinct_names => @rows.has(name)
       and any other: Text { @rows.has(other) and are_twins(name, other) }
   }
@@ -27,8 +27,8 @@ pub fn Packages.is_violator(self, rule: Rule, name: Str) -> Bool {
   claim result == @breaks(rule, name)
 
   row = @rows.get(name) else return false
-  match rule {
-    :each_row(row_rule) => not row_rule.accepts(row)
+  match rule.kind {
+    :each_row(_) => not rule.accepts(row)
     :distinct_names => @names.twin_of(name, Set()) is not none
   }
 }

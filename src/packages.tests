@@ -1,23 +1,23 @@
-import ./samples { kept_by, two_maintainers }
+import ./samples { distinct_names, kept_by, two_maintainers }
 
 test "a name breaks distinct-names for as long as it has a twin" {
   var packages = Packages.new()
   expect packages.write("a-b", kept_by([])) is none
   expect packages.write("abc", kept_by([])) is none
-  expect not packages.is_violator(:distinct_names, "a-b")
+  expect not packages.is_violator(distinct_names(), "a-b")
 
   expect packages.write("a_b", kept_by([])) == "a-b"
-  expect packages.is_violator(:distinct_names, "a-b")
-  expect packages.is_violator(:distinct_names, "a_b")
-  expect not packages.is_violator(:distinct_names, "abc")
+  expect packages.is_violator(distinct_names(), "a-b")
+  expect packages.is_violator(distinct_names(), "a_b")
+  expect not packages.is_violator(distinct_names(), "abc")
 
   expect packages.write("a-b", none) == "a_b"
-  expect not packages.is_violator(:distinct_names, "a_b")
+  expect not packages.is_violator(distinct_names(), "a_b")
 }
 
 test "a missing row breaks no rule" {
   var packages = Packages.new()
   _ = packages.write("a-b", kept_by(["ann"]))
   expect packages.is_violator(two_maintainers(), "a-b")
-  expect not packages.is_violator(each(two_maintainers(), Rule.distinct_names), "a_b")
+  expect not packages.is_violator(each(two_maintainers(), distinct_names()), "a_b")
 }

@@ -2,9 +2,10 @@
 import bytes { Bytes }
 import unicode
 import ./rows { Row }
+import ./scopes { Scope }
 import ./value_sets { ValueSet }
 
-pub type Rule = Kind
+pub data Rule { kind: Kind, scope: Scope = Scope {} }
 
 pub type Kind =
   | each_row(RowRule)
@@ -14,6 +15,25 @@ pub type Kind =
 pub type RowRule = at_least(count: Size, field: Text) | only(field: Text, allowed: ValueSet)
 
 pub Kind is Bytes
+
+// Before there were scopes, a rule was saved as just its kind.
+pub Rule is Bytes {
+  version = 2
+
+  fn upgrade(take old: Kind) -> Rule { Rule { kind: old } }
+}
+
+// Judges a row by itself, so distinct-names accepts any.
+pub fn Rule.accepts(self, row: Row) -> Bool {
+  :each_row(rule) = @kind else return true
+  not @scope.covers(row) or rule.accepts(row)
+}
+
+// A version that isn't covered is no worse than any, and only one that meets the rule is as good.
+pub fn Rule.is_no_worse(self, row: Row, other: Row) -> Bool {
+  :each_row(rule) = @kind else return true
+  @accepts(row) or (@scope.covers(other) and rule.is_no_worse(row, other))
+}
 
 pub fn RowRule.accepts(self, row: Row) -> Bool {
   match self {
@@ -73,7 +93,7 @@ pub proof fn no_worse_gains_no_forbidden_value(
 }
 
 // A version that's no worse than another meets the rule if that does, and beats all that it beats.
-pub proof fn no_worse_carries_over(rule: RowRule) {
+pub proof fn no_worse_carries_over(rule: Rule) {
   claim every row: Row {
     every other: Row {
       if rule.is_no_worse(row, other) {
@@ -103,7 +123,9 @@ fn is_punctuation(char: Char) -> Bool {
 }
 
 // Returns the rule as a script writes it.
-pub fn Kind.describe(self) -> Text {
+pub fn Rule.describe(self) -> Text { ([@kind.describe()] + @scope.words()).join(" ") }
+
+fn Kind.describe(self) -> Text {
   match self {
     :each_row(:at_least(count, field)) => "at-least {count} {field}"
     :each_row(:only(field, allowed)) => "only {field} {allowed.values.join(",")}"

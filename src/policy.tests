@@ -19,7 +19,7 @@ test "only limits a field's values, and doesn't require one" {
 
 // Reads both as a script gives them.
 fn is_accepted(definition: Str, fields: Str) -> Bool {
-  some(:policy(:add_rule(_, :each_row(rule)))) =
+  some(:policy(:add_rule(_, rule))) =
     script.parse("add-rule r {definition}")?.command else panic("a rule")
   some(:statement(:put(_, row))) = script.parse("put a {fields}")?.command else panic("a row")
   rule.accepts(row)
@@ -36,6 +36,18 @@ test "at-least and only judge a whole value of just their own field, in any orde
 
   expect is_accepted("only tag MIT", fields) == values.all(value => value == "MIT")
   expect is_accepted("only tag mit,MIT-0,mit", fields) == not values.has("MIT")
+}
+
+test "a clause matches any whole value of just its own field" {
+  values = List.filled_by(each(0..=2), _ => each("high", "High", "high-ish", "top"))
+  fields = "tiers=high tier={values.join(",")} Tier=top"
+  is_high = values.has("high")
+  is_top = values.has("top")
+
+  expect is_accepted("at-least 1 m where tier=top,high", fields) == not (is_high or is_top)
+  expect is_accepted("at-least 1 m unless tier=top,high", fields) == (is_high or is_top)
+  expect is_accepted("only Tier x where tier=high unless tier=top", fields)
+    == (is_top or not is_high)
 }
 
 test "a stem drops punctuation, and nothing else" {

@@ -107,8 +107,8 @@ fn is_exempt(write: Write, rule_name: Str, audit: Audit) -> Bool {
 // An edit keeps the earlier write's excuse from each rule that its row was breaking.
 pub spec fn Registry.carries_excuses(self, earlier: Write?, excused: [Text]) -> Bool {
   every rule_name, audit in @audits {
-    if earlier is some(write) and write.row is some(row) and audit.rule is :each_row(rule) {
-      excused.has(rule_name) or rule.accepts(row) or not write.excused.has(rule_name)
+    if earlier is some(write) and write.row is some(row) {
+      excused.has(rule_name) or audit.rule.accepts(row) or not write.excused.has(rule_name)
     }
   }
 }
@@ -147,15 +147,16 @@ pub fn Registry.revival_blocker(self, draft: Draft, name: Str) -> Blocked? {
   claim if result is none { @permits_revival(draft, name) }
   claim if result is some(blocked) {
     blocked.breach is :twin(_)
-      and @audits.get(blocked.rule_name)?.rule == :distinct_names
+      and @audits.get(blocked.rule_name)?.rule.kind == :distinct_names
       and every row: Row { @justifies(draft, name, row, blocked) }
   }
 
   if not draft.deletes(name) { return none }
   for rule_name, audit in @audits {
-    if audit.rule is not :distinct_names { continue }
+    if audit.rule.kind is not :distinct_names { continue }
     twin = try draft.twin_of(@packages, name)
-    if not (draft.is_known_twin(@packages, name) and draft.is_known_twin(@packages, twin)) {
+    if not (draft.is_known_twin(@packages, audit.rule, name)
+        and draft.is_known_twin(@packages, audit.rule, twin)) {
       return Blocked { name, rule_name, breach: :twin(twin) }
     }
   }
@@ -166,7 +167,7 @@ pub fn Registry.revival_blocker(self, draft: Draft, name: Str) -> Blocked? {
 pub spec fn Registry.permits_revival(self, draft: Draft, name: Str) -> Bool {
   every _, audit in @audits {
     every twin: Text {
-      if audit.rule is :distinct_names
+      if audit.rule.kind is :distinct_names
           and draft.deletes(name)
           and are_twins(name, twin)
           and draft.outcome(@packages, twin) is not none {
@@ -191,17 +192,14 @@ pub fn Registry.worsening_blocker(self, draft: Draft, name: Str, row: Row) -> Bl
   var first: Text? = none
   for rule_name, audit in @audits {
     if first is some(earlier) and earlier < rule_name { continue }
-    if audit.rule is :each_row(rule) and draft.would_worsen(@packages, rule, name, row) {
-      first = rule_name
-    }
+    if draft.would_worsen(@packages, audit.rule, name, row) { first = rule_name }
   }
 
   Blocked { name, rule_name: try first, breach: :worse_row }
 }
 
 pub spec fn Registry.worsens(self, draft: Draft, name: Str, row: Row, rule_name: Str) -> Bool {
-  @audits.get(rule_name)?.rule is some(:each_row(rule))
-    and not draft.is_fair_edit(@packages, rule, name, row)
+  @audits.get(rule_name)?.rule is some(rule) and not draft.is_fair_edit(@packages, rule, name, row)
 }
 
 pub spec fn Registry.is_first_worsened(
@@ -323,7 +321,7 @@ proof fn permitted_drafts_add_nothing(
   require after.breaks(audit.rule, name), not before.packages.breaks(audit.rule, name)
   claim audit.progress is :unstarted and is_due_to_older_write(draft, rule_name, audit.rule, name)
 
-  if audit.rule is :distinct_names and before.packages.rows.has(name) {
+  if audit.rule.kind is :distinct_names and before.packages.rows.has(name) {
     // The row was already there, so it's the twin that's new.
     prove every twin: Text {
       if after.rows.has(twin) and are_twins(name, twin) {
@@ -341,7 +339,7 @@ proof fn permitted_drafts_add_nothing(
 
 spec fn is_due_to_older_write(draft: Draft, rule_name: Str, rule: Rule, name: Str) -> Bool {
   draft.is_excused(rule_name, name)
-    or (rule is :distinct_names
+    or (rule.kind is :distinct_names
       and any twin: Text { are_twins(name, twin) and draft.is_excused(rule_name, twin) })
 }
 

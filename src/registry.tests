@@ -1,4 +1,4 @@
-import ./samples { kept_by, two_maintainers }
+import ./samples { distinct_names, kept_by, two_maintainers }
 
 // Has these packages, each with one maintainer, and then a rule called "rule".
 fn registry_with(names: [Str], rule: Rule) -> Registry {
@@ -49,7 +49,7 @@ test "fixes leave the list, whether they're behind the scan or ahead of it" {
 }
 
 test "deleting twins ahead of the scan clears the one behind it, once it's alone" {
-  var registry = registry_with(["a-b", "a.b", "a_b"], :distinct_names)
+  var registry = registry_with(["a-b", "a.b", "a_b"], distinct_names())
   expect registry.batch(1) == ["a-b"]
   registry.write("a_b", none)
   expect registry.listed() == ["a-b"]
@@ -78,7 +78,7 @@ test "an old violator may be edited, but not broken again once it's fixed" {
 }
 
 test "a new name can't have a twin, in the table or in the same commit" {
-  var registry = registry_with(["a-b", "a.b"], :distinct_names)
+  var registry = registry_with(["a-b", "a.b"], distinct_names())
   row = kept_by([])
   expect registry.commit(draft_of([("a.b", none), ("a_b", row)])) fails Blocked {
     breach: :twin("a-b"),

@@ -1,9 +1,10 @@
 // The words in which the engine reports on rules, rows and refusals.
 import ./database { Database, Refusal }
 import ./names { are_twins }
-import ./policy { Rule, RowRule, stem }
+import ./policy { Rule, stem }
 import ./packages { Packages }
 import ./rows { Row }
+import ./scopes { Scope }
 
 pub fn row_line(name: Str, row: Row) -> Text { ([copy name] + row.words()).join(" ") }
 
@@ -74,7 +75,22 @@ pub fn check_lines(database: Database, rule_name: Str) -> List<Text> {
   audit = database.registry.audits.get(rule_name) else fail Refusal.no_such_rule(rule_name)
   names = fresh_check(database.registry.packages, audit.rule)
   count = names.size.with_noun("violation", "violations")
-  listing("rule {rule_name}: a fresh check finds {count}", names)
+  var heading = "rule {rule_name}: a fresh check finds {count}"
+  if audit.rule.scope.has_clause() {
+    covered = count_covered(database.registry.packages, audit.rule.scope)
+    heading.add(" and {covered.with_noun("covered package", "covered packages")}")
+  }
+
+  listing(heading, names)
+}
+
+fn count_covered(packages: Packages, scope: Scope) -> Int {
+  var count = 0
+  for entry in packages.rows.iter() {
+    if scope.covers(entry.value) { count += 1 }
+  }
+
+  count
 }
 
 fn listing(take heading: Text, names: [Text]) -> List<Text> {
@@ -86,8 +102,8 @@ fn listing(take heading: Text, names: [Text]) -> List<Text> {
 fn fresh_check(packages: Packages, rule: Rule) -> List<Text> {
   claim every name: Text { result.has(name) == packages.breaks(rule, name) }
 
-  match rule {
-    :each_row(row_rule) => names_of_bad_rows(packages, row_rule)
+  match rule.kind {
+    :each_row(_) => names_of_bad_rows(packages, rule)
     :distinct_names => {
       names = packages.rows.keys()
       prove every name: Text { names.has(name) == packages.rows.has(name) }
@@ -96,7 +112,7 @@ fn fresh_check(packages: Packages, rule: Rule) -> List<Text> {
   }
 }
 
-fn names_of_bad_rows(packages: Packages, rule: RowRule) -> List<Text> {
+fn names_of_bad_rows(packages: Packages, rule: Rule) -> List<Text> {
   claim every name: Text {
     result.has(name) == (packages.rows.get(name) is some(row) and not rule.accepts(row))
   }

@@ -1,11 +1,13 @@
 // Reads one line of a script. README.md lists the commands.
 import unicode
 import ./audits { BatchSize }
-import ./policy { Rule }
+import ./policy { Kind, Rule }
 import ./rows { Fact, Row }
+import ./scopes { Clause, Scope }
 import ./value_sets { ValueSet }
 
 const default_batch_size = 1000
+const scope_usage = "[where FIELD=VALUE,...] [unless FIELD=VALUE,...]"
 
 // `session` is empty if the line names none.
 pub data Line { session: Text, command: Command }
@@ -122,7 +124,8 @@ fn misuse(verb: Str) -> SyntaxError {
     "put" => " NAME [FIELD=VALUE,...]..."
     "set" => " NAME FIELD=VALUE,..."
     "delete" | "get" => " NAME"
-    "add-rule" => " RULE (at-least COUNT FIELD | only FIELD VALUE,... | distinct-names)"
+    "add-rule" =>
+      " RULE (at-least COUNT FIELD | only FIELD VALUE,... | distinct-names) {scope_usage}"
     "drop-rule" | "violations" | "check" => " RULE"
     "scan" | "finish" => " RULE [ROWS]"
     else => return SyntaxError { message: "unknown command {verb}" }
@@ -132,16 +135,43 @@ fn misuse(verb: Str) -> SyntaxError {
 }
 
 fn parse_rule(words: [Str]) -> Rule {
+  (kind, size) = parse_kind(words)
+  if kind is :distinct_names and words.size > size { fail misuse("add-rule") }
+  Rule { kind, scope: parse_scope(words[size..]) }
+}
+
+// Also returns how many words it took. Any of them may be `where` or `unless`, as a field can be.
+fn parse_kind(words: [Str]) -> (Kind, Size) {
   match words {
-    ["at-least", digits, field] => {
+    ["at-least", digits, field, ..] => {
       count = whole_number(digits) else fail SyntaxError { message: "{digits} isn't a count" }
-      :each_row(:at_least(count, parse_name(field)))
+      (:each_row(:at_least(count, parse_name(field))), 3)
     }
-    ["only", field, values] =>
-      :each_row(:only(parse_name(field), ValueSet.of(parse_values(values))))
-    ["distinct-names"] => :distinct_names
+    ["only", field, values, ..] =>
+      (:each_row(:only(parse_name(field), ValueSet.of(parse_values(values)))), 3)
+    ["distinct-names", ..] => (:distinct_names, 1)
     else => fail misuse("add-rule")
   }
+}
+
+fn parse_scope(words: [Str]) -> Scope {
+  match words {
+    [] => Scope {}
+    ["where", included] => Scope { included: parse_clause(included) }
+    ["unless", excluded] => Scope { excluded: parse_clause(excluded) }
+    ["where", included, "unless", excluded] => Scope {
+      included: parse_clause(included),
+      excluded: parse_clause(excluded),
+    }
+    else => fail misuse("add-rule")
+  }
+}
+
+fn parse_clause(word: Str) -> Clause {
+  (_, facts) = parse_fields([word])
+  first = facts.first() else fail SyntaxError { message: "{word} has no values" }
+  refuse_unseen_facts(facts)
+  Clause { field: first.field, values: Frozen.of(ValueSet.of(facts.map(fact => copy fact.value))) }
 }
 
 fn whole_number(digits: Str) -> Size? { Size.of(try digits.parse_digits(10)) }

@@ -1,4 +1,4 @@
-import ./samples { kept_by, two_maintainers }
+import ./samples { distinct_names, kept_by, two_maintainers }
 
 test "a line may name a session" {
   expect parse("ann: begin") == Line { session: "ann", command: :begin }
@@ -14,9 +14,18 @@ test "writes have fields with lists of values" {
 }
 
 test "a rule is read as it's described" {
-  rule = each(two_maintainers(), Rule.distinct_names, Rule.each_row(:only("license", ValueSet.of([
-    "A", "B",
-  ]))))
+  clause = Clause { field: "unless", values: Frozen.of(ValueSet.of(["a=b", "where"])) }
+  rule = Rule {
+    kind: each(
+      two_maintainers().kind,
+      distinct_names().kind,
+      Kind.each_row(:only("license", ValueSet.of(["A", "B"]))),
+      Kind.each_row(:only("where", clause.values)),
+    ),
+    scope: Scope { included: each(some(clause), none), excluded: each(some(clause), none) },
+  }
+
+  if rule.kind is :distinct_names and rule.scope.has_clause() { return }  // It takes none yet.
   expect parse("add-rule r {rule.describe()}")?.command == :policy(:add_rule("r", rule))
 }
 
@@ -34,12 +43,32 @@ test "each mistake has its message" {
     ("put a\u{1b}", "the line has a control character"),
     ("add-rule r at-least -1 x", "-1 isn't a count"),
     ("add-rule r at-least 99999999999999999999 x", "99999999999999999999 isn't a count"),
+    ("add-rule r at-least 2 m where tier=", "tier= has no values"),
+    ("add-rule r at-least 2 m where tier", "expected FIELD=VALUE, but found tier"),
+    ("add-rule r at-least 2 m unless =a", "=a names no field"),
+    ("add-rule r only m a where a=b unless c=d,,e", "d,,e has an empty value"),
     ("scan r 0", "0 isn't a number of rows, from 1 up"),
   ] {
     expect parse(line) fails SyntaxError(problem) and problem.message == message
   }
 
   expect parse([0xff]) fails SyntaxError { .. }
+}
+
+test "a clause can't be repeated, out of order or incomplete" {
+  clauses = each(
+    "where",
+    "a=b",
+    "where a=b c=d",
+    "where a=b unless",
+    "where a=b where c=d",
+    "unless a=b unless c=d",
+    "unless a=b where c=d",
+    "where a=b unless c=d unless e=f",
+  )
+  expect parse(
+    "add-rule r {each("at-least 2 m", "only m a", "distinct-names")} {clauses}"
+  ) fails SyntaxError(problem) and problem.message.ends_with(scope_usage)
 }
 
 test "a line can't store an unseen character, and the message gives the first" {
@@ -51,6 +80,8 @@ test "a line can't store an unseen character, and the message gives the first" {
     ("put a\u{e0001}", "E0001"),
     ("set a m\u{200d}=ann", "200D"),
     ("set a\u{ad} m\u{200b}= v=\u{2003}", "2003"),
+    ("add-rule r at-least 2 m where ti\u{ad}er=a", "00AD"),
+    ("add-rule r only m \u{ad} where a=b unless c=d,\u{a0}", "00A0"),
   ] {
     expect parse(line) fails SyntaxError(problem)
       and problem.message == "the line has U+{code}, a character that can't be seen"

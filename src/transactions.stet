@@ -3,7 +3,7 @@ import ./drafts { Draft }
 import ./history { Snapshot }
 import ./names { are_twins }
 import ./packages { Packages }
-import ./policy { RowRule, Rule }
+import ./policy { Rule }
 import ./registry { Blocked, Registry }
 import ./rows { Row }
 
@@ -47,7 +47,7 @@ pub fn Transaction.predate(edit self, rule_name: Str, added: Rule) {
 
   claim every other: Text {
     if other == rule_name {
-      added is not :distinct_names or @remembers_draft_before(other)
+      added.kind is not :distinct_names or @remembers_draft_before(other)
     } else {
       @remembers_draft_before(other) == (old self).remembers_draft_before(other)
     }
@@ -57,7 +57,7 @@ pub fn Transaction.predate(edit self, rule_name: Str, added: Rule) {
     earlier_writes_are_no_worse(old self, self, rule_name)
   }
 
-  if added is :distinct_names { @drafts_before_names[rule_name] = @draft }
+  if added.kind is :distinct_names { @drafts_before_names[rule_name] = @draft }
   @drafts_before = proof_only(@drafts_before.with_entry(rule_name, @draft))
   @newer_rules.add(rule_name)
   @draft.excuse_from(rule_name)
@@ -76,10 +76,7 @@ pub spec fn Transaction.excuses_only_old_writes(self, rule_name: Text, rule: Rul
 }
 
 spec fn has_bad_row(draft: Draft, rule: Rule, name: Str) -> Bool {
-  rule is :each_row(row_rule)
-    and draft.writes.get(name) is some(write)
-    and write.row is some(row)
-    and not row_rule.accepts(row)
+  draft.writes.get(name) is some(write) and write.row is some(row) and not rule.accepts(row)
 }
 
 // However often it has edited this row, that meets the rule, or is no worse than the committed
@@ -89,7 +86,7 @@ pub spec fn Transaction.leaves_no_worse(
   name: Text,
   committed: Row?,
   rule_name: Text,
-  rule: RowRule,
+  rule: Rule,
 ) -> Bool {
   opaque
   row = @draft.writes.get(name)?.row else return true
@@ -103,9 +100,7 @@ pub spec fn Transaction.leaves_no_worse(
 
 pub spec fn Transaction.worsens_no_rule(self, registry: Registry, name: Text) -> Bool {
   every rule_name, audit in registry.audits {
-    if audit.rule is :each_row(rule) {
-      @leaves_no_worse(name, registry.packages.rows.get(name), rule_name, rule)
-    }
+    @leaves_no_worse(name, registry.packages.rows.get(name), rule_name, audit.rule)
   }
 }
 
@@ -119,19 +114,21 @@ pub spec fn Transaction.remembers_draft_before(self, rule_name: Text) -> Bool {
 pub fn Transaction.late_twin(self, registry: Registry) -> Blocked? {
   claim if result is some(blocked) {
     registry.is_new_violation(@draft, blocked)
-      and registry.audits.get(blocked.rule_name)?.rule == :distinct_names
+      and registry.audits.get(blocked.rule_name)?.rule is some(rule)
+      and rule.kind is :distinct_names
       and @drafts_before_names.get(blocked.rule_name) is some(earlier)
-      and not earlier.would_break(registry.packages, :distinct_names, blocked.name)
+      and not earlier.would_break(registry.packages, rule, blocked.name)
   } else {
     @has_no_late_twin(registry)
   }
 
   for rule_name, earlier in @drafts_before_names {
-    if registry.audits.get(rule_name)?.rule != :distinct_names { continue }
+    audit = registry.audits.get(rule_name) else continue
+    if audit.rule.kind is not :distinct_names { continue }
     for name, write in @draft.writes {
       if write.row is not none
           and @draft.twin_of(registry.packages, name) is some(twin)
-          and not earlier.is_known_twin(registry.packages, name) {
+          and not earlier.is_known_twin(registry.packages, audit.rule, name) {
         return Blocked { name, rule_name, breach: :twin(twin) }
       }
     }
@@ -143,10 +140,10 @@ pub fn Transaction.late_twin(self, registry: Registry) -> Blocked? {
 pub spec fn Transaction.has_no_late_twin(self, registry: Registry) -> Bool {
   every rule_name, earlier in @drafts_before_names {
     every name, _ in @draft.writes {
-      if registry.audits.get(rule_name)?.rule == :distinct_names
-          and @draft.would_break(registry.packages, :distinct_names, name) {
-        registry.packages.breaks(:distinct_names, name)
-          or earlier.would_break(registry.packages, :distinct_names, name)
+      if registry.audits.get(rule_name)?.rule is some(rule)
+          and rule.kind is :distinct_names
+          and @draft.would_break(registry.packages, rule, name) {
+        registry.packages.breaks(rule, name) or earlier.would_break(registry.packages, rule, name)
       }
     }
   }

@@ -43,7 +43,7 @@ proof fn row_rules_only_block_worse_edits(
   require every excuse in write.excused { transaction.draft.is_excused(excuse, name) }
   require registry.forbids(transaction.draft, name, write, rule_name)
 
-  claim registry.audits.get(rule_name)?.rule == :distinct_names
+  claim registry.audits.get(rule_name)?.rule.kind == :distinct_names
     or (write.row is some(row) and registry.worsens(transaction.draft, name, row, rule_name))
 
   if write.row is some(row) {
@@ -62,10 +62,10 @@ proof fn row_rules_block_no_commit(before: Database, session: Str, name: Text, r
   require transaction.draft.writes.get(name) is some(write)
     and registry.forbids(transaction.draft, name, write, rule_name)
 
-  claim registry.audits.get(rule_name)?.rule == :distinct_names
+  claim registry.audits.get(rule_name)?.rule.kind == :distinct_names
 
   prove not transaction.draft.is_excused(rule_name, name)
-  if registry.audits.get(rule_name)?.rule is some(:each_row(rule)) {
+  if registry.audits.get(rule_name)?.rule is some(rule) {
     prove transaction.leaves_no_worse(name, registry.packages.rows.get(name), rule_name, rule)
     policy.no_worse_carries_over(rule)
   }

@@ -14,7 +14,7 @@ pub proof fn new_violators_come_from_old_writes(
   require registry.audits.get(rule_name)?.rule == rule, transaction.has_fair_excuses()
   require if transaction.newer_rules.has(rule_name) {
     transaction.excuses_only_old_writes(rule_name, rule)
-      and (rule is not :distinct_names or transaction.remembers_draft_before(rule_name))
+      and (rule.kind is not :distinct_names or transaction.remembers_draft_before(rule_name))
   }
 
   require registry.permits_all(draft), transaction.has_no_late_twin(registry)
@@ -28,7 +28,7 @@ pub proof fn new_violators_come_from_old_writes(
     }
   }
 
-  if rule is :distinct_names {
+  if rule.kind is :distinct_names {
     // One of the two twins is new, so it's excused, and the transaction is older than the rule.
     prove every twin: Text {
       if draft.outcome(packages, twin) is not none and are_twins(name, twin) {
@@ -50,7 +50,7 @@ pub spec fn Transaction.stays_no_worse(self, was: Transaction, added: Text) -> B
   every name: Text {
     every committed: Row? {
       every rule_name: Text {
-        every rule: RowRule {
+        every rule: Rule {
           if rule_name == added or was.leaves_no_worse(name, committed, rule_name, rule) {
             @leaves_no_worse(name, committed, rule_name, rule)
           }
@@ -100,9 +100,9 @@ pub proof fn fair_edits_add_up(
 
   spec committed = registry.packages.rows.get(name)
   prove every rule_name, audit in registry.audits {
-    if audit.rule is :each_row(rule) { now.leaves_no_worse(name, committed, rule_name, rule) }
+    now.leaves_no_worse(name, committed, rule_name, audit.rule)
   } by {
-    if audit.rule is :each_row(rule) { policy.no_worse_carries_over(rule) }
+    policy.no_worse_carries_over(audit.rule)
   }
 }
 
@@ -118,12 +118,10 @@ pub proof fn unexcused_violators_are_worse(
   require transaction.worsens_no_rule(registry, name)
   require registry.carries_excuses(transaction.draft.writes.get(name), excused)
   require not excused.has(rule_name)
-  claim if registry.audits.get(rule_name)?.rule is some(:each_row(rule)) {
-    transaction.draft.adds_nothing(registry.packages, :each_row(rule), name, row)
+  claim if registry.audits.get(rule_name)?.rule is some(rule) {
+    transaction.draft.adds_nothing(registry.packages, rule, name, row)
       or registry.worsens(transaction.draft, name, row, rule_name)
   }
 
-  if registry.audits.get(rule_name)?.rule is some(:each_row(rule)) {
-    policy.no_worse_carries_over(rule)
-  }
+  if registry.audits.get(rule_name)?.rule is some(rule) { policy.no_worse_carries_over(rule) }
 }
