@@ -2,6 +2,7 @@
 import bytes { Bytes }
 import ./packages { Packages }
 import ./policy { Rule }
+import ./rows { Row }
 
 // The scan goes in order of name. Its place is a name and not a position, so it stays put while
 // rows come and go, and needn't be the name of a row that still exists.
@@ -67,11 +68,10 @@ pub spec fn Audit.is_exact(self, packages: Packages) -> Bool {
   }
 }
 
-// The list is exact, except perhaps at a name that has just been written and at its twin.
-pub spec fn Audit.is_exact_except(self, packages: Packages, name: Str, twin: Text?) -> Bool {
+// The list is exact, except perhaps at a name that has just been written and at its twins.
+pub spec fn Audit.is_exact_except(self, packages: Packages, name: Str, replaced: Row?) -> Bool {
   every other: Text {
-    other == name
-      or other == twin
+    packages.may_affect(@rule, name, replaced, other)
       or @violators.has(other) == (@progress.covers(other) and packages.breaks(@rule, other))
   }
 }
@@ -79,13 +79,13 @@ pub spec fn Audit.is_exact_except(self, packages: Packages, name: Str, twin: Tex
 pub fn Audit.is_valid(self) -> Bool { @progress is :complete and @violators.is_empty() }
 
 // Brings the list up to date after a write.
-pub fn Audit.follow_write(edit self, packages: Packages, name: Str, twin: Text?) {
-  proved require @is_exact_except(packages, name, twin)
+pub fn Audit.follow_write(edit self, packages: Packages, name: Str, replaced: Row?) {
+  proved require @is_exact_except(packages, name, replaced)
   claim @rule == old @rule and @progress == old @progress
   claim @is_exact(packages)
 
   @recheck(packages, name)
-  if twin is some(other) { @recheck(packages, other) }
+  for twin in packages.affected_twins(@rule, name, replaced) { @recheck(packages, twin) }
 }
 
 fn Audit.recheck(edit self, packages: Packages, name: Str) {

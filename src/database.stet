@@ -272,13 +272,15 @@ pub fn Database.write(edit self, session: Str, name: Str, take row: Row?) {
   edit transaction = @transactions[session]
   if @history.version_at(transaction.snapshot, name) is not none { fail Refusal.conflict(name) }
 
-  write = Write { row, excused: lasting_excuses(@registry, transaction.draft.writes.get(name)) }
+  excused = lasting_excuses(@registry, transaction.draft, name, row)
+  write = Write { row, excused }
   if @registry.blocker(transaction.draft, name, write) is some(blocked) {
     proof row_rules_only_block_worse_edits(old self, session, name, write, blocked.rule_name)
     fail Refusal.blocked(blocked)
   }
 
-  if write.row is not none and @registry.revival_blocker(transaction.draft, name) is some(blocked) {
+  if write.row is some(new_row)
+      and @registry.clash_blocker(transaction.draft, name, new_row) is some(blocked) {
     fail Refusal.blocked(blocked)
   }
 
@@ -297,8 +299,11 @@ pub fn Database.write(edit self, session: Str, name: Str, take row: Row?) {
 }
 
 // A row that was written before a rule was added is as old as a committed one, so it may be edited
-// in the same ways: it can keep its name, and can go on breaking a rule that it already breaks.
-fn lasting_excuses(registry: Registry, earlier: read Write?) -> List<Text> {
+// in the same ways: it can keep its name, and can go on breaking a rule that it already breaks. But
+// bringing it into scope is a new write, unless it's in a clash anyway.
+fn lasting_excuses(registry: Registry, draft: Draft, name: Str, next: Row?) -> List<Text> {
+  spec earlier = draft.writes.get(name)
+
   claim every rule_name in result {
     earlier is some(write)
       and write.excused.has(rule_name)
@@ -310,11 +315,13 @@ fn lasting_excuses(registry: Registry, earlier: read Write?) -> List<Text> {
 
   claim registry.carries_excuses(earlier, result)
 
-  some(Write { row: some(row), excused }) = earlier else return []
+  some(Write { row: some(row), excused }) = draft.writes.get(name) else return []
   excused.filter(rule_name => {
     audit = registry.audits.get(rule_name) else return false
     match audit.rule.kind {
       :each_row(_) => not audit.rule.accepts(row)
+      :distinct_names if next is some(new_row) and audit.rule.scope.is_entry(row, new_row) =>
+        draft.is_in_clash(registry.packages, audit.rule, name)
       :distinct_names => true
     }
   })

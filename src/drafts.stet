@@ -1,9 +1,10 @@
 // The writes that a transaction has made but not committed, and whether one would add a violation.
 import bytes { Bytes }
 import ./names { NameIndex, are_twins }
-import ./packages { Packages }
-import ./policy { Rule }
+import ./packages { Packages, clash }
+import ./policy { Rule, stem }
 import ./rows { Row }
+import ./scopes { Scope }
 
 pub data Write {
   row: Row?,                 // This is none for a delete.
@@ -51,13 +52,29 @@ pub spec fn Draft.outcome(self, packages: Packages, name: Str) -> Row? {
   if @writes.get(name) is some(write) { write.row } else { packages.rows.get(name) }
 }
 
+fn Draft.pending_row(self, packages: Packages, name: Str) -> read Row? {
+  claim result == @outcome(packages, name)
+
+  if @writes.get(name) is some(write) { write.row } else { packages.rows.get(name) }
+}
+
+// With this row, the name would clash with `other` if the draft were committed.
+pub spec fn Draft.clashes(
+  self,
+  packages: Packages,
+  rule: Rule,
+  name: Str,
+  row: Row,
+  other: Str,
+) -> Bool {
+  are_twins(name, other) and clash(rule.scope, row, @outcome(packages, other))
+}
+
 // Whether the row would break the rule if this draft were committed.
 pub spec fn Draft.would_break(self, packages: Packages, rule: Rule, name: Str) -> Bool {
   @outcome(packages, name) is some(row) and match rule.kind {
     :each_row(_) => not rule.accepts(row)
-    :distinct_names => any other: Text {
-      @outcome(packages, other) is not none and are_twins(name, other)
-    }
+    :distinct_names => any other: Text { @clashes(packages, rule, name, row, other) }
   }
 }
 
@@ -84,7 +101,7 @@ pub spec fn Draft.has_same_rows(self, other: Draft) -> Bool {
   }
 }
 
-pub spec fn Draft.is_excused(self, rule_name: Str, name: Str) -> Bool {
+pub fn Draft.is_excused(self, rule_name: Str, name: Str) -> Bool {
   @writes.get(name) is some(write) and write.excused.has(rule_name)
 }
 
@@ -128,12 +145,12 @@ pub fn Draft.excuse_from(edit self, rule_name: Str) {
 }
 
 // An edit of an old violator adds no violation, and nor does keeping a name that's already there.
+// Bringing such a name into scope is judged separately.
 pub spec fn Draft.adds_nothing(self, packages: Packages, rule: Rule, name: Str, row: Row) -> Bool {
   match rule.kind {
     :each_row(_) => rule.accepts(row) or packages.breaks(rule, name)
-    :distinct_names => packages.rows.has(name) or every other: Text {
-      if are_twins(name, other) { @outcome(packages, other) is none }
-    }
+    :distinct_names => packages.rows.has(name)
+      or every other: Text { not @clashes(packages, rule, name, row, other) }
   }
 }
 
@@ -144,8 +161,7 @@ pub fn Draft.breach(self, packages: Packages, rule: Rule, name: Str, row: Row) -
   claim if rule.kind is :distinct_names and result is some(breach) {
     not packages.rows.has(name)
       and breach is :twin(twin)
-      and are_twins(name, twin)
-      and @outcome(packages, twin) is not none
+      and @clashes(packages, rule, name, row, twin)
   }
 
   match rule.kind {
@@ -154,7 +170,7 @@ pub fn Draft.breach(self, packages: Packages, rule: Rule, name: Str, row: Row) -
     }
     :distinct_names => {
       if packages.rows.has(name) { return none }
-      :twin(try @twin_of(packages, name))
+      :twin(try @clash_of(packages, rule, name, row))
     }
   }
 }
@@ -178,24 +194,55 @@ pub fn Draft.would_worsen(self, packages: Packages, rule: Rule, name: Str, row: 
   not rule.is_no_worse(row, written)
 }
 
-// Returns a twin that the name would have if this draft were committed.
-pub fn Draft.twin_of(self, packages: Packages, name: Str) -> Text? {
+// Returns a twin that the name would clash with, if it were committed with this row and this draft.
+pub fn Draft.clash_of(self, packages: Packages, rule: Rule, name: Str, row: Row) -> Text? {
   claim if result is some(twin) {
-    are_twins(name, twin) and @outcome(packages, twin) is not none
+    @clashes(packages, rule, name, row, twin)
   } else {
-    every other: Text {
-      not are_twins(name, other) or @outcome(packages, other) is none
-    }
+    every other: Text { not @clashes(packages, rule, name, row, other) }
   }
 
-  @kept.twin_of(name, Set()) else packages.names.twin_of(name, @deleted)
+  scope = rule.scope
+  if scope.covers(row) {
+    @kept.twin_of(name, _ => true)
+      else packages.names.twin_of(name, other => not @deleted.has(other))
+  } else {
+    @kept.twin_of(name, other => scope.covers(@pending_row(packages, other)))
+      else packages.names.twin_of(name, other => scope.covers(@pending_row(packages, other)))
+  }
 }
 
-// Returns true if the name breaks distinct-names in the table, or would with this draft.
-pub fn Draft.is_known_twin(self, packages: Packages, rule: Rule, name: Str) -> Bool {
+pub fn Draft.is_in_clash(self, packages: Packages, rule: Rule, name: Str) -> Bool {
   proved require rule.kind is :distinct_names
-  claim result == (packages.breaks(rule, name) or @would_break(packages, rule, name))
+  claim result == @would_break(packages, rule, name)
 
-  remains = if @writes.has(name) { not @deleted.has(name) } else { packages.rows.has(name) }
-  packages.is_violator(rule, name) or (remains and @twin_of(packages, name) is not none)
+  @pending_row(packages, name) is some(row) and @clash_of(packages, rule, name, row) is not none
+}
+
+// The row is covered, and would take the place of one that isn't.
+pub fn Draft.enters_scope(self, packages: Packages, scope: Scope, name: Str, row: Row) -> Bool {
+  scope.has_clause() and scope.is_entry(@pending_row(packages, name), row)
+}
+
+// If this row would make a new violator by putting back a deleted name, or by bringing one into
+// scope, returns a twin that it would clash with.
+pub fn Draft.new_clash(self, packages: Packages, rule: Rule, name: Str, row: Row) -> Text? {
+  proved require rule.kind is :distinct_names
+
+  if not (@deletes(name) or @enters_scope(packages, rule.scope, name, row)) { return none }
+  twin = try @clash_of(packages, rule, name, row)
+  if @is_in_clash(packages, rule, name) { return none }
+  if not packages.is_violator(rule, name) { return twin }
+
+  // If one twin is in a clash, they all are. So only one that the table lacks can be new to it.
+  if @is_in_clash(packages, rule, twin) { return none }
+  if not packages.rows.has(twin) { return twin }
+  @kept.twin_of(name, other => not packages.rows.has(other))
+}
+
+// A write of this name or of a twin is older than the rule.
+pub fn Draft.has_excuse_for(self, rule_name: Str, name: Str) -> Bool {
+  @is_excused(rule_name, name)
+    or @kept.twin_of(name, other => @is_excused(rule_name, other)) is not none
+    or @deleted.any(other => @is_excused(rule_name, other) and stem(other) == stem(name))
 }

@@ -125,6 +125,31 @@ test "a mistake stops the script, and keeps only what was committed" with scenar
   })
 }
 
+test "a bad clause stops the script, and a field can be called where" with scenarios {
+  with_tool(() => {
+    script = """
+      add-rule names distinct-names unless legacy=yes
+      add-rule odd only where a=b
+      status
+      add-rule two at-least 2 m where tier=
+      status
+
+      """
+    expect run_script(script) == CommandResult {
+      exit_code: 2,
+      stdout: """
+        rule names: enforced, ready to scan
+        rule odd: enforced, ready to scan
+        0 packages, 2 rules
+        rule names (distinct-names unless legacy=yes): ready to scan
+        rule odd (only where a=b): ready to scan
+
+        """,
+      stderr: "{created_notice}tighten: line 4: tier= has no values\n",
+    }
+  })
+}
+
 test "an unseen character stops the script" with scenarios {
   with_tool(() => {
     script =

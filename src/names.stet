@@ -33,22 +33,27 @@ pub fn NameIndex.remove(edit self, name: Str) {
   if group.is_empty() { @by_stem.swap_remove(key) }
 }
 
-// Returns a twin of `name` that isn't in `ignored`. The name itself needn't be in the index.
-pub fn NameIndex.twin_of(self, name: Str, ignored: Set<Text>) -> Text? {
-  claim if result is some(twin) {
-    @has(twin) and are_twins(name, twin) and not ignored.has(twin)
-  }
+// Returns a twin of `name` that's wanted. The name itself needn't be in the index.
+pub fn NameIndex.twin_of(self, name: Str, is_wanted: fn(Str) -> Bool) -> Text? {
+  claim if result is some(twin) { @has(twin) and are_twins(name, twin) and is_wanted(twin) }
 
   claim if result is none {
     every other: Text {
-      if @has(other) and are_twins(name, other) { ignored.has(other) }
+      if @has(other) and are_twins(name, other) { not is_wanted(other) }
     }
   }
 
   group = try @by_stem.get(stem(name))
   for other in group {
-    if other != name and not ignored.has(other) { return other }
+    if other != name and is_wanted(other) { return other }
   }
 
   none
+}
+
+pub fn NameIndex.with_stem(self, key: Str) -> List<Text> {
+  claim every name: Text { result.has(name) == (@has(name) and stem(name) == key) }
+
+  group = @by_stem.get(key) else return []
+  group.keys()
 }

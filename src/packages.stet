@@ -1,8 +1,9 @@
 // The table of committed rows, and what it means for one of them to break a rule.
 import sorted
 import ./names { NameIndex, are_twins }
-import ./policy { Rule }
+import ./policy { Rule, stem }
 import ./rows { Row }
+import ./scopes { Scope }
 
 pub type Packages { pub readonly rows: sorted.SortedMap<Text, Row>, pub readonly names: NameIndex }
   claim @rows.is_valid()
@@ -10,11 +11,17 @@ pub type Packages { pub readonly rows: sorted.SortedMap<Text, Row>, pub readonly
 
 // The definition of a violation, which every other claim rests on. It doesn't use the index.
 pub spec fn Packages.breaks(self, rule: Rule, name: Str) -> Bool {
-  match rule.kind {
-    :each_row(_) => @rows.get(name) is some(row) and not rule.accepts(row)
-    :distinct_names => @rows.has(name)
-      and any other: Text { @rows.has(other) and are_twins(name, other) }
+  @rows.get(name) is some(row) and match rule.kind {
+    :each_row(_) => not rule.accepts(row)
+    :distinct_names => any other: Text {
+      are_twins(name, other) and clash(rule.scope, row, @rows.get(other))
+    }
   }
+}
+
+// Two twins clash if they both exist, and either is covered.
+pub spec fn clash(scope: Scope, row: Row, twin_row: Row?) -> Bool {
+  twin_row is not none and (scope.covers(row) or scope.covers(twin_row))
 }
 
 pub fn Packages.new() -> Packages {
@@ -29,29 +36,56 @@ pub fn Packages.is_violator(self, rule: Rule, name: Str) -> Bool {
   row = @rows.get(name) else return false
   match rule.kind {
     :each_row(_) => not rule.accepts(row)
-    :distinct_names => @names.twin_of(name, Set()) is not none
+    :distinct_names if rule.scope.covers(row) => @names.twin_of(name, _ => true) is not none
+    :distinct_names => @covered_twin(rule.scope, name) is not none
   }
 }
 
-// Sets a row, or deletes it if `row` is none. Returns the one other row whose standing under a rule
-// may have changed. If the name has several twins, they're violators with it or without it.
-pub fn Packages.write(edit self, name: Str, row: Row?) -> Text? {
-  claim @rows.get(name) == row
+fn Packages.covered_twin(self, scope: Scope, name: Str) -> Text? {
+  @names.twin_of(name, other => scope.covers(@rows.get(other)))
+}
+
+// Sets a row, or deletes it if `row` is none. Returns the row that was there.
+pub fn Packages.write(edit self, name: Str, row: Row?) -> Row? {
+  claim @rows.get(name) == row and result == (old @rows).get(name)
   claim every other: Text { other == name or @rows.get(other) == (old @rows).get(other) }
   claim every rule: Rule {
     every other: Text {
-      other == name or other == result or @breaks(rule, other) == (old self).breaks(rule, other)
+      @may_affect(rule, name, result, other)
+        or @breaks(rule, other) == (old self).breaks(rule, other)
     }
   }
 
-  twin = @names.twin_of(name, Set())
   if row is some(new_row) {
-    _ = @rows.put(name, new_row)
     @names.add(name)
+    @rows.put(name, new_row)
   } else {
-    _ = @rows.remove(name)
     @names.remove(name)
+    @rows.remove(name)
+  }
+}
+
+// The write of `name` that has just replaced this row may have changed whether `other` breaks the
+// rule. It can't have if `other` clashes with a third twin.
+pub spec fn Packages.may_affect(self, rule: Rule, name: Str, replaced: Row?, other: Str) -> Bool {
+  if other == name { return true }
+  row = @rows.get(other) else return false
+  rule.kind is :distinct_names
+    and are_twins(name, other)
+    and clash(rule.scope, row, replaced) != clash(rule.scope, row, @rows.get(name))
+    and not any third: Text {
+      third != name and are_twins(other, third) and clash(rule.scope, row, @rows.get(third))
+    }
+}
+
+// Returns the twins whose standing under the rule may have changed with that write.
+pub fn Packages.affected_twins(self, rule: Rule, name: Str, replaced: Row?) -> List<Text> {
+  claim every other: Text {
+    if other != name and @may_affect(rule, name, replaced, other) { result.has(other) }
   }
 
-  twin
+  if rule.kind is not :distinct_names { return [] }
+  if @covered_twin(rule.scope, name) is some(twin) { return [twin] }  // The rest clash with it.
+  if rule.scope.covers(replaced) == rule.scope.covers(@rows.get(name)) { return [] }
+  @names.with_stem(stem(name))
 }

@@ -6,12 +6,14 @@ test "a name breaks distinct-names for as long as it has a twin" {
   expect packages.write("abc", kept_by([])) is none
   expect not packages.is_violator(distinct_names(), "a-b")
 
-  expect packages.write("a_b", kept_by([])) == "a-b"
+  expect packages.write("a_b", kept_by([])) is none
+  expect packages.affected_twins(distinct_names(), "a_b", none) == ["a-b"]
   expect packages.is_violator(distinct_names(), "a-b")
   expect packages.is_violator(distinct_names(), "a_b")
   expect not packages.is_violator(distinct_names(), "abc")
 
-  expect packages.write("a-b", none) == "a_b"
+  expect packages.write("a-b", none) == kept_by([])
+  expect packages.affected_twins(distinct_names(), "a-b", kept_by([])) == ["a_b"]
   expect not packages.is_violator(distinct_names(), "a_b")
 }
 

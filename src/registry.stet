@@ -141,22 +141,18 @@ pub fn Registry.blocker(self, draft: Draft, name: Str, write: Write) -> Blocked?
   none
 }
 
-// Returns a rule that would gain a violator if the draft put back a name that it has deleted.
-// `blocker` can't find that, since it sees only an edit of a name that the table has.
-pub fn Registry.revival_blocker(self, draft: Draft, name: Str) -> Blocked? {
-  claim if result is none { @permits_revival(draft, name) }
+// Returns a rule that would gain a violator if the draft put back a name that it has deleted, or
+// brought one into scope. `blocker` can't find that, since it sees only an edit of a known name.
+pub fn Registry.clash_blocker(self, draft: Draft, name: Str, row: Row) -> Blocked? {
   claim if result is some(blocked) {
     blocked.breach is :twin(_)
       and @audits.get(blocked.rule_name)?.rule.kind == :distinct_names
-      and every row: Row { @justifies(draft, name, row, blocked) }
+      and @justifies(draft, name, row, blocked)
   }
 
-  if not draft.deletes(name) { return none }
   for rule_name, audit in @audits {
-    if audit.rule.kind is not :distinct_names { continue }
-    twin = try draft.twin_of(@packages, name)
-    if not (draft.is_known_twin(@packages, audit.rule, name)
-        and draft.is_known_twin(@packages, audit.rule, twin)) {
+    if audit.rule.kind is :distinct_names
+        and draft.new_clash(@packages, audit.rule, name, row) is some(twin) {
       return Blocked { name, rule_name, breach: :twin(twin) }
     }
   }
@@ -164,18 +160,23 @@ pub fn Registry.revival_blocker(self, draft: Draft, name: Str) -> Blocked? {
   none
 }
 
-pub spec fn Registry.permits_revival(self, draft: Draft, name: Str) -> Bool {
-  every _, audit in @audits {
-    every twin: Text {
-      if audit.rule.kind is :distinct_names
-          and draft.deletes(name)
-          and are_twins(name, twin)
-          and draft.outcome(@packages, twin) is not none {
-        @packages.breaks(audit.rule, name)
-          and (@packages.breaks(audit.rule, twin) or draft.would_break(@packages, audit.rule, twin))
-      }
+// Returns a rule that this write would make a violator of a committed package by bringing it into
+// scope. It passed when it was made, but another commit may have given it a twin since.
+fn Registry.entry_blocker(self, draft: Draft, name: Str, write: Write) -> Blocked? {
+  row = try write.row
+  for rule_name, audit in @audits {
+    rule = audit.rule
+    if rule.kind is :distinct_names
+        and rule.scope.has_clause()
+        and rule.scope.is_entry(@packages.rows.get(name), row)
+        and not @packages.is_violator(rule, name)
+        and draft.clash_of(@packages, rule, name, row) is some(twin)
+        and not (audit.progress is :unstarted and draft.has_excuse_for(rule_name, name)) {
+      return Blocked { name, rule_name, breach: :twin(twin) }
     }
   }
+
+  none
 }
 
 // Returns the first rule, in order of name, that this write would make its package worse for.
@@ -281,6 +282,7 @@ pub fn Registry.commit(edit self, draft: Draft) {
 
   for name, write in draft.writes {
     if @blocker(draft, name, write) is some(blocked) { fail blocked }
+    if @entry_blocker(draft, name, write) is some(blocked) { fail blocked }
   }
 
   spec before = self
@@ -373,8 +375,8 @@ fn Registry.write(edit self, name: Str, row: Row?) {
 
   claim has_same_scans(@audits, old @audits)
 
-  twin = @packages.write(name, row)
-  follow_write(edit @audits, @packages, name, twin)
+  replaced = @packages.write(name, row)
+  follow_write(edit @audits, @packages, name, replaced)
 }
 
 // The same rules are there, and each one's scan is in the same place.
@@ -385,10 +387,10 @@ pub spec fn has_same_scans(now: Map<Text, Audit>, was: Map<Text, Audit>) -> Bool
   }
 }
 
-fn follow_write(edit audits: Map<Text, Audit>, packages: Packages, name: Str, twin: Text?) {
-  proved require every _, audit in audits { audit.is_exact_except(packages, name, twin) }
+fn follow_write(edit audits: Map<Text, Audit>, packages: Packages, name: Str, replaced: Row?) {
+  proved require every _, audit in audits { audit.is_exact_except(packages, name, replaced) }
   claim every _, audit in audits { audit.is_exact(packages) }
   claim has_same_scans(audits, old audits)
 
-  for _, edit audit in audits { audit.follow_write(packages, name, twin) }
+  for _, edit audit in audits { audit.follow_write(packages, name, replaced) }
 }

@@ -107,7 +107,7 @@ fn fresh_check(packages: Packages, rule: Rule) -> List<Text> {
     :distinct_names => {
       names = packages.rows.keys()
       prove every name: Text { names.has(name) == packages.rows.has(name) }
-      names_with_twins(names)
+      names_in_clashes(packages, rule.scope, names_with_twins(names))
     }
   }
 }
@@ -150,4 +150,16 @@ fn names_with_twins(names: [Text]) -> List<Text> {
   }
 
   names.filter(name => repeated.has(stem(name)))
+}
+
+// If one name with a stem is covered, it clashes with all of the others.
+fn names_in_clashes(packages: Packages, scope: Scope, take twins: List<Text>) -> List<Text> {
+  if not scope.has_clause() { return twins }
+
+  var guarded = Set<Text>()
+  for name in twins {
+    if scope.covers(packages.rows.get(name)) { guarded.add(stem(name)) }
+  }
+
+  twins.filter(name => guarded.has(stem(name)))
 }

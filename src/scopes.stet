@@ -14,10 +14,16 @@ fn Clause.matches(self, row: Row) -> Bool {
   row.facts.any(fact => fact.field == @field and @values.has(fact.value))
 }
 
-pub fn Scope.covers(self, row: Row) -> Bool {
+pub fn Scope.covers(self, version: read Row?) -> Bool {
+  row = version else return false
   if @included is some(clause) and not clause.matches(row) { return false }
   if @excluded is some(clause) and clause.matches(row) { return false }
   true
+}
+
+// Replacing `was` with `now` brings a package that already exists into scope.
+pub fn Scope.is_entry(self, was: read Row?, now: Row) -> Bool {
+  was is not none and not @covers(was) and @covers(now)
 }
 
 pub fn Scope.has_clause(self) -> Bool { @included is not none or @excluded is not none }

@@ -136,7 +136,6 @@ fn misuse(verb: Str) -> SyntaxError {
 
 fn parse_rule(words: [Str]) -> Rule {
   (kind, size) = parse_kind(words)
-  if kind is :distinct_names and words.size > size { fail misuse("add-rule") }
   Rule { kind, scope: parse_scope(words[size..]) }
 }
 

@@ -25,7 +25,6 @@ test "a rule is read as it's described" {
     scope: Scope { included: each(some(clause), none), excluded: each(some(clause), none) },
   }
 
-  if rule.kind is :distinct_names and rule.scope.has_clause() { return }  // It takes none yet.
   expect parse("add-rule r {rule.describe()}")?.command == :policy(:add_rule("r", rule))
 }
 

@@ -317,6 +317,257 @@ test "an old violator can't be taken out of scope, made worse and brought back" 
     """)
 }
 
+test "an older write doesn't excuse a later one that brings its package into scope" {
+  expect_transcript("""
+    > put a m=ann
+    wrote a
+    > s: begin
+    s: began
+    > s: set a tier=critical
+    s: wrote a
+    > t: begin
+    t: began
+    > t: put b m=bob
+    t: wrote b
+    > u: begin
+    u: began
+    > u: put x-y m=ann,bob
+    u: wrote x-y
+    > u: put xy
+    u: wrote xy
+    > add-rule two at-least 2 m where tier=critical
+    rule two: enforced, waiting for s, t, u
+    > add-rule names distinct-names where tier=critical
+    rule names: enforced, waiting for s, t, u
+    > t: set b tier=critical
+    t: refused: b would break rule two
+    > t: rollback
+    t: rolled back
+    > u: set x-y tier=critical
+    u: refused: x-y would break rule names, as a twin of xy
+    > u: rollback
+    u: rolled back
+    > s: set a v=2
+    s: wrote a
+    > s: commit
+    s: committed
+    > finish two
+    rule two: scan complete, 1 violation to fix
+    > violations two
+    rule two: scan complete, 1 violation to fix
+      a
+    """)
+}
+
+test "twins clash if either is covered" {
+  expect_transcript("""
+    > put left-pad tier=critical
+    wrote left-pad
+    > put left.pad
+    wrote left.pad
+    > put leftpad
+    wrote leftpad
+    > put a-b
+    wrote a-b
+    > add-rule names distinct-names where tier=critical unless legacy=yes
+    rule names: enforced, ready to scan
+    > put ab
+    wrote ab
+    > put left_pad
+    refused: left_pad would break rule names, as a twin of left-pad
+    > set ab tier=critical
+    refused: ab would break rule names, as a twin of a-b
+    > finish names
+    rule names: scan complete, 3 violations to fix
+    > check names
+    rule names: a fresh check finds 3 violations and 1 covered package
+      left-pad
+      left.pad
+      leftpad
+    > set leftpad tier=critical
+    wrote leftpad
+    > set left-pad legacy=yes
+    wrote left-pad
+    > violations names
+    rule names: scan complete, 3 violations to fix
+      left-pad
+      left.pad
+      leftpad
+    > set leftpad legacy=yes
+    wrote leftpad
+    rule names: valid
+    """)
+}
+
+test "a clash is judged again at the commit" {
+  expect_transcript("""
+    > put a-b
+    wrote a-b
+    > put c-d
+    wrote c-d
+    > add-rule names distinct-names where tier=critical
+    rule names: enforced, ready to scan
+    > finish names
+    rule names: valid
+    > s: begin
+    s: began
+    > s: set a-b tier=critical
+    s: wrote a-b
+    > put ab
+    wrote ab
+    > s: commit
+    s: refused: a-b would break rule names, as a twin of ab
+    > s: begin
+    s: began
+    > s: put cd
+    s: wrote cd
+    > set c-d tier=critical
+    wrote c-d
+    > s: commit
+    s: refused: cd would break rule names, as a twin of c-d
+    > s: begin
+    s: began
+    > s: set c-d tier=
+    s: wrote c-d
+    > s: put cd
+    s: wrote cd
+    > s: set c-d tier=critical
+    s: refused: c-d would break rule names, as a twin of cd
+    > s: rollback
+    s: rolled back
+    > status
+    3 packages, 1 rule
+    rule names (distinct-names where tier=critical): valid
+    """)
+}
+
+test "old twins can stay once all are marked, but an unmarked one can't join them" {
+  expect_transcript("""
+    > put a-b
+    wrote a-b
+    > put a.b legacy=yes
+    wrote a.b
+    > put a_b
+    wrote a_b
+    > add-rule names distinct-names unless legacy=yes
+    rule names: enforced, ready to scan
+    > scan names 2
+    rule names: scanned through a.b, 2 violations so far
+    > set a-b legacy=yes
+    wrote a-b
+    > put ab legacy=yes
+    refused: ab would break rule names, as a twin of a_b
+    > set a_b legacy=yes
+    wrote a_b
+    > violations names
+    rule names: scanned through a.b, 0 violations so far
+    > finish names
+    rule names: valid
+    > put ab
+    refused: ab would break rule names, as a twin of a-b
+    > put ab legacy=yes
+    wrote ab
+    """)
+}
+
+test "an old violator can't come back into scope beside a twin that it would list" {
+  expect_transcript("""
+    > put a-b tier=critical
+    wrote a-b
+    > put a.b
+    wrote a.b
+    > add-rule names distinct-names where tier=critical
+    rule names: enforced, ready to scan
+    > s: begin
+    s: began
+    > s: set a-b tier=
+    s: wrote a-b
+    > s: set a.b tier=critical
+    s: wrote a.b
+    > s: set a.b tier=
+    s: wrote a.b
+    > s: put ab
+    s: wrote ab
+    > s: set a-b tier=critical
+    s: refused: a-b would break rule names, as a twin of ab
+    """)
+}
+
+test "once its twins are fixed, a commit is refused for the write that enters the scope" {
+  expect_transcript("""
+    > put a-b tier=critical
+    wrote a-b
+    > put a.b
+    wrote a.b
+    > put ab
+    wrote ab
+    > old: begin
+    old: began
+    > add-rule names distinct-names where tier=critical
+    rule names: enforced, waiting for old
+    > new: begin
+    new: began
+    > old: set ab v=2
+    old: wrote ab
+    > old: set a.b tier=critical
+    old: wrote a.b
+    > new: set ab v=2
+    new: wrote ab
+    > new: set a.b tier=critical
+    new: wrote a.b
+    > delete a-b
+    deleted a-b
+    > old: commit
+    old: refused: a.b would break rule names, as a twin of ab
+    > new: commit
+    new: refused: a.b would break rule names, as a twin of ab
+    """)
+}
+
+test "a package that older writes have put in a clash can enter the scope, like any violator" {
+  expect_transcript("""
+    > put a-b
+    wrote a-b
+    > s: begin
+    s: began
+    > s: put a.b tier=critical
+    s: wrote a.b
+    > s: put ab
+    s: wrote ab
+    > add-rule names distinct-names where tier=critical
+    rule names: enforced, waiting for s
+    > s: set a-b tier=critical
+    s: wrote a-b
+    > s: set ab tier=critical
+    s: wrote ab
+    > s: commit
+    s: committed
+    > finish names
+    rule names: scan complete, 3 violations to fix
+    """)
+}
+
+test "an older write that's taken out of scope and brought back can't list a later twin" {
+  expect_transcript("""
+    > put a-b
+    wrote a-b
+    > s: begin
+    s: began
+    > s: set a-b tier=critical
+    s: wrote a-b
+    > add-rule names distinct-names where tier=critical
+    rule names: enforced, waiting for s
+    > s: set a-b tier=
+    s: wrote a-b
+    > s: set a-b tier=critical
+    s: wrote a-b
+    > put ab
+    wrote ab
+    > s: commit
+    s: refused: a-b would break rule names, as a twin of ab
+    """)
+}
+
 // The engine, driven by the model's steps.
 type Rig { sessions: Sessions, log: List<List<u8>> = [], restarts: Int = 0 }
 

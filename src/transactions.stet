@@ -122,13 +122,22 @@ pub fn Transaction.late_twin(self, registry: Registry) -> Blocked? {
     @has_no_late_twin(registry)
   }
 
+  packages = registry.packages
   for rule_name, earlier in @drafts_before_names {
     audit = registry.audits.get(rule_name) else continue
-    if audit.rule.kind is not :distinct_names { continue }
+    rule = audit.rule
+    if rule.kind is not :distinct_names { continue }
     for name, write in @draft.writes {
-      if write.row is not none
-          and @draft.twin_of(registry.packages, name) is some(twin)
-          and not earlier.is_known_twin(registry.packages, audit.rule, name) {
+      row = write.row else continue
+
+      // If a package only stays where it was, out of scope, it's a twin's write that's to blame.
+      if not rule.scope.covers(row) and packages.rows.has(name) and not earlier.deletes(name) {
+        continue
+      }
+
+      if not packages.is_violator(rule, name)
+          and @draft.clash_of(packages, rule, name, row) is some(twin)
+          and not earlier.is_in_clash(packages, rule, name) {
         return Blocked { name, rule_name, breach: :twin(twin) }
       }
     }
