@@ -25,19 +25,40 @@ pub table License | values: Str {
   copyleft        | "GPL,SSPL"
 }
 
-pub table Policy | definition: Str {
-  names          | "distinct-names"
-  two            | "at-least 2 maintainers"
-  licensed       | "at-least 1 license"
-  permissive     | "only license BSD,MIT"
+pub table Tags | values: Str {
+  untagged     | ""
+  core         | "core"
+  legacy       | "legacy"
+  both         | "core,legacy"
+}
+
+pub table Scope | clauses: Str {
+  everything    | ""
+  core          | "where tags=core,top"
+  current       | "unless tags=legacy"
+  current_core  | "where tags=core unless tags=gone,legacy"
+}
+
+pub table Kind | definition: Str {
+  names        | "distinct-names"
+  two          | "at-least 2 maintainers"
+  licensed     | "at-least 1 license"
+  permissive   | "only license BSD,MIT"
 }
 
 pub type RuleName = first | second
 pub type Session = ann | bob | cy
 pub type Batch = Int where 1 <= it <= 3
-pub data Package { maintainers: Maintainers, license: License }
+pub data Package { maintainers: Maintainers, license: License, tags: Tags = :untagged }
+pub data Policy { kind: Kind, scope: Scope = :everything }
 pub type Table = Map<Name, Package>
-pub type Write = put(Package) | set_maintainers(Maintainers) | set_license(License) | delete
+
+pub type Write =
+  | put(Package)
+  | set_maintainers(Maintainers)
+  | set_license(License)
+  | set_tags(Tags)
+  | delete
 
 pub type Step =
   | begin(Session)
@@ -72,24 +93,44 @@ pub data Model {
 
 fn are_twins(a: Name, b: Name) -> Bool { a != b and a.letters == b.letters }
 
+table covers(scope: Scope, tags: Tags) -> Bool {
+  :everything   | _                  => true
+  :core         | :core or :both     => true
+  :current      | :untagged or :core => true
+  :current_core | :core              => true
+  _             | _                  => false
+}
+
+fn enters(scope: Scope, was: Package?, now: Package?) -> Bool {
+  was is some(before)
+    and now is some(after)
+    and covers(scope, after.tags)
+    and not covers(scope, before.tags)
+}
+
 pub fn violators(rows: Table, policy: Policy) -> List<Name> {
-  Name.all.filter(
-    name => rows.has(name) and match policy {
-      :names => rows.any((other, _) => are_twins(name, other))
-      :two => rows[name].maintainers is not :both
-      :licensed => rows[name].license is :missing
-      :permissive => rows[name].license is :dual | :sspl | :copyleft
+  Name.all.filter(name => {
+    package = rows.get(name) else return false
+    is_covered = covers(policy.scope, package.tags)
+    match policy.kind {
+      :names => rows.any((other, twin) => {
+        are_twins(name, other) and (is_covered or covers(policy.scope, twin.tags))
+      })
+      :two => is_covered and package.maintainers is not :both
+      :licensed => is_covered and package.license is :missing
+      :permissive => is_covered and package.license is :dual | :sspl | :copyleft
     }
-  )
+  })
 }
 
 fn listed_values(values: Str) -> List<Str> { values.split(',').filter(value => value != "") }
 
 fn is_no_worse(policy: Policy, package: Package, than: Package?) -> Bool {
   other = than else return false
+  if not covers(policy.scope, other.tags) { return false }
   licenses = listed_values(package.license.values)
   other_licenses = listed_values(other.license.values)
-  match policy {
+  match policy.kind {
     :names => true
     :two =>
       listed_values(package.maintainers.values).size >= listed_values(other.maintainers.values).size
@@ -174,9 +215,11 @@ fn Model.write(edit self, session: Session, name: Name, write: Write) -> Bool {
   rows_before = @rows_after(transaction.writes())
 
   // An old write stays old through an edit if it's a name that's kept, or a row that's still bad.
+  // A name that's brought into scope has to be in a clash already.
   for rule_name, rule in @rules {
-    stays_old = if rule.policy is :names {
-      was is not none
+    stays_old = if rule.policy.kind is :names {
+      is_entry = enters(rule.policy.scope, was, written_row(was, write))
+      was is not none and (not is_entry or violators(rows_before, rule.policy).has(name))
     } else {
       violators(transaction.view, rule.policy).has(name)
     }
@@ -190,7 +233,7 @@ fn Model.write(edit self, session: Session, name: Name, write: Write) -> Bool {
   is_missing = was is none and write is not :put(_)
   is_worse = @rules.any((_, rule) => @adds_violator(transaction, rule.policy, rows_before))
   breaks_further = transaction.view.get(name) is some(package) and @rules.any((_, rule) => {
-    rule.policy is not :names
+    rule.policy.kind is not :names
       and violators(transaction.view, rule.policy).has(name)
       and not is_no_worse(rule.policy, package, @rows.get(name))
       and not is_no_worse(rule.policy, package, last_written)
@@ -211,6 +254,7 @@ fn written_row(was: Package?, write: Write) -> Package? {
     :put(package) => package
     :set_maintainers(maintainers) => Package { ..try was, maintainers }
     :set_license(license) => Package { ..try was, license }
+    :set_tags(tags) => Package { ..try was, tags }
     :delete => none
   }
 }
@@ -238,9 +282,26 @@ fn Model.adds_violator(self, transaction: Transaction, policy: Policy, earlier: 
 fn Model.allows(self, transaction: Transaction, name: Name) -> Bool {
   not transaction.written_by_others.has(name) and @rules.all((rule_name, rule) => {
     transaction.old_writes.has((rule_name, name))
-      or (rule.policy is :names and @rows.has(name))  // An edit doesn't change a name.
+      or (rule.policy.kind is :names and @rows.has(name))  // An edit doesn't change a name.
       or violators(@rows, rule.policy).has(name)
       or not violators(@rows_after(transaction.writes()), rule.policy).has(name)
+  })
+}
+
+// The transaction makes a package a violator by bringing it into scope, with no old write to blame.
+fn Model.has_unexcused_entry(
+  self,
+  transaction: Transaction,
+  rule_name: RuleName,
+  policy: Policy,
+) -> Bool {
+  after = @rows_after(transaction.writes())
+  violators(after, policy).any(name => {
+    enters(policy.scope, @rows.get(name), after.get(name))
+      and not violators(@rows, policy).has(name)
+      and not transaction.old_writes.any(
+        ((rule, other)) => rule == rule_name and other.letters == name.letters
+      )
   })
 }
 
@@ -249,6 +310,7 @@ fn Model.commit(edit self, transaction: Transaction) -> Bool {
   for rule_name, rule in @rules {
     old_writes = transaction.written_before.get(rule_name) else []
     if @adds_violator(transaction, rule.policy, @rows_after(old_writes)) { return false }
+    if @has_unexcused_entry(transaction, rule_name, rule.policy) { return false }
   }
 
   @rows = @rows_after(transaction.writes())

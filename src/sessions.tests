@@ -2,7 +2,8 @@ import bytes
 import random
 import ./changes
 import ./model {
-  Batch, License, Maintainers, Model, Name, Package, Policy, RuleName, Session, Step, Table, Write,
+  Batch, Kind, License, Maintainers, Model, Name, Package, Policy, RuleName, Scope, Session, Step,
+  Table, Tags, Write,
 }
 import ./script
 
@@ -604,7 +605,8 @@ fn Rig.take_step(edit self, step: Step) -> Bool {
     :commit(session) => "{session.name}: commit"
     :rollback(session) => "{session.name}: rollback"
     :write(session, name, write) => "{session.name}: {statement(name, write)}"
-    :add_rule(rule_name, policy) => "add-rule {rule_name.name} {policy.definition}"
+    :add_rule(rule_name, policy) =>
+      "add-rule {rule_name.name} {policy.kind.definition} {policy.scope.clauses}"
     :drop_rule(rule_name) => "drop-rule {rule_name.name}"
     :scan(rule_name, batch) => "scan {rule_name.name} {batch}"
     :finish(rule_name, batch) => "finish {rule_name.name} {batch}"
@@ -622,6 +624,7 @@ fn statement(name: Name, write: Write) -> Text {
     :put(package) => "put {row_text(name, package)}"
     :set_maintainers(maintainers) => "set {name.text} maintainers={maintainers.values}"
     :set_license(license) => "set {name.text} license={license.values}"
+    :set_tags(tags) => "set {name.text} tags={tags.values}"
     :delete => "delete {name.text}"
   }
 }
@@ -630,6 +633,7 @@ fn row_text(name: Name, package: Package) -> Text {
   var text = copy name.text
   if package.license is not :missing { text.add(" license={package.license.values}") }
   if package.maintainers is not :nobody { text.add(" maintainers={package.maintainers.values}") }
+  if package.tags is not :untagged { text.add(" tags={package.tags.values}") }
   text
 }
 
@@ -687,16 +691,24 @@ fn pick<T: Copy>(edit rng: random.Rng, choices: [T]) -> T { choices[rng.below(ch
 fn random_write(edit rng: random.Rng) -> Write {
   maintainers = pick(edit rng, Maintainers.all)
   license = pick(edit rng, License.all)
-  match rng.below(10) {
-    0..=4 => :put(Package { maintainers, license })
+  tags = pick(edit rng, Tags.all)
+  match rng.below(13) {
+    0..=4 => :put(Package { maintainers, license, tags })
     5 => :set_maintainers(maintainers)
     6 => :set_license(license)
+    7..=9 => :set_tags(tags)
     else => :delete
   }
 }
 
+fn random_policy(edit rng: random.Rng, kinds: [Kind], has_scopes: Bool) -> Policy {
+  kind = pick(edit rng, kinds)
+  Policy { kind, scope: if has_scopes { pick(edit rng, Scope.all) } else { :everything } }
+}
+
 // Generated lists are too short to take a rule through all its stages with transactions open.
 test "the engine agrees with a plain model over long, busy runs" {
+  has_scopes = each(false, true)
   seed = each(0..80)
   var rng = random.new(seed)
   steps = List.filled_by(300, _ => {
@@ -708,7 +720,7 @@ test "the engine agrees with a plain model over long, busy runs" {
       6..=11 => :commit(session)
       12 => :rollback(session)
       13..=32 => :write(session, name, random_write(edit rng))
-      33..=36 => :add_rule(rule_name, pick(edit rng, Policy.all))
+      33..=36 => :add_rule(rule_name, random_policy(edit rng, Kind.all, has_scopes))
       37..=38 => :drop_rule(rule_name)
       39..=42 => :scan(rule_name, 1 + rng.below(3))
       43 => :finish(rule_name, 1 + rng.below(3))
@@ -721,11 +733,13 @@ test "the engine agrees with a plain model over long, busy runs" {
 
 // A busy run seldom writes one name twice in a transaction, let alone on both sides of a new rule.
 test "the engine agrees with a plain model while rules are redefined under one transaction" {
+  has_scopes = each(false, true)
   var rng = random.new(each(0..1000)), steps = List<Step>()
   for stage in 0..4 {
     if stage == 1 { steps.push(:begin(:ann)) }
     if stage >= 2 {
-      policy = if rng.below(2) == 0 { Policy.names } else { pick(edit rng, Policy.all) }
+      kind = if rng.below(2) == 0 { Kind.names } else { pick(edit rng, Kind.all) }
+      policy = random_policy(edit rng, [kind], has_scopes)
       steps.extend([Step.drop_rule(:first), :add_rule(:first, policy)])
     }
 
@@ -742,7 +756,8 @@ test "the engine agrees with a plain model while three twins come and go around 
   var rng = random.new(each(0..1500)), steps = List<Step>(), present = Set<Name>()
   twins = [Name.dash, :dot, :underscore]
   publish = Write.put(Package { maintainers: :ann, license: :mit })
-  for next in [Step.begin(:ann), :add_rule(:first, :names), :write(:bob, :dash, :delete)] {
+  names = Policy { kind: :names }
+  for next in [Step.begin(:ann), :add_rule(:first, names), :write(:bob, :dash, :delete)] {
     for _ in 0..=rng.below(3) {
       name = pick(edit rng, twins)
       is_deleted = present.swap_remove(name)
@@ -757,9 +772,10 @@ test "the engine agrees with a plain model while three twins come and go around 
 }
 
 test "the engine agrees with a plain model while one package is edited around two new rules" {
+  has_scopes = each(false, true)
   var rng = random.new(each(0..1000)), steps = List<Step>()
-  earlier = pick(edit rng, [Policy.two, :permissive])
-  later = pick(edit rng, [Policy.two, :licensed, :permissive])
+  earlier = random_policy(edit rng, [Kind.two, :permissive], has_scopes)
+  later = random_policy(edit rng, [Kind.two, :licensed, :permissive], has_scopes)
   for next in [
     Step.begin(:ann),
     :add_rule(:second, earlier),
@@ -771,4 +787,28 @@ test "the engine agrees with a plain model while one package is edited around tw
   }
 
   expect_as_model(steps + [Step.restart, :finish(:first, 1), :finish(:second, 1)], none)
+}
+
+test "the engine agrees with a plain model while three sessions move twins in and out of scope" {
+  var rng = random.new(each(0..3000)), steps = List<Step>()
+  names = Policy { kind: :names, scope: pick(edit rng, [Scope.core, :current, :current_core]) }
+  for (session, next) in [
+    (Session.cy, Step.begin(:ann)),
+    (:ann, :add_rule(:first, names)),
+    (:ann, :begin(:bob)),
+    (:bob, :scan(:first, 1)),
+    (:cy, :commit(:ann)),
+    (:cy, :scan(:first, 2)),
+    (:bob, :commit(:bob)),
+  ] {
+    for _ in 0..=rng.below(3) {
+      name = pick(edit rng, [Name.dash, :dot, :underscore])
+      package = Package { maintainers: :ann, license: :mit, tags: pick(edit rng, Tags.all) }
+      steps.push(:write(session, name, if rng.below(5) == 0 { :delete } else { :put(package) }))
+    }
+
+    steps.push(next)
+  }
+
+  expect_as_model(steps + [Step.restart, :finish(:first, 1)], none)
 }
