@@ -3,6 +3,7 @@ import bytes { Bytes }
 import ./packages { Packages }
 import ./policy { Rule }
 import ./rows { Row }
+import ./shortlists { Shortlist }
 
 // The scan goes in order of name. Its place is a name and not a position, so it stays put while
 // rows come and go, and needn't be the name of a row that still exists.
@@ -59,11 +60,26 @@ pub fn Progress.after_batch(self, packages: Packages, size: BatchSize) -> Progre
   if place.next_row(packages) is none { :complete } else { place }
 }
 
-pub data Audit { rule: Rule, progress: Progress = :unstarted, violators: Set<Text> = Set() }
+pub data Audit {
+  rule: Rule,
+  progress: Progress = :unstarted,
+  violators: Set<Text> = Set(),
+  shortlist: Shortlist? = none,
+}
+
+pub fn Audit.new(rule: Rule, packages: Packages) -> Audit {
+  claim result.rule == rule and result.progress is :unstarted and result.is_exact(packages)
+
+  if not rule.spares_twins() { return Audit { rule } }
+  shortlist = Shortlist.of(packages.names, name => rule.scope.covers(packages.rows.get(name)))
+  Audit { rule, shortlist }
+}
+
+pub spec fn Audit.fits(self, packages: Packages) -> Bool { packages.fits(@rule.scope, @shortlist) }
 
 // The list has every violator that the scan has passed, and nothing else.
 pub spec fn Audit.is_exact(self, packages: Packages) -> Bool {
-  every name: Text {
+  @fits(packages) and every name: Text {
     @violators.has(name) == (@progress.covers(name) and packages.breaks(@rule, name))
   }
 }
@@ -74,9 +90,23 @@ pub spec fn Audit.is_exact_except(self, packages: Packages, name: Str, replaced:
     packages.may_affect(@rule, name, replaced, other)
       or @violators.has(other) == (@progress.covers(other) and packages.breaks(@rule, other))
   }
+    and every other: Text {
+      if @shortlist is some(list)
+          and other != name
+          and @rule.scope.covers(packages.rows.get(other)) {
+        not list.omits(other)
+      }
+    }
 }
 
 pub fn Audit.is_valid(self) -> Bool { @progress is :complete and @violators.is_empty() }
+
+pub fn Audit.is_violator(self, packages: Packages, name: Str) -> Bool {
+  proved require @fits(packages)
+  claim result == packages.breaks(@rule, name)
+
+  packages.is_violator(@rule, name, @shortlist)
+}
 
 // Brings the list up to date after a write.
 pub fn Audit.follow_write(edit self, packages: Packages, name: Str, replaced: Row?) {
@@ -84,18 +114,25 @@ pub fn Audit.follow_write(edit self, packages: Packages, name: Str, replaced: Ro
   claim @rule == old @rule and @progress == old @progress
   claim @is_exact(packages)
 
+  if edit @shortlist is some(list) {
+    list.follow_write(packages.names, name, other => @rule.scope.covers(packages.rows.get(other)))
+  }
+
   @recheck(packages, name)
-  for twin in packages.affected_twins(@rule, name, replaced) { @recheck(packages, twin) }
+  for twin in packages.affected_twins(@rule, name, replaced, @shortlist) {
+    @recheck(packages, twin)
+  }
 }
 
 fn Audit.recheck(edit self, packages: Packages, name: Str) {
-  claim @rule == old @rule and @progress == old @progress
+  proved require @fits(packages)
+  claim identical(self, Audit { ..old self, violators: @violators })
   claim @violators.has(name) == (@progress.covers(name) and packages.breaks(@rule, name))
   claim every other: Text {
     other == name or @violators.has(other) == (old @violators).has(other)
   }
 
-  if @progress.covers(name) and packages.is_violator(@rule, name) {
+  if @progress.covers(name) and @is_violator(packages, name) {
     @violators.add(name)
   } else {
     @violators.swap_remove(name)
@@ -130,7 +167,7 @@ pub fn Audit.advance(edit self, packages: Packages, take goal: Progress) -> List
     next = @progress.next_row(packages) else break
     if not goal.covers(next) { break }
     @progress = :through(next)
-    if packages.is_violator(@rule, next) {
+    if @is_violator(packages, next) {
       @violators.add(next)
       found.push(next)
     }

@@ -89,7 +89,7 @@ fn apply(edit registry: Registry, take change: Change) -> Bool {
 
   match take change {
     :committed(writes) => {
-      draft = Draft.of(writes)
+      draft = registry.watched(Draft.of(writes))
       prove old change is :committed(saved) and draft.writes == saved
       registry.commit(draft) catch _ { return false }
     }

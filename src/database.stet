@@ -160,7 +160,8 @@ pub fn Database.begin(edit self, session: Str) {
 
   claim @keeps_other_sessions(old self, session)
 
-  @transactions[session] = Transaction { snapshot: @history.open(), draft: Draft.new() }
+  draft = @registry.watched(Draft.new())
+  @transactions[session] = Transaction { snapshot: @history.open(), draft }
 }
 
 pub fn Database.roll_back(edit self, session: Str) {
@@ -321,7 +322,7 @@ fn lasting_excuses(registry: Registry, draft: Draft, name: Str, next: Row?) -> L
     match audit.rule.kind {
       :each_row(_) => not audit.rule.accepts(row)
       :distinct_names if next is some(new_row) and audit.rule.scope.is_entry(row, new_row) =>
-        draft.is_in_clash(registry.packages, audit.rule, name)
+        draft.is_in_clash(registry.packages, audit, name)
       :distinct_names => true
     }
   })

@@ -1,10 +1,12 @@
 // The writes that a transaction has made but not committed, and whether one would add a violation.
 import bytes { Bytes }
+import ./audits { Audit }
 import ./names { NameIndex, are_twins }
 import ./packages { Packages, clash }
 import ./policy { Rule, stem }
 import ./rows { Row }
 import ./scopes { Scope }
+import ./shortlists { Shortlist, candidates }
 
 pub data Write {
   row: Row?,                 // This is none for a delete.
@@ -16,14 +18,32 @@ pub Write is Bytes
 // Why a write breaks a rule.
 pub type Breach = bad_row | worse_row | twin(Text)
 
+data Watch { scope: Scope, shortlist: Shortlist }
+
 // `kept` and `deleted` split the names in `writes`, so that finding a twin needs no search.
-pub type Draft { pub readonly writes: Map<Text, Write>, kept: NameIndex, deleted: Set<Text> }
+pub type Draft {
+  pub readonly writes: Map<Text, Write>,
+  kept: NameIndex,
+  deleted: Set<Text>,
+  watches: List<Watch> = [],
+}
   claim every name: Text {
     @kept.has(name) == (@writes.get(name) is some(write) and write.row is not none)
   }
   claim every name: Text {
     @deleted.has(name) == (@writes.get(name) is some(write) and write.row is none)
   }
+  claim every watch in @watches { watch.fits(@writes) }
+
+spec fn Watch.fits(self, writes: Map<Text, Write>) -> Bool {
+  every name: Text {
+    if is_covered(writes, @scope, name) { not @shortlist.omits(name) }
+  }
+}
+
+fn is_covered(writes: Map<Text, Write>, scope: Scope, name: Str) -> Bool {
+  writes.get(name) is some(write) and scope.covers(write.row)
+}
 
 pub fn Draft.new() -> Draft {
   claim result.writes.is_empty()
@@ -129,6 +149,22 @@ pub fn Draft.stage(edit self, name: Str, take write: Write) {
   }
 
   @writes[name] = write
+  for edit watch in @watches {
+    watch.shortlist.follow_write(@kept, name, other => is_covered(@writes, watch.scope, other))
+  }
+}
+
+// Starts a shortlist of the writes that the rule covers, if it needs one. That only affects speed.
+pub fn Draft.watch(edit self, rule: Rule) {
+  claim identical(@writes, old @writes)
+
+  if not rule.spares_twins() or @shortlist_for(rule.scope) is not none { return }
+  shortlist = Shortlist.of(@kept, name => is_covered(@writes, rule.scope, name))
+  @watches.push(Watch { scope: rule.scope, shortlist })
+}
+
+fn Draft.shortlist_for(self, scope: Scope) -> read Shortlist? {
+  (try @watches.first_where(watch => watch.scope == scope)).shortlist
 }
 
 // Notes that the writes so far were made before this rule was added.
@@ -155,22 +191,23 @@ pub spec fn Draft.adds_nothing(self, packages: Packages, rule: Rule, name: Str, 
 }
 
 // Says why committing `row` under `name`, along with this draft, would add a violation of the rule.
-pub fn Draft.breach(self, packages: Packages, rule: Rule, name: Str, row: Row) -> Breach? {
-  claim (result is none) == @adds_nothing(packages, rule, name, row)
+pub fn Draft.breach(self, packages: Packages, audit: Audit, name: Str, row: Row) -> Breach? {
+  proved require audit.fits(packages)
+  claim (result is none) == @adds_nothing(packages, audit.rule, name, row)
   claim result != :worse_row
-  claim if rule.kind is :distinct_names and result is some(breach) {
+  claim if audit.rule.kind is :distinct_names and result is some(breach) {
     not packages.rows.has(name)
       and breach is :twin(twin)
-      and @clashes(packages, rule, name, row, twin)
+      and @clashes(packages, audit.rule, name, row, twin)
   }
 
-  match rule.kind {
+  match audit.rule.kind {
     :each_row(_) => {
-      if rule.accepts(row) or packages.is_violator(rule, name) { none } else { :bad_row }
+      if audit.rule.accepts(row) or audit.is_violator(packages, name) { none } else { :bad_row }
     }
     :distinct_names => {
       if packages.rows.has(name) { return none }
-      :twin(try @clash_of(packages, rule, name, row))
+      :twin(try @clash_of(packages, audit, name, row))
     }
   }
 }
@@ -195,28 +232,40 @@ pub fn Draft.would_worsen(self, packages: Packages, rule: Rule, name: Str, row: 
 }
 
 // Returns a twin that the name would clash with, if it were committed with this row and this draft.
-pub fn Draft.clash_of(self, packages: Packages, rule: Rule, name: Str, row: Row) -> Text? {
+pub fn Draft.clash_of(self, packages: Packages, audit: Audit, name: Str, row: Row) -> Text? {
+  proved require audit.fits(packages)
   claim if result is some(twin) {
-    @clashes(packages, rule, name, row, twin)
+    @clashes(packages, audit.rule, name, row, twin)
   } else {
-    every other: Text { not @clashes(packages, rule, name, row, other) }
+    every other: Text { not @clashes(packages, audit.rule, name, row, other) }
   }
 
-  scope = rule.scope
+  scope = audit.rule.scope
   if scope.covers(row) {
-    @kept.twin_of(name, _ => true)
+    return @kept.twin_of(name, _ => true)
       else packages.names.twin_of(name, other => not @deleted.has(other))
-  } else {
-    @kept.twin_of(name, other => scope.covers(@pending_row(packages, other)))
-      else packages.names.twin_of(name, other => scope.covers(@pending_row(packages, other)))
   }
+
+  // Finding the shortlist compares scopes, which may be long, and most names have no twin.
+  if @kept.twin_of(name, _ => true) is not none {
+    written = candidates(@shortlist_for(scope), @kept, name)
+    if written.twin_of(name, other => is_covered(@writes, scope, other)) is some(twin) {
+      return twin
+    }
+  }
+
+  committed = candidates(audit.shortlist, packages.names, name)
+  committed.twin_of(
+    name,
+    other => not @writes.has(other) and scope.covers(packages.rows.get(other)),
+  )
 }
 
-pub fn Draft.is_in_clash(self, packages: Packages, rule: Rule, name: Str) -> Bool {
-  proved require rule.kind is :distinct_names
-  claim result == @would_break(packages, rule, name)
+pub fn Draft.is_in_clash(self, packages: Packages, audit: Audit, name: Str) -> Bool {
+  proved require audit.fits(packages), audit.rule.kind is :distinct_names
+  claim result == @would_break(packages, audit.rule, name)
 
-  @pending_row(packages, name) is some(row) and @clash_of(packages, rule, name, row) is not none
+  @pending_row(packages, name) is some(row) and @clash_of(packages, audit, name, row) is not none
 }
 
 // The row is covered, and would take the place of one that isn't.
@@ -226,16 +275,16 @@ pub fn Draft.enters_scope(self, packages: Packages, scope: Scope, name: Str, row
 
 // If this row would make a new violator by putting back a deleted name, or by bringing one into
 // scope, returns a twin that it would clash with.
-pub fn Draft.new_clash(self, packages: Packages, rule: Rule, name: Str, row: Row) -> Text? {
-  proved require rule.kind is :distinct_names
+pub fn Draft.new_clash(self, packages: Packages, audit: Audit, name: Str, row: Row) -> Text? {
+  proved require audit.fits(packages), audit.rule.kind is :distinct_names
 
-  if not (@deletes(name) or @enters_scope(packages, rule.scope, name, row)) { return none }
-  twin = try @clash_of(packages, rule, name, row)
-  if @is_in_clash(packages, rule, name) { return none }
-  if not packages.is_violator(rule, name) { return twin }
+  if not (@deletes(name) or @enters_scope(packages, audit.rule.scope, name, row)) { return none }
+  twin = try @clash_of(packages, audit, name, row)
+  if @is_in_clash(packages, audit, name) { return none }
+  if not audit.is_violator(packages, name) { return twin }
 
   // If one twin is in a clash, they all are. So only one that the table lacks can be new to it.
-  if @is_in_clash(packages, rule, twin) { return none }
+  if @is_in_clash(packages, audit, twin) { return none }
   if not packages.rows.has(twin) { return twin }
   @kept.twin_of(name, other => not packages.rows.has(other))
 }

@@ -57,3 +57,9 @@ pub fn NameIndex.with_stem(self, key: Str) -> List<Text> {
   group = @by_stem.get(key) else return []
   group.keys()
 }
+
+pub fn NameIndex.count_with_stem(self, key: Str) -> Size { @by_stem.get(key)?.size else 0 }
+
+pub fn NameIndex.stems_with_more_than(self, count: Size) -> List<Text> {
+  @by_stem.filter_map((key, group) => if group.size > count { copy key } else { none })
+}

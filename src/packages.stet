@@ -4,6 +4,7 @@ import ./names { NameIndex, are_twins }
 import ./policy { Rule, stem }
 import ./rows { Row }
 import ./scopes { Scope }
+import ./shortlists { Shortlist, candidates }
 
 pub type Packages { pub readonly rows: sorted.SortedMap<Text, Row>, pub readonly names: NameIndex }
   claim @rows.is_valid()
@@ -30,19 +31,31 @@ pub fn Packages.new() -> Packages {
   Packages { rows: sorted.SortedMap.new(), names: NameIndex.new() }
 }
 
-pub fn Packages.is_violator(self, rule: Rule, name: Str) -> Bool {
+pub spec fn Packages.fits(self, scope: Scope, shortlist: Shortlist?) -> Bool {
+  every name: Text {
+    if shortlist is some(list) and scope.covers(@rows.get(name)) { not list.omits(name) }
+  }
+}
+
+pub fn Packages.is_violator(
+  self,
+  rule: Rule,
+  name: Str,
+  shortlist: read Shortlist? = none,
+) -> Bool {
+  proved require @fits(rule.scope, shortlist)
   claim result == @breaks(rule, name)
 
   row = @rows.get(name) else return false
   match rule.kind {
     :each_row(_) => not rule.accepts(row)
     :distinct_names if rule.scope.covers(row) => @names.twin_of(name, _ => true) is not none
-    :distinct_names => @covered_twin(rule.scope, name) is not none
+    :distinct_names => @covered_twin(rule.scope, name, shortlist) is not none
   }
 }
 
-fn Packages.covered_twin(self, scope: Scope, name: Str) -> Text? {
-  @names.twin_of(name, other => scope.covers(@rows.get(other)))
+fn Packages.covered_twin(self, scope: Scope, name: Str, shortlist: read Shortlist?) -> Text? {
+  candidates(shortlist, @names, name).twin_of(name, other => scope.covers(@rows.get(other)))
 }
 
 // Sets a row, or deletes it if `row` is none. Returns the row that was there.
@@ -79,13 +92,22 @@ pub spec fn Packages.may_affect(self, rule: Rule, name: Str, replaced: Row?, oth
 }
 
 // Returns the twins whose standing under the rule may have changed with that write.
-pub fn Packages.affected_twins(self, rule: Rule, name: Str, replaced: Row?) -> List<Text> {
+pub fn Packages.affected_twins(
+  self,
+  rule: Rule,
+  name: Str,
+  replaced: Row?,
+  shortlist: read Shortlist? = none,
+) -> List<Text> {
+  proved require @fits(rule.scope, shortlist)
   claim every other: Text {
     if other != name and @may_affect(rule, name, replaced, other) { result.has(other) }
   }
 
   if rule.kind is not :distinct_names { return [] }
-  if @covered_twin(rule.scope, name) is some(twin) { return [twin] }  // The rest clash with it.
+
+  // The rest clash with it.
+  if @covered_twin(rule.scope, name, shortlist) is some(twin) { return [twin] }
   if rule.scope.covers(replaced) == rule.scope.covers(@rows.get(name)) { return [] }
   @names.with_stem(stem(name))
 }

@@ -23,6 +23,9 @@ pub Rule is Bytes {
   fn upgrade(take old: Kind) -> Rule { Rule { kind: old } }
 }
 
+// It's a distinct-names rule that lets some twins stay.
+pub fn Rule.spares_twins(self) -> Bool { @kind is :distinct_names and @scope.has_clause() }
+
 // Judges a row by itself, so distinct-names accepts any.
 pub fn Rule.accepts(self, row: Row) -> Bool {
   :each_row(rule) = @kind else return true

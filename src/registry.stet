@@ -70,7 +70,7 @@ pub fn Registry.add_rule(edit self, rule_name: Str, rule: Rule) {
     and audit.progress is :unstarted
   claim @keeps_other_rules(old self, rule_name)
 
-  @audits[rule_name] = Audit { rule }
+  @audits[rule_name] = Audit(rule, @packages)
 }
 
 pub fn Registry.drop_rule(edit self, rule_name: Str) {
@@ -97,6 +97,14 @@ pub fn Registry.scan(edit self, rule_name: Str, goal: Progress) -> List<Text> {
   claim @keeps_other_rules(old self, rule_name)
 
   @audits[rule_name].advance(@packages, goal)
+}
+
+// Readies a draft to be judged quickly by the rules that there are now.
+pub fn Registry.watched(self, take draft: Draft) -> Draft {
+  claim identical(result.writes, (old draft).writes)
+
+  for _, audit in @audits { draft.watch(audit.rule) }
+  draft
 }
 
 // A write is let off a rule that's newer than it, but never once that rule's scan has started.
@@ -133,7 +141,7 @@ pub fn Registry.blocker(self, draft: Draft, name: Str, write: Write) -> Blocked?
   row = try write.row
   for rule_name, audit in @audits {
     if is_exempt(write, rule_name, audit) { continue }
-    if draft.breach(@packages, audit.rule, name, row) is some(breach) {
+    if draft.breach(@packages, audit, name, row) is some(breach) {
       return Blocked { name, rule_name, breach }
     }
   }
@@ -152,7 +160,7 @@ pub fn Registry.clash_blocker(self, draft: Draft, name: Str, row: Row) -> Blocke
 
   for rule_name, audit in @audits {
     if audit.rule.kind is :distinct_names
-        and draft.new_clash(@packages, audit.rule, name, row) is some(twin) {
+        and draft.new_clash(@packages, audit, name, row) is some(twin) {
       return Blocked { name, rule_name, breach: :twin(twin) }
     }
   }
@@ -165,12 +173,10 @@ pub fn Registry.clash_blocker(self, draft: Draft, name: Str, row: Row) -> Blocke
 fn Registry.entry_blocker(self, draft: Draft, name: Str, write: Write) -> Blocked? {
   row = try write.row
   for rule_name, audit in @audits {
-    rule = audit.rule
-    if rule.kind is :distinct_names
-        and rule.scope.has_clause()
-        and rule.scope.is_entry(@packages.rows.get(name), row)
-        and not @packages.is_violator(rule, name)
-        and draft.clash_of(@packages, rule, name, row) is some(twin)
+    if audit.rule.spares_twins()
+        and audit.rule.scope.is_entry(@packages.rows.get(name), row)
+        and not audit.is_violator(@packages, name)
+        and draft.clash_of(@packages, audit, name, row) is some(twin)
         and not (audit.progress is :unstarted and draft.has_excuse_for(rule_name, name)) {
       return Blocked { name, rule_name, breach: :twin(twin) }
     }

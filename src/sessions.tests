@@ -598,6 +598,29 @@ fn Rig.restart(edit self) {
   @sessions = Sessions(registry)
 }
 
+test "however many twins a covered package has, it's found, and the list follows it" {
+  size = each(2..=12)
+  is_rule_older = each(true, false)
+  names = List.filled_by(size, i => "a{"-".repeat(i)}")
+  covered = names[each(0, size - 1)]
+  var rig = Rig { sessions: Sessions(Registry.new()) }
+  add_rule = "add-rule r distinct-names where tier=top"
+  _ = rig.ask("begin")
+  for name in names {
+    _ = rig.ask("put {name} tier={if name == covered { "top" } else { "low" }}")
+  }
+
+  if is_rule_older { _ = rig.ask(add_rule) }
+  _ = rig.ask("commit")
+  if not is_rule_older { _ = rig.ask(add_rule) }
+
+  expect rig.ask("finish r").lines == ["rule r: scan complete, {size} violations to fix"]
+  for _ in 0..each(0..=2) { rig.restart() }
+  expect rig.ask("put a.").lines == ["refused: a. would break rule r, as a twin of {covered}"]
+  expect rig.ask("{each("put", "delete")} {covered}").lines.last() == "rule r: valid"
+  expect rig.ask("put a.").lines == ["wrote a."]
+}
+
 // Returns false if the step is refused.
 fn Rig.take_step(edit self, step: Step) -> Bool {
   text = match step {

@@ -57,6 +57,7 @@ pub fn Transaction.predate(edit self, rule_name: Str, added: Rule) {
     earlier_writes_are_no_worse(old self, self, rule_name)
   }
 
+  @draft.watch(added)
   if added.kind is :distinct_names { @drafts_before_names[rule_name] = @draft }
   @drafts_before = proof_only(@drafts_before.with_entry(rule_name, @draft))
   @newer_rules.add(rule_name)
@@ -135,9 +136,9 @@ pub fn Transaction.late_twin(self, registry: Registry) -> Blocked? {
         continue
       }
 
-      if not packages.is_violator(rule, name)
-          and @draft.clash_of(packages, rule, name, row) is some(twin)
-          and not earlier.is_in_clash(packages, rule, name) {
+      if not audit.is_violator(packages, name)
+          and @draft.clash_of(packages, audit, name, row) is some(twin)
+          and not earlier.is_in_clash(packages, audit, name) {
         return Blocked { name, rule_name, breach: :twin(twin) }
       }
     }
