@@ -268,9 +268,9 @@ pub fn Draft.is_in_clash(self, packages: Packages, audit: Audit, name: Str) -> B
   @pending_row(packages, name) is some(row) and @clash_of(packages, audit, name, row) is not none
 }
 
-// The row is covered, and would take the place of one that isn't.
-pub fn Draft.enters_scope(self, packages: Packages, scope: Scope, name: Str, row: Row) -> Bool {
-  scope.has_clause() and scope.is_entry(@pending_row(packages, name), row)
+// The row is covered, and would take the place of one that isn't. The first tests save a lookup.
+fn Draft.enters_scope(self, packages: Packages, scope: Scope, name: Str, row: Row) -> Bool {
+  scope.has_clause() and scope.covers(row) and scope.is_entry(@pending_row(packages, name), row)
 }
 
 // If this row would make a new violator by putting back a deleted name, or by bringing one into

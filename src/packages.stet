@@ -104,7 +104,7 @@ pub fn Packages.affected_twins(
     if other != name and @may_affect(rule, name, replaced, other) { result.has(other) }
   }
 
-  if rule.kind is not :distinct_names { return [] }
+  if rule.kind is not :distinct_names or @names.twin_of(name, _ => true) is none { return [] }
 
   // The rest clash with it.
   if @covered_twin(rule.scope, name, shortlist) is some(twin) { return [twin] }

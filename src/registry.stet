@@ -174,6 +174,7 @@ fn Registry.entry_blocker(self, draft: Draft, name: Str, write: Write) -> Blocke
   row = try write.row
   for rule_name, audit in @audits {
     if audit.rule.spares_twins()
+        and audit.rule.scope.covers(row)  // This saves a lookup.
         and audit.rule.scope.is_entry(@packages.rows.get(name), row)
         and not audit.is_violator(@packages, name)
         and draft.clash_of(@packages, audit, name, row) is some(twin)
