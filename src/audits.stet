@@ -79,24 +79,26 @@ pub spec fn Audit.fits(self, packages: Packages) -> Bool { packages.fits(@rule.s
 
 // The list has every violator that the scan has passed, and nothing else.
 pub spec fn Audit.is_exact(self, packages: Packages) -> Bool {
-  @fits(packages) and every name: Text {
-    @violators.has(name) == (@progress.covers(name) and packages.breaks(@rule, name))
-  }
+  @fits(packages) and every name: Text { @is_exact_at(packages, name) }
+}
+
+pub spec fn Audit.is_exact_at(self, packages: Packages, name: Str) -> Bool {
+  @violators.has(name) == (@progress.covers(name) and packages.breaks(@rule, name))
 }
 
 // The list is exact, except perhaps at a name that has just been written and at its twins.
 pub spec fn Audit.is_exact_except(self, packages: Packages, name: Str, replaced: Row?) -> Bool {
-  every other: Text {
-    packages.may_affect(@rule, name, replaced, other)
-      or @violators.has(other) == (@progress.covers(other) and packages.breaks(@rule, other))
+  @fits_except(packages, name) and every other: Text {
+    packages.may_affect(@rule, name, replaced, other) or @is_exact_at(packages, other)
   }
-    and every other: Text {
-      if @shortlist is some(list)
-          and other != name
-          and @rule.scope.covers(packages.rows.get(other)) {
-        not list.omits(other)
-      }
+}
+
+spec fn Audit.fits_except(self, packages: Packages, name: Str) -> Bool {
+  every other: Text {
+    if @shortlist is some(list) and other != name and @rule.scope.covers(packages.rows.get(other)) {
+      not list.omits(other)
     }
+  }
 }
 
 pub fn Audit.is_valid(self) -> Bool { @progress is :complete and @violators.is_empty() }
@@ -119,7 +121,13 @@ pub fn Audit.follow_write(edit self, packages: Packages, name: Str, replaced: Ro
   }
 
   @recheck(packages, name)
-  for twin in packages.affected_twins(@rule, name, replaced, @shortlist) {
+  twins = packages.affected_twins(@rule, name, replaced, @shortlist)
+  for at, twin in twins {
+    invariant @fits(packages) and @rule == old @rule and @progress == old @progress
+    invariant every other: Text {
+      @is_exact_at(packages, other) or any i in at..twins.size { twins[i] == other }
+    }
+
     @recheck(packages, twin)
   }
 }
@@ -127,7 +135,7 @@ pub fn Audit.follow_write(edit self, packages: Packages, name: Str, replaced: Ro
 fn Audit.recheck(edit self, packages: Packages, name: Str) {
   proved require @fits(packages)
   claim identical(self, Audit { ..old self, violators: @violators })
-  claim @violators.has(name) == (@progress.covers(name) and packages.breaks(@rule, name))
+  claim @is_exact_at(packages, name)
   claim every other: Text {
     other == name or @violators.has(other) == (old @violators).has(other)
   }

@@ -2,7 +2,7 @@
 //
 // Each session has at most one open transaction, which goes by the session's name. A method that
 // changes what's durable returns that Change, for the caller to save before it tells anyone.
-import ./audits { BatchSize }
+import ./audits { Audit, BatchSize }
 import ./changes { Change, is_whole_change }
 import ./drafts { Draft, Write }
 import ./history { History, Snapshot }
@@ -316,16 +316,33 @@ fn lasting_excuses(registry: Registry, draft: Draft, name: Str, next: Row?) -> L
 
   claim registry.carries_excuses(earlier, result)
 
-  some(Write { row: some(row), excused }) = draft.writes.get(name) else return []
-  excused.filter(rule_name => {
-    audit = registry.audits.get(rule_name) else return false
-    match audit.rule.kind {
-      :each_row(_) => not audit.rule.accepts(row)
-      :distinct_names if next is some(new_row) and audit.rule.scope.is_entry(row, new_row) =>
-        draft.is_in_clash(registry.packages, audit, name)
-      :distinct_names => true
+  some(Write { excused, .. }) = draft.writes.get(name) else return []
+  var lasting = List<Text>()
+  for rule_name in excused {
+    if registry.audits.get(rule_name) is some(audit)
+        and stays_old(registry.packages, audit, draft, name, next) {
+      lasting.push(rule_name)
     }
-  })
+  }
+
+  lasting
+}
+
+fn stays_old(packages: Packages, audit: Audit, draft: Draft, name: Str, next: Row?) -> Bool {
+  proved require audit.fits(packages)
+  claim if draft.writes.get(name)?.row is some(row) {
+    audit.rule.kind is :distinct_names or result == not audit.rule.accepts(row)
+  } else {
+    not result
+  }
+
+  some(Write { row: some(row), .. }) = draft.writes.get(name) else return false
+  match audit.rule.kind {
+    :each_row(_) => not audit.rule.accepts(row)
+    :distinct_names if next is some(new_row) and audit.rule.scope.is_entry(row, new_row) =>
+      draft.is_in_clash(packages, audit, name)
+    :distinct_names => true
+  }
 }
 
 // Ends the transaction, even if it's refused. Returns none if it wrote nothing.
@@ -411,6 +428,14 @@ pub fn Database.commit(edit self, session: Str) -> Change? {
   prove every name: Text {
     draft.writes.has(name)
       or @registry.packages.rows.has(name) == (old @registry).packages.rows.has(name)
+  }
+
+  prove every _, other in @transactions {
+    every name: Text {
+      if not draft.writes.has(name) and other.worsens_no_rule(old @registry, name) {
+        other.worsens_no_rule(@registry, name)
+      }
+    }
   }
 
   :committed(draft.writes)

@@ -2,11 +2,13 @@
 import bytes { Bytes }
 import ./audits { Audit }
 import ./names { NameIndex, are_twins }
-import ./packages { Packages, clash }
+import ./packages { Packages, clash, twins_break_together }
 import ./policy { Rule, stem }
 import ./rows { Row }
 import ./scopes { Scope }
 import ./shortlists { Shortlist, candidates }
+
+part proofs/drafts
 
 pub data Write {
   row: Row?,                 // This is none for a delete.
@@ -164,6 +166,10 @@ pub fn Draft.watch(edit self, rule: Rule) {
 }
 
 fn Draft.shortlist_for(self, scope: Scope) -> read Shortlist? {
+  claim every name: Text {
+    if result is some(shortlist) and is_covered(@writes, scope, name) { not shortlist.omits(name) }
+  }
+
   (try @watches.first_where(watch => watch.scope == scope)).shortlist
 }
 
@@ -273,10 +279,33 @@ fn Draft.enters_scope(self, packages: Packages, scope: Scope, name: Str, row: Ro
   scope.has_clause() and scope.covers(row) and scope.is_entry(@pending_row(packages, name), row)
 }
 
+// With this row, the name would clash with the twin, and one of the two isn't a violator yet, in
+// the table or with this draft.
+pub spec fn Draft.is_new_clash(
+  self,
+  packages: Packages,
+  rule: Rule,
+  name: Str,
+  row: Row,
+  twin: Str,
+) -> Bool {
+  @clashes(packages, rule, name, row, twin)
+    and not (@is_known_violator(packages, rule, name) and @is_known_violator(packages, rule, twin))
+}
+
+pub spec fn Draft.is_known_violator(self, packages: Packages, rule: Rule, name: Str) -> Bool {
+  packages.breaks(rule, name) or @would_break(packages, rule, name)
+}
+
 // If this row would make a new violator by putting back a deleted name, or by bringing one into
 // scope, returns a twin that it would clash with.
 pub fn Draft.new_clash(self, packages: Packages, audit: Audit, name: Str, row: Row) -> Text? {
   proved require audit.fits(packages), audit.rule.kind is :distinct_names
+  claim if result is some(twin) {
+    @is_new_clash(packages, audit.rule, name, row, twin)
+  } else if @writes.has(name) or packages.rows.has(name) {
+    every twin: Text { not @is_new_clash(packages, audit.rule, name, row, twin) }
+  }
 
   if not (@deletes(name) or @enters_scope(packages, audit.rule.scope, name, row)) { return none }
   twin = try @clash_of(packages, audit, name, row)
@@ -284,13 +313,30 @@ pub fn Draft.new_clash(self, packages: Packages, audit: Audit, name: Str, row: R
   if not audit.is_violator(packages, name) { return twin }
 
   // If one twin is in a clash, they all are. So only one that the table lacks can be new to it.
+  proof twins_break_together(packages, audit.rule, name)
+  proof twins_would_break_together(self, packages, audit.rule, twin)
   if @is_in_clash(packages, audit, twin) { return none }
   if not packages.rows.has(twin) { return twin }
   @kept.twin_of(name, other => not packages.rows.has(other))
 }
 
+// The draft brings this committed package into scope, where it would be a new violator.
+pub spec fn Draft.enters_clash(self, packages: Packages, rule: Rule, name: Str) -> Bool {
+  @outcome(packages, name) is some(row)
+    and rule.scope.is_entry(packages.rows.get(name), row)
+    and @would_break(packages, rule, name)
+    and not packages.breaks(rule, name)
+}
+
 // A write of this name or of a twin is older than the rule.
+pub spec fn Draft.excuses_stem(self, rule_name: Str, name: Str) -> Bool {
+  @is_excused(rule_name, name)
+    or any twin: Text { are_twins(name, twin) and @is_excused(rule_name, twin) }
+}
+
 pub fn Draft.has_excuse_for(self, rule_name: Str, name: Str) -> Bool {
+  claim result == @excuses_stem(rule_name, name)
+
   @is_excused(rule_name, name)
     or @kept.twin_of(name, other => @is_excused(rule_name, other)) is not none
     or @deleted.any(other => @is_excused(rule_name, other) and stem(other) == stem(name))

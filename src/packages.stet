@@ -25,12 +25,23 @@ pub spec fn clash(scope: Scope, row: Row, twin_row: Row?) -> Bool {
   twin_row is not none and (scope.covers(row) or scope.covers(twin_row))
 }
 
+// If one twin is in a clash, they all are.
+pub proof fn twins_break_together(packages: Packages, rule: Rule, name: Text) {
+  require rule.kind is :distinct_names
+  claim every twin: Text {
+    if are_twins(name, twin) and packages.rows.has(name) and packages.rows.has(twin) {
+      packages.breaks(rule, twin) == packages.breaks(rule, name)
+    }
+  }
+}
+
 pub fn Packages.new() -> Packages {
   claim every name: Text { not result.rows.has(name) }
 
   Packages { rows: sorted.SortedMap.new(), names: NameIndex.new() }
 }
 
+// The shortlist omits no covered name.
 pub spec fn Packages.fits(self, scope: Scope, shortlist: Shortlist?) -> Bool {
   every name: Text {
     if shortlist is some(list) and scope.covers(@rows.get(name)) { not list.omits(name) }
@@ -55,6 +66,15 @@ pub fn Packages.is_violator(
 }
 
 fn Packages.covered_twin(self, scope: Scope, name: Str, shortlist: read Shortlist?) -> Text? {
+  proved require @fits(scope, shortlist)
+  claim if result is some(twin) {
+    are_twins(name, twin) and scope.covers(@rows.get(twin))
+  } else {
+    every other: Text {
+      not (are_twins(name, other) and scope.covers(@rows.get(other)))
+    }
+  }
+
   candidates(shortlist, @names, name).twin_of(name, other => scope.covers(@rows.get(other)))
 }
 

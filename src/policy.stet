@@ -110,8 +110,13 @@ pub proof fn no_worse_carries_over(rule: Rule) {
 
 // Returns the name without its punctuation. Two names that have the same stem are twins.
 pub fn stem(name: Str) -> Text {
+  claim never panics
+  claim terminates
+
   var kept = ""
   for char in name.chars {
+    invariant kept.size + _rest.size <= name.size
+
     if not is_punctuation(char) { kept.push_char(char) }
   }
 

@@ -2,7 +2,7 @@
 import ./audits { Audit, Progress }
 import ./drafts { Breach, Draft, Write }
 import ./names { are_twins }
-import ./packages { Packages }
+import ./packages { Packages, twins_break_together }
 import ./policy { Rule }
 import ./rows { Row }
 
@@ -152,6 +152,15 @@ pub fn Registry.blocker(self, draft: Draft, name: Str, write: Write) -> Blocked?
 // Returns a rule that would gain a violator if the draft put back a name that it has deleted, or
 // brought one into scope. `blocker` can't find that, since it sees only an edit of a known name.
 pub fn Registry.clash_blocker(self, draft: Draft, name: Str, row: Row) -> Blocked? {
+  claim if result is none and (draft.writes.has(name) or @packages.rows.has(name)) {
+    every _, audit in @audits {
+      every twin: Text {
+        audit.rule.kind is not :distinct_names
+          or not draft.is_new_clash(@packages, audit.rule, name, row, twin)
+      }
+    }
+  }
+
   claim if result is some(blocked) {
     blocked.breach is :twin(_)
       and @audits.get(blocked.rule_name)?.rule.kind == :distinct_names
@@ -161,6 +170,14 @@ pub fn Registry.clash_blocker(self, draft: Draft, name: Str, row: Row) -> Blocke
   for rule_name, audit in @audits {
     if audit.rule.kind is :distinct_names
         and draft.new_clash(@packages, audit, name, row) is some(twin) {
+      prove every staged: Draft {
+        if staged.is_after_put(draft, name, row) {
+          not staged.is_no_worse(draft, @packages, audit.rule)
+        }
+      } by {
+        drafts.only_new_clashes_add_violators(draft, staged, @packages, audit.rule, name, row)
+      }
+
       return Blocked { name, rule_name, breach: :twin(twin) }
     }
   }
@@ -168,9 +185,18 @@ pub fn Registry.clash_blocker(self, draft: Draft, name: Str, row: Row) -> Blocke
   none
 }
 
-// Returns a rule that this write would make a violator of a committed package by bringing it into
-// scope. It passed when it was made, but another commit may have given it a twin since.
+// Returns a rule that a committed package would newly break, as this write brings it into scope.
+// The write passed when it was made, but another commit may have added a twin since, or fixed a
+// clash.
 fn Registry.entry_blocker(self, draft: Draft, name: Str, write: Write) -> Blocked? {
+  proved require draft.writes.get(name) == write
+  claim (result is none) == @permits_entry(draft, name)
+  claim if result is some(blocked) {
+    blocked.name == name
+      and @is_new_violation(draft, blocked)
+      and @forbids_entry(draft, name, blocked.rule_name)
+  }
+
   row = try write.row
   for rule_name, audit in @audits {
     if audit.rule.spares_twins()
@@ -254,8 +280,20 @@ pub spec fn Registry.forbids(self, draft: Draft, name: Str, write: Write, rule_n
     and not draft.adds_nothing(@packages, audit.rule, name, row)
 }
 
+pub spec fn Registry.permits_entry(self, draft: Draft, name: Str) -> Bool {
+  opaque
+  every rule_name, _ in @audits { not @forbids_entry(draft, name, rule_name) }
+}
+
+pub spec fn Registry.forbids_entry(self, draft: Draft, name: Str, rule_name: Str) -> Bool {
+  @audits.get(rule_name) is some(audit)
+    and audit.rule.kind is :distinct_names
+    and draft.enters_clash(@packages, audit.rule, name)
+    and not (audit.progress is :unstarted and draft.excuses_stem(rule_name, name))
+}
+
 pub spec fn Registry.permits_all(self, draft: Draft) -> Bool {
-  every name, write in draft.writes { @permits(draft, name, write) }
+  every name, write in draft.writes { @permits(draft, name, write) and @permits_entry(draft, name) }
 }
 
 // Makes all of a draft's writes, or fails with `Blocked` and makes none. They're judged against the
@@ -265,7 +303,8 @@ pub fn Registry.commit(edit self, draft: Draft) {
   claim if fails Blocked(blocked) { (old self).is_new_violation(draft, blocked) }
   claim if fails Blocked(blocked) {
     draft.writes.get(blocked.name) is some(write)
-      and (old self).forbids(draft, blocked.name, write, blocked.rule_name)
+      and ((old self).forbids(draft, blocked.name, write, blocked.rule_name)
+        or (old self).forbids_entry(draft, blocked.name, blocked.rule_name))
   }
 
   claim succeeds == (old self).permits_all(draft)
@@ -321,7 +360,7 @@ proof fn permitted_drafts_add_nothing(
   audit: Audit,
   name: Text,
 ) {
-  require every written, write in draft.writes { before.permits(draft, written, write) }
+  require before.permits_all(draft)
   require every other: Text {
     after.rows.get(other) == draft.outcome(before.packages, other)
   }
@@ -330,26 +369,50 @@ proof fn permitted_drafts_add_nothing(
   require after.breaks(audit.rule, name), not before.packages.breaks(audit.rule, name)
   claim audit.progress is :unstarted and is_due_to_older_write(draft, rule_name, audit.rule, name)
 
-  if audit.rule.kind is :distinct_names and before.packages.rows.has(name) {
-    // The row was already there, so it's the twin that's new.
-    prove every twin: Text {
-      if after.rows.has(twin) and are_twins(name, twin) {
-        audit.progress is :unstarted and draft.is_excused(rule_name, twin)
-      }
-    } by {
-      prove before.permits(draft, twin, draft.writes[twin])
-      prove draft.writes[twin].row is some(row)
-        and not draft.adds_nothing(before.packages, audit.rule, twin, row)
-    }
+  if audit.rule.kind is :distinct_names {
+    prove draft.would_break(before.packages, audit.rule, name)
+    new_clashes_have_excuses(before, draft, rule_name, audit, name)
   } else {
     prove before.permits(draft, name, draft.writes[name])
   }
 }
 
+// In a new clash, one of the two twins is new or has entered the scope, and that takes an excuse.
+pub proof fn new_clashes_have_excuses(
+  registry: Registry,
+  draft: Draft,
+  rule_name: Text,
+  audit: Audit,
+  name: Text,
+) {
+  spec packages = registry.packages
+  spec rule = audit.rule
+
+  require registry.audits.has(rule_name) and identical(registry.audits[rule_name], audit)
+  require rule.kind is :distinct_names, registry.permits_all(draft)
+  require draft.would_break(packages, rule, name), not packages.breaks(rule, name)
+
+  claim audit.progress is :unstarted and draft.excuses_stem(rule_name, name)
+
+  spec is_let_off = audit.progress is :unstarted and draft.excuses_stem(rule_name, name)
+  prove every twin: Text {
+    if draft.outcome(packages, name) is some(row)
+        and draft.clashes(packages, rule, name, row, twin) {
+      is_let_off
+    }
+  } by {
+    twins_break_together(packages, rule, name)
+    prove are_twins(twin, name) and draft.would_break(packages, rule, twin)
+    prove packages.rows.has(name) or is_let_off
+    prove packages.rows.has(twin) or is_let_off
+    prove if draft.enters_clash(packages, rule, name) { is_let_off }
+    prove if draft.enters_clash(packages, rule, twin) { is_let_off }
+  }
+}
+
 spec fn is_due_to_older_write(draft: Draft, rule_name: Str, rule: Rule, name: Str) -> Bool {
   draft.is_excused(rule_name, name)
-    or (rule.kind is :distinct_names
-      and any twin: Text { are_twins(name, twin) and draft.is_excused(rule_name, twin) })
+    or (rule.kind is :distinct_names and draft.excuses_stem(rule_name, name))
 }
 
 fn Registry.write_all(edit self, draft: Draft) {

@@ -154,10 +154,24 @@ fn names_with_twins(names: [Text]) -> List<Text> {
 
 // If one name with a stem is covered, it clashes with all of the others.
 fn names_in_clashes(packages: Packages, scope: Scope, take twins: List<Text>) -> List<Text> {
+  proved require every name in twins { packages.rows.has(name) }
+  claim every name: Text {
+    result.has(name)
+      == ((old twins).has(name) and any other in old twins {
+        stem(other) == stem(name) and scope.covers(packages.rows.get(other))
+      })
+  }
+
   if not scope.has_clause() { return twins }
 
   var guarded = Set<Text>()
-  for name in twins {
+  for at, name in twins {
+    invariant every key: Text {
+      guarded.has(key) == any i in 0..at {
+        stem(twins[i]) == key and scope.covers(packages.rows.get(twins[i]))
+      }
+    }
+
     if scope.covers(packages.rows.get(name)) { guarded.add(stem(name)) }
   }
 

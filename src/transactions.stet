@@ -2,9 +2,9 @@
 import ./drafts { Draft }
 import ./history { Snapshot }
 import ./names { are_twins }
-import ./packages { Packages }
+import ./packages { Packages, twins_break_together }
 import ./policy { Rule }
-import ./registry { Blocked, Registry }
+import ./registry { Blocked, Registry, new_clashes_have_excuses }
 import ./rows { Row }
 
 part proofs/transactions
@@ -57,11 +57,11 @@ pub fn Transaction.predate(edit self, rule_name: Str, added: Rule) {
     earlier_writes_are_no_worse(old self, self, rule_name)
   }
 
-  @draft.watch(added)
   if added.kind is :distinct_names { @drafts_before_names[rule_name] = @draft }
   @drafts_before = proof_only(@drafts_before.with_entry(rule_name, @draft))
   @newer_rules.add(rule_name)
   @draft.excuse_from(rule_name)
+  @draft.watch(added)
 }
 
 // Its excuses from this rule only cover what it had written when the rule was added.
@@ -130,12 +130,7 @@ pub fn Transaction.late_twin(self, registry: Registry) -> Blocked? {
     if rule.kind is not :distinct_names { continue }
     for name, write in @draft.writes {
       row = write.row else continue
-
-      // If a package only stays where it was, out of scope, it's a twin's write that's to blame.
-      if not rule.scope.covers(row) and packages.rows.has(name) and not earlier.deletes(name) {
-        continue
-      }
-
+      if is_bystander(packages, earlier, rule, name, row) { continue }
       if not audit.is_violator(packages, name)
           and @draft.clash_of(packages, audit, name, row) is some(twin)
           and not earlier.is_in_clash(packages, audit, name) {
@@ -147,11 +142,18 @@ pub fn Transaction.late_twin(self, registry: Registry) -> Blocked? {
   none
 }
 
+// If a package was there all along and isn't covered, a twin's write is to blame for any clash.
+pub fn is_bystander(packages: Packages, earlier: Draft, rule: Rule, name: Str, row: Row) -> Bool {
+  not rule.scope.covers(row) and packages.rows.has(name) and not earlier.deletes(name)
+}
+
 pub spec fn Transaction.has_no_late_twin(self, registry: Registry) -> Bool {
   every rule_name, earlier in @drafts_before_names {
-    every name, _ in @draft.writes {
+    every name, write in @draft.writes {
       if registry.audits.get(rule_name)?.rule is some(rule)
           and rule.kind is :distinct_names
+          and write.row is some(row)
+          and not is_bystander(registry.packages, earlier, rule, name, row)
           and @draft.would_break(registry.packages, rule, name) {
         registry.packages.breaks(rule, name) or earlier.would_break(registry.packages, rule, name)
       }

@@ -34,6 +34,14 @@ proof fn permits_a_copy(was: Registry, original: Draft, before: Registry, draft:
   prove every name, write in draft.writes { before.permits(draft, name, write) } by {
     prove was.permits(original, name, write)
   }
+
+  prove every name, _ in draft.writes { before.permits_entry(draft, name) } by {
+    prove was.permits_entry(original, name)
+    prove every rule: Rule {
+      draft.enters_clash(before.packages, rule, name)
+        == original.enters_clash(was.packages, rule, name)
+    }
+  }
 }
 
 proof fn leads_to_a_copy(

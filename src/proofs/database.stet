@@ -54,19 +54,20 @@ proof fn row_rules_only_block_worse_edits(
 }
 
 proof fn row_rules_block_no_commit(before: Database, session: Str, name: Text, rule_name: Text) {
-  require before.transactions.has(session), not before.has_missed(session, name)
+  require before.transactions.has(session)
 
   spec transaction = before.transactions[session]
   spec registry = before.registry
 
-  require transaction.draft.writes.get(name) is some(write)
-    and registry.forbids(transaction.draft, name, write, rule_name)
-
-  claim registry.audits.get(rule_name)?.rule.kind == :distinct_names
-
-  prove not transaction.draft.is_excused(rule_name, name)
-  if registry.audits.get(rule_name)?.rule is some(rule) {
-    prove transaction.leaves_no_worse(name, registry.packages.rows.get(name), rule_name, rule)
-    policy.no_worse_carries_over(rule)
+  claim if not before.has_missed(session, name)
+      and transaction.draft.writes.get(name) is some(write)
+      and registry.forbids(transaction.draft, name, write, rule_name) {
+    registry.audits.get(rule_name)?.rule.kind == :distinct_names
+  } by {
+    prove not transaction.draft.is_excused(rule_name, name)
+    if registry.audits.get(rule_name)?.rule is some(rule) {
+      prove transaction.leaves_no_worse(name, registry.packages.rows.get(name), rule_name, rule)
+      policy.no_worse_carries_over(rule)
+    }
   }
 }

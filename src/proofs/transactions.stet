@@ -29,18 +29,44 @@ pub proof fn new_violators_come_from_old_writes(
   }
 
   if rule.kind is :distinct_names {
-    // One of the two twins is new, so it's excused, and the transaction is older than the rule.
-    prove every twin: Text {
-      if draft.outcome(packages, twin) is not none and are_twins(name, twin) {
-        transaction.broke_it_earlier(packages, rule_name, rule, name)
-      }
-    } by {
-      prove are_twins(twin, name)
-      prove not (packages.rows.has(name) and packages.rows.has(twin))
-      prove packages.rows.has(name) or draft.is_excused(rule_name, name)
-      prove packages.rows.has(twin) or draft.is_excused(rule_name, twin)
-      prove transaction.newer_rules.has(rule_name)
+    // Some write has an excuse, so the transaction is older than the rule.
+    new_clashes_have_excuses(registry, draft, rule_name, registry.audits[rule_name], name)
+    prove transaction.newer_rules.has(rule_name)
+    if transaction.drafts_before_names.get(rule_name) is some(earlier) {
+      bystanders_follow_their_twins(draft, earlier, packages, rule, name)
     }
+  }
+}
+
+proof fn bystanders_follow_their_twins(
+  draft: Draft,
+  earlier: Draft,
+  packages: Packages,
+  rule: Rule,
+  name: Text,
+) {
+  require rule.kind is :distinct_names
+  require every other: Text { draft.writes.has(other) or not earlier.writes.has(other) }
+  require every other, write in draft.writes {
+    if write.row is some(row)
+        and not is_bystander(packages, earlier, rule, other, row)
+        and draft.would_break(packages, rule, other) {
+      earlier.is_known_violator(packages, rule, other)
+    }
+  }
+
+  require draft.would_break(packages, rule, name)
+  claim earlier.is_known_violator(packages, rule, name)
+
+  twins_break_together(packages, rule, name)
+  drafts.twins_would_break_together(earlier, packages, rule, name)
+  prove every twin: Text {
+    if draft.outcome(packages, name) is some(row)
+        and draft.clashes(packages, rule, name, row, twin) {
+      earlier.is_known_violator(packages, rule, name)
+    }
+  } by {
+    prove are_twins(twin, name) and draft.would_break(packages, rule, twin)
   }
 }
 
@@ -118,7 +144,7 @@ pub proof fn unexcused_violators_are_worse(
   require transaction.worsens_no_rule(registry, name)
   require registry.carries_excuses(transaction.draft.writes.get(name), excused)
   require not excused.has(rule_name)
-  claim if registry.audits.get(rule_name)?.rule is some(rule) {
+  claim if registry.audits.get(rule_name)?.rule is some(rule) and rule.kind is :each_row(_) {
     transaction.draft.adds_nothing(registry.packages, rule, name, row)
       or registry.worsens(transaction.draft, name, row, rule_name)
   }
