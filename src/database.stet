@@ -264,6 +264,11 @@ pub fn Database.write(edit self, session: Str, name: Str, take row: Row?) {
       }
   }
 
+  // No rule refuses a version that it doesn't cover, unless it's as the twin of one that it does.
+  claim if fails Refusal.blocked(blocked) {
+    @registry.is_within_scope((old @transactions)[session].draft, old row, blocked)
+  }
+
   // `at-least` and `only` never refuse an edit that's no worse.
   claim if fails Refusal.blocked(blocked) and old row is some(refused) {
     @registry.audits.get(blocked.rule_name)?.rule.kind == :distinct_names
@@ -369,6 +374,11 @@ pub fn Database.commit(edit self, session: Str) -> Change? {
   claim if fails Refusal.blocked(blocked) {
     (old @transactions).get(session) is some(transaction)
       and (old @registry).is_new_violation(transaction.draft, blocked)
+      and (old @registry).is_within_scope(
+        transaction.draft,
+        transaction.draft.writes.get(blocked.name)?.row,
+        blocked,
+      )
   }
 
   // `at-least` and `only` never refuse a commit, and no commit makes a package worse for one.

@@ -100,6 +100,14 @@ pub spec fn Draft.would_break(self, packages: Packages, rule: Rule, name: Str) -
   }
 }
 
+// This version is covered, or the rule is distinct-names and the name would have a covered twin.
+pub spec fn Draft.is_in_reach(self, packages: Packages, rule: Rule, name: Str, row: Row) -> Bool {
+  rule.scope.covers(row)
+    or (rule.kind is :distinct_names and any twin: Text {
+      are_twins(name, twin) and rule.scope.covers(@outcome(packages, twin))
+    })
+}
+
 // Each row that would break the rule already breaks it, in the table or with the earlier draft.
 pub spec fn Draft.is_no_worse(self, earlier: Draft, packages: Packages, rule: Rule) -> Bool {
   every name: Text {
@@ -201,6 +209,7 @@ pub fn Draft.breach(self, packages: Packages, audit: Audit, name: Str, row: Row)
   proved require audit.fits(packages)
   claim (result is none) == @adds_nothing(packages, audit.rule, name, row)
   claim result != :worse_row
+  claim if result is some(:twin(_)) { audit.rule.kind is :distinct_names }
   claim if audit.rule.kind is :distinct_names and result is some(breach) {
     not packages.rows.has(name)
       and breach is :twin(twin)

@@ -32,7 +32,7 @@ pub fn Rule.accepts(self, row: Row) -> Bool {
   not @scope.covers(row) or rule.accepts(row)
 }
 
-// A version that isn't covered is no worse than any, and only one that meets the rule is as good.
+// A version that breaks the rule is always worse than one that isn't covered.
 pub fn Rule.is_no_worse(self, row: Row, other: Row) -> Bool {
   :each_row(rule) = @kind else return true
   @accepts(row) or (@scope.covers(other) and rule.is_no_worse(row, other))
@@ -92,6 +92,17 @@ pub proof fn no_worse_gains_no_forbidden_value(
 ) {
   claim RowRule.only(field, ValueSet.of(allowed)).is_no_worse(row, other) == every value: Text {
     if row.has(field, value) and not allowed.has(value) { other.has(field, value) }
+  }
+}
+
+// A row that isn't covered meets the rule, and beats any that breaks it. Rows that are covered are
+// judged as if there were no scope.
+pub proof fn scopes_only_let_rows_off(unscoped: RowRule, scope: Scope, row: Row, other: Row) {
+  spec rule = Rule { kind: :each_row(unscoped), scope }
+
+  claim rule.accepts(row) == (unscoped.accepts(row) or not scope.covers(row))
+  claim if not rule.accepts(row) {
+    rule.is_no_worse(row, other) == (scope.covers(other) and unscoped.is_no_worse(row, other))
   }
 }
 

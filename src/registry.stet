@@ -39,6 +39,18 @@ pub proof fn rules_that_hold_are_valid(registry: Registry, rule_name: Text) {
   }
 }
 
+// A package is only listed if it's covered or, for distinct-names, has a covered twin.
+pub proof fn lists_stay_in_scope(registry: Registry, rule_name: Text, name: Text) {
+  spec rows = registry.packages.rows
+
+  claim if registry.audits.get(rule_name) is some(audit) and audit.violators.has(name) {
+    audit.rule.scope.covers(rows.get(name))
+      or (audit.rule.kind is :distinct_names and any twin: Text {
+        are_twins(name, twin) and audit.rule.scope.covers(rows.get(twin))
+      })
+  }
+}
+
 // Both have the same rows and the same rules, and each scan is in the same place.
 pub spec fn Registry.matches(self, other: Registry) -> Bool {
   has_same_scans(@audits, other.audits)
@@ -124,6 +136,7 @@ pub spec fn Registry.carries_excuses(self, earlier: Write?, excused: [Text]) -> 
 // Returns a rule that this write would add a violation of, if it were committed with the draft.
 pub fn Registry.blocker(self, draft: Draft, name: Str, write: Write) -> Blocked? {
   claim (result is none) == @permits(draft, name, write)
+  claim if result is some(blocked) { @is_within_scope(draft, write.row, blocked) }
   claim if result is some(blocked) and draft.writes.get(name) == write {
     @is_new_violation(draft, blocked)
   }
@@ -152,6 +165,7 @@ pub fn Registry.blocker(self, draft: Draft, name: Str, write: Write) -> Blocked?
 // Returns a rule that would gain a violator if the draft put back a name that it has deleted, or
 // brought one into scope. `blocker` can't find that, since it sees only an edit of a known name.
 pub fn Registry.clash_blocker(self, draft: Draft, name: Str, row: Row) -> Blocked? {
+  claim if result is some(blocked) { @is_within_scope(draft, row, blocked) }
   claim if result is none and (draft.writes.has(name) or @packages.rows.has(name)) {
     every _, audit in @audits {
       every twin: Text {
@@ -191,6 +205,7 @@ pub fn Registry.clash_blocker(self, draft: Draft, name: Str, row: Row) -> Blocke
 fn Registry.entry_blocker(self, draft: Draft, name: Str, write: Write) -> Blocked? {
   proved require draft.writes.get(name) == write
   claim (result is none) == @permits_entry(draft, name)
+  claim if result is some(blocked) { @is_within_scope(draft, write.row, blocked) }
   claim if result is some(blocked) {
     blocked.name == name
       and @is_new_violation(draft, blocked)
@@ -217,6 +232,7 @@ fn Registry.entry_blocker(self, draft: Draft, name: Str, write: Write) -> Blocke
 // A commit doesn't ask again. If the committed version has changed since, that's a conflict. And
 // the log is replayed through `commit`, though an earlier build may have saved such a write in it.
 pub fn Registry.worsening_blocker(self, draft: Draft, name: Str, row: Row) -> Blocked? {
+  claim if result is some(blocked) { @is_within_scope(draft, row, blocked) }
   claim if result is some(blocked) {
     blocked.breach is :worse_row and @is_first_worsened(draft, name, row, blocked)
   } else {
@@ -257,6 +273,17 @@ pub spec fn Registry.justifies(self, draft: Draft, name: Str, row: Row, blocked:
       @is_new_violation(staged, blocked) or not staged.is_no_worse(draft, @packages, audit.rule)
     }
   }
+}
+
+// The rule that the refusal names reaches this row, which would clash with any twin that it names.
+pub spec fn Registry.is_within_scope(self, draft: Draft, row: Row?, blocked: Blocked) -> Bool {
+  opaque
+  rule = @audits.get(blocked.rule_name)?.rule else return false
+  row is some(refused)
+    and draft.is_in_reach(@packages, rule, blocked.name, refused)
+    and if blocked.breach is :twin(twin) {
+      draft.clashes(@packages, rule, blocked.name, refused, twin)
+    }
 }
 
 pub spec fn Registry.is_new_violation(self, draft: Draft, blocked: Blocked) -> Bool {
@@ -305,6 +332,10 @@ pub fn Registry.commit(edit self, draft: Draft) {
     draft.writes.get(blocked.name) is some(write)
       and ((old self).forbids(draft, blocked.name, write, blocked.rule_name)
         or (old self).forbids_entry(draft, blocked.name, blocked.rule_name))
+  }
+
+  claim if fails Blocked(blocked) {
+    (old self).is_within_scope(draft, draft.writes.get(blocked.name)?.row, blocked)
   }
 
   claim succeeds == (old self).permits_all(draft)

@@ -85,8 +85,14 @@ pub fn check_lines(database: Database, rule_name: Str) -> List<Text> {
 }
 
 fn count_covered(packages: Packages, scope: Scope) -> Int {
+  spec all = packages.rows.entries()
+  claim result == all.count(entry => scope.covers(entry.value))
+
   var count = 0
-  for entry in packages.rows.iter() {
+  for done, entry in packages.rows.iter() {
+    invariant 0 <= done <= all.size and _rest.entries() == all[done..]
+    invariant count == all[..done].count(passed => scope.covers(passed.value))
+
     if scope.covers(entry.value) { count += 1 }
   }
 

@@ -21,6 +21,20 @@ pub fn Scope.covers(self, version: read Row?) -> Bool {
   true
 }
 
+// A row is covered just if it has a value that the `where` lists, and none that the `unless` does.
+pub proof fn covers_what_the_clauses_say(scope: Scope, row: Row) {
+  spec is_included = if scope.included is some(clause) {
+    any value in clause.values.values { row.has(clause.field, value) }
+  } else {
+    true
+  }
+
+  spec is_excluded = scope.excluded is some(clause)
+    and any value in clause.values.values { row.has(clause.field, value) }
+
+  claim scope.covers(row) == (is_included and not is_excluded)
+}
+
 // Replacing `was` with `now` brings a package that already exists into scope.
 pub fn Scope.is_entry(self, was: read Row?, now: Row) -> Bool {
   was is not none and not @covers(was) and @covers(now)

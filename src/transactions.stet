@@ -115,6 +115,7 @@ pub spec fn Transaction.remembers_draft_before(self, rule_name: Text) -> Bool {
 pub fn Transaction.late_twin(self, registry: Registry) -> Blocked? {
   claim if result is some(blocked) {
     registry.is_new_violation(@draft, blocked)
+      and registry.is_within_scope(@draft, @draft.writes.get(blocked.name)?.row, blocked)
       and registry.audits.get(blocked.rule_name)?.rule is some(rule)
       and rule.kind is :distinct_names
       and @drafts_before_names.get(blocked.rule_name) is some(earlier)
