@@ -52,6 +52,7 @@ short, so it's bad and isn't run, unless it's blank or a comment.
 | `add-rule RULE at-least COUNT FIELD` | Requires that many different values in the field. |
 | `add-rule RULE only FIELD VALUE,...` | Forbids any other value in the field. |
 | `add-rule RULE distinct-names` | Forbids names that differ only in punctuation. |
+| `add-rule ... [where FIELD=VALUE,...] [unless FIELD=VALUE,...]` | Limits any of those to some packages. |
 | `drop-rule RULE` | Forgets the rule and its list. |
 | `scan RULE [ROWS]` | Scans one batch, of 1000 rows unless given. |
 | `finish RULE [ROWS]` | Scans batch after batch, to the end. |
@@ -81,6 +82,58 @@ The folder holds a write-ahead log, which is synced for each change, and one pro
 open at a time. The table is held in memory: a million packages took 73 MB on disk, 3 seconds and
 500 MB to open, and about 4 seconds to scan and check for two rules.
 
+## Covering only some packages
+
+A rule may end with `where FIELD=VALUE,...`, with `unless FIELD=VALUE,...`, or with both in that
+order. A package matches a clause if its field has any of those values. It's covered if it matches
+the `where`, if there is one, and doesn't match the `unless`.
+
+    tmp/main tmp/scoped <<'END'
+    put openssl maintainers=ann tier=critical
+    put request maintainers=bob tier=critical
+    put left-pad maintainers=cy
+    add-rule two at-least 2 maintainers where tier=critical unless status=archived
+    put chalk maintainers=eve
+    set chalk tier=critical
+    finish two
+    check two
+    set openssl maintainers=ann,bob
+    set request status=archived
+    status
+    END
+
+prints
+
+    wrote openssl
+    wrote request
+    wrote left-pad
+    rule two: enforced, ready to scan
+    wrote chalk
+    refused: chalk would break rule two
+    rule two: scan complete, 2 violations to fix
+    rule two: a fresh check finds 2 violations and 2 covered packages
+      openssl
+      request
+    wrote openssl
+    wrote request
+    rule two: valid
+    4 packages, 1 rule
+    rule two (at-least 2 maintainers where tier=critical unless status=archived): valid
+
+**A misspelled clause can cover nothing, and the rule then looks valid.** So see that `check` counts
+as many covered packages as you expect.
+
+For `at-least` and `only`, leaving the scope fixes a violation, and a package has to comply to enter
+it. A transaction that takes an old violator out can only bring it back no worse than the committed
+version.
+
+For `distinct-names`, two twins (names that differ only in punctuation) clash if either is covered,
+and both are then violators. So `where tier=critical` protects critical names from look-alikes.
+`unless legacy=yes` lets old twins stay once all are marked, and still refuses a new, unmarked one.
+
+Folders from before there were scopes still open. But once this version has saved any rule in a
+folder, as a checkpoint does too, an earlier version can't open it.
+
 ## Copying a folder
 
 **A copy that was cut short can open with no error, and silently lack the latest commits.** To take
@@ -93,19 +146,23 @@ Do the same to restore it, or to move it elsewhere.
 
 ## What's proved
 
-These are proved for any table, and any order of sessions, writes and batches. Apart from those
-about scripts, they start from a command that has been parsed, and end at the bytes that are handed
-to the log. They're about calls that return, so they don't rule out a panic or running out of memory.
+These are proved for any table, any scopes, and any order of sessions, writes and batches. Apart
+from those about scripts, they start from a command that has been parsed, and end at the bytes that
+are handed to the log. They're about calls that return, so they don't rule out a panic or running
+out of memory.
 
 Rules
-- `at-least` accepts a row just if the field has that many different values, and `only` just if the
-  field has no other value.
+- A row is covered just if it has a value that any `where` lists, and none that an `unless` does.
+- `at-least` accepts a covered row just if the field has that many different values, and `only` just
+  if the field has no other value. Both accept any other row, and count a violator as worse than it.
+- A rule never lists a package, or refuses a write or a commit of it, unless that version is covered
+  or, for `distinct-names`, has a covered twin. A twin that a refusal names would clash with it.
 - No committed row breaks a rule that's called valid, and the rule stays valid until it's dropped.
   A rule that no row breaks is called valid once its scan is complete.
 - `add-rule` adds the rule that it's given, and `drop-rule` drops the one that it names. Commands
   about rules add, drop or redefine no other.
 - A rule's list holds exactly the violators that its scan has passed, and so all of them after it.
-  A fresh `check` finds exactly the violators too.
+  A fresh `check` finds exactly the violators too, and counts exactly the covered rows.
 - However old its transaction is, an accepted write makes no row a violator unless it already was
   one, in the table or with that transaction's earlier writes.
 - A commit only makes a row a violator if its transaction is older than the rule, and the writes
@@ -148,6 +205,7 @@ Saving
 
 - Which names differ only in punctuation. The proofs about `distinct-names` take that as given.
 - Which characters are unseen, and that a line may have them where it doesn't store them.
+- Reading a rule's clauses, and refusing bad ones.
 - Splitting the input into lines, and noticing that the last has no newline. A test cuts a script at
   every byte.
 - That a write which was made before `distinct-names` can then be edited and committed. The proofs
@@ -164,8 +222,9 @@ Saving
   record and earlier ones, and cut it short. test/large.sh kills the real program in the middle of a
   scan of 200,000 packages.
 
-Tests also compare interleaved sessions with a plain model. They draw every kind of write and rule,
-scans, `finish`, automatic scans, restarts, and rules that are redefined under an open transaction.
+Tests also compare interleaved sessions with a plain model. They draw every kind of write, rule and
+scope, scans, `finish`, automatic scans, restarts, and rules that are redefined under an open
+transaction.
 
 ## What's checked at run time
 
