@@ -58,8 +58,8 @@ Rules
 - Two twins clash if either is covered. Every package in a clash is a violator, covered or not,
   whichever came first.
 - A new name is refused if it would clash, even if the same transaction deletes another of its twins.
-- A package can enter the scope unless that makes a new violator of it or of a twin. If another
-  session then gives it a twin, it's the commit that's refused, and not a further edit.
+- A package can enter the scope of `distinct-names` unless that makes a new violator of it or of a
+  twin. If another session then gives it a twin, the commit is refused, but a further edit isn't.
 - A transaction can put back a name that it has deleted, unless that makes a new violator of the
   name or of a twin. That goes even for a twin that it wrote before the rule was added.
 - During a scan, `violations` shows only the rows that the scan has passed, in order of name.

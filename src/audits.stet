@@ -123,7 +123,6 @@ pub fn Audit.follow_write(edit self, packages: Packages, name: Str, replaced: Ro
   @recheck(packages, name)
   twins = packages.affected_twins(@rule, name, replaced, @shortlist)
   for at, twin in twins {
-    invariant @fits(packages) and @rule == old @rule and @progress == old @progress
     invariant every other: Text {
       @is_exact_at(packages, other) or any i in at..twins.size { twins[i] == other }
     }

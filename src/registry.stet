@@ -63,6 +63,7 @@ pub proof fn matching_lists(a: Registry, b: Registry, rule_name: Text, name: Tex
   claim b.audits.get(rule_name) is some(audit)
     and audit.violators.has(name) == a.audits[rule_name].violators.has(name)
 
+  // Each list follows from the violators and the scan's place.
   matching_violators(a, b, a.audits[rule_name].rule)
 }
 
@@ -241,6 +242,13 @@ pub fn Registry.worsening_blocker(self, draft: Draft, name: Str, row: Row) -> Bl
 
   var first: Text? = none
   for rule_name, audit in @audits {
+    invariant if first is some(found) { @worsens(draft, name, row, found) }
+    invariant every other: Text {
+      if not _rest.has(other) and @worsens(draft, name, row, other) {
+        first is some(found) and found <= other
+      }
+    }
+
     if first is some(earlier) and earlier < rule_name { continue }
     if draft.would_worsen(@packages, audit.rule, name, row) { first = rule_name }
   }

@@ -91,7 +91,6 @@ fn count_covered(packages: Packages, scope: Scope) -> Int {
   var count = 0
   for done, entry in packages.rows.iter() {
     invariant 0 <= done <= all.size and _rest.entries() == all[done..]
-    invariant count == all[..done].count(passed => scope.covers(passed.value))
 
     if scope.covers(entry.value) { count += 1 }
   }

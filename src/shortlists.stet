@@ -52,7 +52,6 @@ fn Shortlist.add_stem(edit self, names: NameIndex, key: Str, is_covered: fn(Str)
 
   group = names.with_stem(key)
   for at, name in group {
-    invariant every other: Text { @covered.has(other) or not (old @covered).has(other) }
     invariant every i in 0..at { @covered.has(group[i]) or not is_covered(group[i]) }
 
     if is_covered(name) { @covered.add(name) }

@@ -18,6 +18,7 @@ proof fn fits_a_copy(change: Change, was: Registry, now: Registry, before: Regis
   }
 
   if change is :scanned(rule_name, _, _) {
+    // The same rows have the same violators, so the scan finds the same ones.
     matching_violators(before, was, was.audits[rule_name].rule)
   }
 }
