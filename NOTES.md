@@ -1,9 +1,10 @@
 # Notes
 
 ## Open questions
-- May a later write bring a package into the scope of `distinct-names` if its transaction's older
-  writes have already put it in a clash? The ticket says that they don't excuse such a write. It's
-  accepted for now, as it is for a committed violator, since it makes no new violator.
+- May an old violator of `at-least` or `only` be renamed, and take its violation along? The ticket
+  doesn't say, and the spec lets a violator be edited, but lets no write add a violation. It's refused
+  for now, as the `delete` and `put` that it replaces are, since the list would gain a name. So such
+  a package has to be fixed, or taken out of scope, first.
 
 ## Rules that must always hold
 1. A rule is called valid only when every committed row satisfies it, and then it stays valid.
@@ -23,11 +24,16 @@
    holds writes that would now be refused.
 10. A rule never lists a package, or refuses a write of it, if that version isn't covered and, for
     `distinct-names`, has no covered twin.
+11. An accepted rename leaves the new name with just the fields that the old one had, and changes no
+    other package.
+12. No session sees a renamed package under both names or under neither, and no crash leaves it so.
 
 ## Other rules
 Transactions
-- A refused `put`, `set` or `delete` aborts its transaction. The session's statements are then
-  refused until it ends the transaction, and nothing is committed.
+- A refused `put`, `set`, `delete` or `rename` aborts its transaction. The session's statements are
+  then refused until it ends the transaction, and nothing is committed.
+- For conflicts and rules, a rename is a delete of the old name and then a `put` of the new one. Both
+  are new writes, even if the transaction wrote the package before a rule was added.
 - Of two open transactions that write the same package, the first to commit wins. The other is
   refused, and nobody waits.
 - A write is judged against the latest committed table and the transaction's own writes, not its
@@ -37,6 +43,8 @@ Transactions
   transaction.
 - Under `distinct-names`, such an older write stays old through edits, unless one brings the package
   into scope while it's in no clash.
+- A write may bring a package into that rule's scope if its transaction's older writes have already
+  put it in a clash, since that makes no new violator.
 - Commands about rules take effect at once. They're never part of a transaction.
 - A transaction that's open when the script ends or stops is rolled back.
 - An older transaction holds up a scan even if it has written nothing. `scan` and `finish` then say
@@ -68,11 +76,12 @@ Scripts and files
 - Names and values have no ASCII spaces or control characters. The name of a package or a field has
   no `=`, and a value has no comma.
 - A character is unseen if its Unicode category is Cf, Zs, Zl or Zp. A line is bad if it has one in
-  the name that `put` publishes, in a value that `put` or `set` gives, or in that value's field. The
-  message gives the first, as in `U+00AD`, unless the line is bad anyway.
-- `get`, `delete` and `set` can name a package that has unseen characters, and `FIELD=` such a field.
-  Rules count them as letters. But U+2028, U+2029 and the marks that change the direction of text
-  count as control characters, which no command can have.
+  the name that `put` or `rename` publishes, in a value that `put` or `set` gives, or in that value's
+  field. The message gives the first, as in `U+00AD`, unless the line is bad anyway.
+- `get`, `delete`, `set` and `rename` can name a package that has unseen characters, and `FIELD=` such
+  a field. A rename keeps any that are in the package's fields and values. Rules count them as
+  letters. But U+2028, U+2029 and the marks that change the direction of text count as control
+  characters, which no command can have.
 - A clause makes its line bad if it's repeated or out of order, lacks a field or values, or has an
   empty value or an unseen character. Clauses start after the rule's own words, so `only where a=b`
   is a rule about the field `where`.
