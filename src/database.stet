@@ -18,6 +18,7 @@ pub type Refusal =
   | blocked(Blocked)
   | conflict(name: Text)  // Another transaction has written this row since this one began.
   | no_such_row(name: Text)
+  | row_exists(name: Text)
   | rule_exists(Text)
   | no_such_rule(Text)
 

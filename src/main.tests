@@ -101,6 +101,71 @@ test "a scope lasts from one run to the next, and the list follows it during the
   })
 }
 
+test "a rename keeps the fields, frees the old name and lasts to the next run" with scenarios {
+  with_tool(() => {
+    script = """
+      put left_pad maintainers=bob,ann license=MIT
+      rename left_pad padder
+      get left_pad
+      get padder
+      put left_pad maintainers=cy
+      put bare
+      eve: rename bare plain
+
+      """
+    expect run_script(script) == CommandResult {
+      stdout: """
+        wrote left_pad
+        renamed left_pad to padder
+        there's no package left_pad
+        padder license=MIT maintainers=ann,bob
+        wrote left_pad
+        wrote bare
+        eve: renamed bare to plain
+
+        """,
+      stderr: created_notice,
+    }
+
+    power_loss()
+    next_script = "rename bare padder\nrename padder left_pad\nrename padder padder\nlist\n"
+    expect run_script(next_script) == CommandResult {
+      exit_code: 1,
+      stdout: """
+        refused: there's no package bare
+        refused: there's already a package left_pad
+        refused: there's already a package padder
+        left_pad maintainers=cy
+        padder license=MIT maintainers=ann,bob
+        plain
+
+        """,
+    }
+  })
+}
+
+test "only the old name of a rename may have an unseen character" with scenarios {
+  with_tool(() => {
+    script = "put chalk\nrename ch\u{ad}alk crayon\nrename chalk cray\u{ad}on\nlist\n"
+    expect run_script(script) == CommandResult {
+      exit_code: 2,
+      stdout: "wrote chalk\nrefused: there's no package ch\u{ad}alk\n",
+      stderr: "{created_notice}tighten: line 3: the line has U+00AD, a character that can't be seen\n",
+    }
+  })
+}
+
+test "a rename to what isn't a name stops the script" with scenarios {
+  with_tool(() => {
+    script = "put chalk\nrename chalk crayon\nrename crayon license=MIT\nlist\n"
+    expect run_script(script) == CommandResult {
+      exit_code: 2,
+      stdout: "wrote chalk\nrenamed chalk to crayon\n",
+      stderr: "{created_notice}tighten: line 3: expected a name, but found license=MIT\n",
+    }
+  })
+}
+
 test "with --auto-scan, the engine waits and scans by itself between commands" with scenarios {
   with_tool(() => {
     script = "put a\nput b\ns: begin\nadd-rule r distinct-names\nput c\ns: commit\nput d\n"
@@ -427,5 +492,24 @@ test "saved unseen characters are judged as before, and can be cleaned up" with 
 
         """,
     }
+  })
+}
+
+test "a rename cleans up a saved name, and keeps the unseen characters in its fields"
+    with scenarios {
+  with_tool(() => {
+    restore_earlier_folder()
+    name = "left\u{ad}pad"
+    expect run_script("rename {name} left-pad\nrename {name} padder\n") == CommandResult {
+      exit_code: 1,
+      stdout: """
+        refused: left-pad would break rule names, as a twin of leftpad
+        renamed {name} to padder
+
+        """,
+    }
+
+    expect run_script("list\n").stdout
+      == "a license=GPL,SSPL\nleftpad m=ann,bob\npadder m=ann,\u{a0} v\u{200b}=1\n"
   })
 }

@@ -20,6 +20,7 @@ pub fn refusal_reason(refusal: Refusal) -> Text {
     }
     :conflict(name) => "{name} was changed after this transaction began"
     :no_such_row(name) => "there's no package {name}"
+    :row_exists(name) => "there's already a package {name}"
     :rule_exists(rule_name) => "there's already a rule {rule_name}"
     :no_such_rule(rule_name) => "there's no rule {rule_name}"
   }

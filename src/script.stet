@@ -19,6 +19,7 @@ pub type Statement =
   | put(name: Text, row: Row)
   | set(name: Text, fields: List<Text>, facts: List<Fact>)
   | delete(name: Text)
+  | rename(old_name: Text, new_name: Text)
   | get(name: Text)
   | list
 
@@ -69,6 +70,7 @@ spec fn stores_nothing_unseen(command: Command) -> Bool {
   match command {
     :statement(:put(name, row)) => is_all_seen(name) and are_all_seen(row.facts)
     :statement(:set(_, _, facts)) => are_all_seen(facts)
+    :statement(:rename(_, new_name)) => is_all_seen(new_name)
     else => true
   }
 }
@@ -102,6 +104,12 @@ fn parse_command(words: [Str]) -> Command {
       :statement(:set(name, fields, facts))
     }
     ["delete", name] => :statement(:delete(parse_name(name)))
+    ["rename", old_word, new_word] => {
+      old_name = parse_name(old_word)
+      new_name = parse_name(new_word)
+      refuse_unseen(new_name)
+      :statement(:rename(old_name, new_name))
+    }
     ["get", name] => :statement(:get(parse_name(name)))
     ["list"] => :statement(:list)
     ["add-rule", rule_name, ..] => :policy(:add_rule(rule_name, parse_rule(words[2..])))
@@ -124,6 +132,7 @@ fn misuse(verb: Str) -> SyntaxError {
     "put" => " NAME [FIELD=VALUE,...]..."
     "set" => " NAME FIELD=VALUE,..."
     "delete" | "get" => " NAME"
+    "rename" => " OLD NEW"
     "add-rule" =>
       " RULE (at-least COUNT FIELD | only FIELD VALUE,... | distinct-names) {scope_usage}"
     "drop-rule" | "violations" | "check" => " RULE"

@@ -34,6 +34,9 @@ test "each mistake has its message" {
     ("ann:", "expected a command after the session's name"),
     ("get a b", "expected get NAME"),
     ("set a", "expected set NAME FIELD=VALUE,..."),
+    ("rename a", "expected rename OLD NEW"),
+    ("rename a b c", "expected rename OLD NEW"),
+    ("rename a=b c\u{ad}", "expected a name, but found a=b"),
     ("put license=MIT", "expected a name, but found license=MIT"),
     ("put a MIT", "expected FIELD=VALUE, but found MIT"),
     ("put a =MIT", "=MIT names no field"),
@@ -79,6 +82,8 @@ test "a line can't store an unseen character, and the message gives the first" {
     ("put a\u{e0001}", "E0001"),
     ("set a m\u{200d}=ann", "200D"),
     ("set a\u{ad} m\u{200b}= v=\u{2003}", "2003"),
+    ("rename a\u{ad} a\u{200b}", "200B"),
+    ("rename a\u{ad} a\u{ad}", "00AD"),
     ("add-rule r at-least 2 m where ti\u{ad}er=a", "00AD"),
     ("add-rule r only m \u{ad} where a=b unless c=d,\u{a0}", "00A0"),
   ] {
@@ -95,6 +100,7 @@ test "a line can have unseen characters that no package would gain, and any look
   line = each(
     "get a\u{ad}",
     "delete a\u{ad}",
+    "rename a\u{ad} a",
     "set a\u{ad} m=ann",
     "set a m\u{200b}=",
     "put a m\u{200b}=",
@@ -106,6 +112,6 @@ test "a line can have unseen characters that no package would gain, and any look
 }
 
 test "no line makes the parser panic" (words: List<Text>) {
-  verb = each("", "s: put", "set", "add-rule r only", "add-rule r at-least", "scan")
+  verb = each("", "s: put", "set", "rename", "add-rule r only", "add-rule r at-least", "scan")
   _ = parse("{verb} {words.join(" ")}") catch _ { none }
 }

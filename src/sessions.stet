@@ -224,12 +224,25 @@ fn run_statement(edit database: Database, session: Str, statement: Statement) ->
       database.write(session, name, none)
       ["deleted {name}"]
     }
+    :rename(old_name, new_name) => {
+      rename(edit database, session, old_name, new_name)
+      ["renamed {old_name} to {new_name}"]
+    }
     :get(name) => {
       row = database.get(session, name) else return ["there's no package {name}"]
       [reports.row_line(name, row)]
     }
     :list => database.list(session).map(((name, row)) => reports.row_line(name, row))
   }
+}
+
+// The delete comes first, so that the package isn't a twin of its old name. If the new name is then
+// refused, the transaction holds half of a rename, and the caller has to roll it back.
+fn rename(edit database: Database, session: Str, old_name: Str, new_name: Str) {
+  row = database.get(session, old_name) else fail Refusal.no_such_row(old_name)
+  if database.get(session, new_name) is not none { fail Refusal.row_exists(new_name) }
+  database.write(session, old_name, none)
+  database.write(session, new_name, row)
 }
 
 fn Sessions.run_policy_command(edit self, command: PolicyCommand) -> Reply {

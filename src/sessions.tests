@@ -569,6 +569,101 @@ test "an older write that's taken out of scope and brought back can't list a lat
     """)
 }
 
+test "a rename settles a pair of twins, and a package isn't a twin of its old name" {
+  expect_transcript("""
+    > put left-pad maintainers=ann
+    wrote left-pad
+    > put left_pad maintainers=eve
+    wrote left_pad
+    > add-rule names distinct-names
+    rule names: enforced, ready to scan
+    > finish names
+    rule names: scan complete, 2 violations to fix
+    > rename left_pad eves_pad
+    renamed left_pad to eves_pad
+    rule names: valid
+    > rename eves_pad eves-pad
+    renamed eves_pad to eves-pad
+    > check names
+    rule names: a fresh check finds 0 violations
+    > list
+    eves-pad maintainers=eve
+    left-pad maintainers=ann
+    """)
+}
+
+test "two packages can swap names, and others see nothing until the commit" {
+  expect_transcript("""
+    > put chalk maintainers=ann
+    wrote chalk
+    > put ink maintainers=bob
+    wrote ink
+    > eve: begin
+    eve: began
+    > eve: rename chalk spare
+    eve: renamed chalk to spare
+    > eve: rename ink chalk
+    eve: renamed ink to chalk
+    > eve: set spare license=MIT
+    eve: wrote spare
+    > eve: rename spare ink
+    eve: renamed spare to ink
+    > list
+    chalk maintainers=ann
+    ink maintainers=bob
+    > eve: commit
+    eve: committed
+    > list
+    chalk maintainers=bob
+    ink license=MIT maintainers=ann
+    """)
+}
+
+test "a rename can be rolled back, and a refused one aborts its transaction" {
+  expect_transcript("""
+    > put chalk maintainers=ann
+    wrote chalk
+    > put ink
+    wrote ink
+    > eve: begin
+    eve: began
+    > eve: rename chalk crayon
+    eve: renamed chalk to crayon
+    > eve: rollback
+    eve: rolled back
+    > eve: begin
+    eve: began
+    > eve: rename chalk crayon
+    eve: renamed chalk to crayon
+    > eve: rename ink crayon
+    eve: refused: there's already a package crayon
+    > eve: rename ink pen
+    eve: refused: this transaction was aborted, so roll it back
+    > eve: commit
+    eve: refused: this transaction was aborted, so nothing was committed
+    > list
+    chalk maintainers=ann
+    ink
+    """)
+}
+
+test "an older transaction sees a renamed package under its old name alone" {
+  expect_transcript("""
+    > put chalk maintainers=ann
+    wrote chalk
+    > eve: begin
+    eve: began
+    > rename chalk crayon
+    renamed chalk to crayon
+    > eve: list
+    eve: chalk maintainers=ann
+    > eve: commit
+    eve: committed
+    > eve: list
+    eve: crayon maintainers=ann
+    """)
+}
+
 // The engine, driven by the model's steps.
 type Rig { sessions: Sessions, log: List<List<u8>> = [], restarts: Int = 0 }
 
