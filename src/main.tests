@@ -306,6 +306,18 @@ test "whatever fails, a transaction is saved whole or not at all" with scenarios
   })
 }
 
+test "whatever fails, a package that's renamed has just one of its names" with scenarios {
+  options = each("db", "db --checkpoint-bytes 1")
+  with_tool(() => {
+    expect run_script("put a_b m=ann\nadd-rule names distinct-names\n").exit_code == 0
+    result = simulate(() => run_command(options, input: "rename a_b a-b\n"))
+    power_loss()
+
+    listed = run_script("list\n").stdout
+    expect listed == "a-b m=ann\n" or (listed == "a_b m=ann\n" and result.stdout == "")
+  })
+}
+
 // Each of these saves one change. Each is answered with one line, and the last with a second.
 const tightening: List<Text> = [
   "add-rule names distinct-names\n",

@@ -664,6 +664,115 @@ test "an older transaction sees a renamed package under its old name alone" {
     """)
 }
 
+test "an old violator has to be fixed, or leave the scope, before it's renamed" {
+  expect_transcript("""
+    > put m m=ann
+    wrote m
+    > put z m=ann,bob license=GPL
+    wrote z
+    > add-rule two at-least 2 m
+    rule two: enforced, ready to scan
+    > add-rule lic only license MIT unless status=archived
+    rule lic: enforced, ready to scan
+    > scan two 1
+    rule two: scanned through m, 1 violation so far
+    > rename m n
+    refused: n would break rule two
+    > rename z a
+    refused: a would break rule lic
+    > set m m=ann,bob
+    wrote m
+    > set z status=archived
+    wrote z
+    > rename m n
+    renamed m to n
+    > rename z a
+    renamed z to a
+    > finish two
+    rule two: valid
+    """)
+}
+
+test "a rename can't make a twin, or respell a name that has one" {
+  expect_transcript("""
+    > put a-b
+    wrote a-b
+    > put a_b
+    wrote a_b
+    > add-rule names distinct-names
+    rule names: enforced, ready to scan
+    > rename a_b a.b
+    refused: a.b would break rule names, as a twin of a-b
+    > s: begin
+    s: began
+    > s: rename a_b c_d
+    s: renamed a_b to c_d
+    > put c-d
+    wrote c-d
+    > s: commit
+    s: refused: c_d would break rule names, as a twin of c-d
+    > list
+    a-b
+    a_b
+    c-d
+    """)
+}
+
+test "of renames that share a name, the first to commit wins" {
+  expect_transcript("""
+    > put a m=ann
+    wrote a
+    > put b m=bob
+    wrote b
+    > s: begin
+    s: began
+    > s: rename a x
+    s: renamed a to x
+    > t: begin
+    t: began
+    > t: rename b y
+    t: renamed b to y
+    > rename a y
+    renamed a to y
+    > s: commit
+    s: refused: a was changed after this transaction began
+    > t: commit
+    t: refused: y was changed after this transaction began
+    > list
+    b m=bob
+    y m=ann
+    """)
+}
+
+test "a rename looks both names up in its snapshot, before it looks for a conflict" {
+  for (names, reason) in [
+    ("new free", "there's no package new"),
+    ("free free", "there's no package free"),
+    ("kept gone", "there's already a package gone"),
+    ("gone kept", "there's already a package kept"),
+    ("gone free", "gone was changed after this transaction began"),
+    ("kept new", "new was changed after this transaction began"),
+  ] {
+    expect_transcript("""
+      > put kept m=ann
+      wrote kept
+      > put gone m=bob
+      wrote gone
+      > s: begin
+      s: began
+      > rename gone new
+      renamed gone to new
+      > s: rename {names}
+      s: refused: {reason}
+      > s: list
+      s: refused: this transaction was aborted, so roll it back
+      > list
+      kept m=ann
+      new m=bob
+      """)
+  }
+}
+
 // The engine, driven by the model's steps.
 type Rig { sessions: Sessions, log: List<List<u8>> = [], restarts: Int = 0 }
 
