@@ -65,6 +65,7 @@ pub type Step =
   | commit(Session)
   | rollback(Session)
   | write(Session, Name, Write)
+  | rename(Session, Name, Name)
   | add_rule(RuleName, Policy)
   | drop_rule(RuleName)
   | scan(RuleName, Batch)
@@ -163,6 +164,7 @@ pub fn Model.take_step(edit self, step: Step) -> Bool {
     :rollback(session) =>
       return @open.swap_remove(session) is not none or @aborted.swap_remove(session)
     :write(session, name, write) => return @write(session, name, write)
+    :rename(session, old_name, new_name) => return @rename(session, old_name, new_name)
     :add_rule(rule_name, policy) => {
       if @rules.has(rule_name) { return false }
       @rules[rule_name] = Rule { policy }
@@ -232,12 +234,7 @@ fn Model.write(edit self, session: Session, name: Name, write: Write) -> Bool {
 
   is_missing = was is none and write is not :put(_)
   is_worse = @rules.any((_, rule) => @adds_violator(transaction, rule.policy, rows_before))
-  breaks_further = transaction.view.get(name) is some(package) and @rules.any((_, rule) => {
-    rule.policy.kind is not :names
-      and violators(transaction.view, rule.policy).has(name)
-      and not is_no_worse(rule.policy, package, @rows.get(name))
-      and not is_no_worse(rule.policy, package, last_written)
-  })
+  breaks_further = @breaks_further(transaction, name, last_written)
 
   if is_missing or is_worse or breaks_further or not @allows(transaction, name) {
     if is_open { @aborted.add(session) }
@@ -247,6 +244,47 @@ fn Model.write(edit self, session: Session, name: Name, write: Write) -> Bool {
   if not is_open { return @commit(transaction) }
   @open[session] = transaction
   true
+}
+
+// Once the old name is gone, the new one has to meet every rule as a `put` of it would.
+fn Model.rename(edit self, session: Session, old_name: Name, new_name: Name) -> Bool {
+  if @aborted.has(session) { return false }
+  is_open = @open.has(session)
+  var transaction = @open.swap_remove(session) else Transaction { view: @rows }
+  is_possible = transaction.view.has(old_name) and not transaction.view.has(new_name)
+
+  package = transaction.view.swap_remove(old_name)
+  transaction.written.add(old_name)
+  rows_before = @rows_after(transaction.writes())
+  set_row(edit transaction.view, new_name, package)
+  transaction.written.add(new_name)
+  transaction.old_writes.retain(((_, name)) => name != new_name)
+
+  if not is_possible
+      or @rules.any((_, rule) => @adds_violator(transaction, rule.policy, rows_before))
+      or @breaks_further(transaction, new_name, none)
+      or not (@allows(transaction, old_name) and @allows(transaction, new_name)) {
+    if is_open { @aborted.add(session) }
+    return false
+  }
+
+  if not is_open { return @commit(transaction) }
+  @open[session] = transaction
+  true
+}
+
+fn Model.breaks_further(
+  self,
+  transaction: Transaction,
+  name: Name,
+  last_written: Package?,
+) -> Bool {
+  transaction.view.get(name) is some(package) and @rules.any((_, rule) => {
+    rule.policy.kind is not :names
+      and violators(transaction.view, rule.policy).has(name)
+      and not is_no_worse(rule.policy, package, @rows.get(name))
+      and not is_no_worse(rule.policy, package, last_written)
+  })
 }
 
 fn written_row(was: Package?, write: Write) -> Package? {

@@ -718,6 +718,23 @@ test "a rename can't make a twin, or respell a name that has one" {
     """)
 }
 
+test "a rename that's older than a rule doesn't excuse a later one" {
+  expect_transcript("""
+    > put a_b
+    wrote a_b
+    > put a.b
+    wrote a.b
+    > s: begin
+    s: began
+    > s: rename a.b a-b
+    s: renamed a.b to a-b
+    > add-rule names distinct-names
+    rule names: enforced, waiting for s
+    > s: rename a_b a.b
+    s: refused: a.b would break rule names, as a twin of a-b
+    """)
+}
+
 test "of renames that share a name, the first to commit wins" {
   expect_transcript("""
     > put a m=ann
@@ -832,6 +849,7 @@ fn Rig.take_step(edit self, step: Step) -> Bool {
     :commit(session) => "{session.name}: commit"
     :rollback(session) => "{session.name}: rollback"
     :write(session, name, write) => "{session.name}: {statement(name, write)}"
+    :rename(session, old_name, new_name) => "{session.name}: rename {old_name.text} {new_name.text}"
     :add_rule(rule_name, policy) =>
       "add-rule {rule_name.name} {policy.kind.definition} {policy.scope.clauses}"
     :drop_rule(rule_name) => "drop-rule {rule_name.name}"
@@ -884,7 +902,10 @@ fn expect_as_model(steps: [Step], auto_scan: Batch?) {
   for step in steps {
     before = copy plain
     expect rig.take_step(step) == plain.take_step(step)
-    if step is :write(session, _, _) { expect_no_new_violator(before, plain, session) }
+    if step is :write(session, _, _) | :rename(session, _, _) {
+      expect_no_new_violator(before, plain, session)
+    }
+
     if auto_scan is some(batch) {
       rig.sessions.advance_scans(batch, reply => save(edit rig.log, reply))
       plain.scan_all(batch)
@@ -1038,4 +1059,47 @@ test "the engine agrees with a plain model while three sessions move twins in an
   }
 
   expect_as_model(steps + [Step.restart, :finish(:first, 1)], none)
+}
+
+// Names that are drawn blindly are mostly refused, so this usually goes by what the session sees.
+fn random_rename(edit rng: random.Rng, plain: Model, session: Session) -> Step {
+  view = plain.open.get(session)?.view else plain.rows
+  taken = Name.all.filter(name => view.has(name))
+  free = Name.all.filter(name => not view.has(name))
+  if taken.is_empty() or free.is_empty() or rng.below(10) == 0 {
+    return :rename(session, pick(edit rng, Name.all), pick(edit rng, Name.all))
+  }
+
+  :rename(session, pick(edit rng, taken), pick(edit rng, free))
+}
+
+test "the engine agrees with a plain model while three sessions rename around two new rules" {
+  var rng = random.new(each(0..2000)), steps = List<Step>(), plain = Model {}
+  for (session, next) in [
+    (Session.cy, Step.restart),
+    (:cy, :begin(:ann)),
+    (:ann, :add_rule(:first, random_policy(edit rng, [Kind.names], true))),
+    (:ann, :add_rule(:second, random_policy(edit rng, Kind.all, true))),
+    (:ann, :begin(:bob)),
+    (:bob, :commit(:ann)),
+    (:cy, :scan(:first, 1)),
+    (:cy, :scan(:second, 2)),
+    (:bob, :commit(:bob)),
+  ] {
+    for _ in 0..rng.below(4) {
+      step = if rng.below(2) == 0 and not plain.rows.is_empty() {
+        random_rename(edit rng, plain, session)
+      } else {
+        Step.write(session, pick(edit rng, Name.all), random_write(edit rng))
+      }
+
+      _ = plain.take_step(step)
+      steps.push(step)
+    }
+
+    _ = plain.take_step(next)
+    steps.push(next)
+  }
+
+  expect_as_model(steps + [Step.restart, :finish(:first, 1), :finish(:second, 1)], none)
 }
