@@ -123,7 +123,7 @@ spec fn Database.snapshot_row(self, session: Str, name: Str) -> Row? {
 }
 
 // Another transaction has committed a write of this row since the session's began.
-spec fn Database.has_missed(self, session: Str, name: Str) -> Bool {
+pub spec fn Database.has_missed(self, session: Str, name: Str) -> Bool {
   @transactions.get(session) is some(transaction)
     and @history.seen(transaction.snapshot, name) is not none
 }

@@ -122,7 +122,12 @@ fn Sessions.answer(edit self, session: Str, command: Command) -> Reply {
   // Unless it's refused, each of those has made all of its writes by the time that it's answered.
   claim if succeeds and not result.is_refusal and command is :statement(statement) and is_alone {
     every name: Text {
-      turns(statement, name, before.rows.get(name), @database.registry.packages.rows.get(name))
+      turns(
+        statement,
+        name,
+        other => before.rows.get(other),
+        @database.registry.packages.rows.get(name),
+      )
     }
   }
 
@@ -141,11 +146,14 @@ fn Sessions.answer(edit self, session: Str, command: Command) -> Reply {
       turns(
         statement,
         name,
-        (old @database).visible_row(session, name),
+        other => (old @database).visible_row(session, other),
         @database.visible_row(session, name),
       )
     }
   }
+
+  // A statement that fails takes its transaction with it, so nobody sees half of a rename.
+  claim if fails and command is :statement(_) { not @database.transactions.has(session) }
 
   is_open = @database.transactions.has(session)
   is_aborted = @aborted.has(session)
@@ -185,12 +193,16 @@ fn Sessions.answer(edit self, session: Str, command: Command) -> Reply {
 }
 
 // What the statement does to the row that has this name.
-spec fn turns(statement: Statement, name: Text, was: Row?, now: Row?) -> Bool {
+spec fn turns(statement: Statement, name: Text, row_before: fn(Text) -> Row?, now: Row?) -> Bool {
+  was = row_before(name)
   match statement {
     :put(written, row) if written == name => now == row
     :set(written, fields, facts) if written == name =>
       was is some(before) and now is some(after) and after.is_edit_of(before, fields, facts)
     :delete(deleted) if deleted == name => now is none
+    :rename(old_name, new_name) if new_name == name =>
+      was is none and now == row_before(old_name) and now is not none
+    :rename(old_name, _) if old_name == name => now is none
     else => now == was
   }
 }
@@ -203,7 +215,7 @@ fn run_statement(edit database: Database, session: Str, statement: Statement) ->
       turns(
         statement,
         name,
-        (old database).visible_row(session, name),
+        other => (old database).visible_row(session, other),
         database.visible_row(session, name),
       )
     }
@@ -239,6 +251,32 @@ fn run_statement(edit database: Database, session: Str, statement: Statement) ->
 // The delete comes first, so that the package isn't a twin of its old name. If the new name is then
 // refused, the transaction holds half of a rename, and the caller has to roll it back.
 fn rename(edit database: Database, session: Str, old_name: Str, new_name: Str) {
+  spec was = old database
+  spec moved = was.visible_row(session, old_name)
+  spec is_taken = was.visible_row(session, new_name) is not none
+
+  // If the names are in order, only a conflict or a rule refuses it.
+  claim if moved is none {
+    fails Refusal.no_such_row(missing) and missing == old_name
+  } else if is_taken {
+    fails Refusal.row_exists(taken) and taken == new_name
+  } else if was.has_missed(session, old_name) or was.has_missed(session, new_name) {
+    fails Refusal.conflict(_)
+  } else {
+    succeeds or fails Refusal.blocked(_)
+  }
+
+  claim if fails Refusal.blocked(blocked) {
+    blocked.name == new_name and blocked.breach != :twin(old_name)
+  }
+
+  // It's no way around a rule: taken as a whole, it makes no new violator.
+  claim database.transactions.get(session) is some(now)
+    and was.transactions.get(session) is some(earlier)
+    and every _, audit in was.registry.audits {
+      now.draft.is_no_worse(earlier.draft, was.registry.packages, audit.rule)
+    }
+
   row = database.get(session, old_name) else fail Refusal.no_such_row(old_name)
   if database.get(session, new_name) is not none { fail Refusal.row_exists(new_name) }
   database.write(session, old_name, none)
