@@ -49,6 +49,7 @@ short, so it's bad and isn't run, unless it's blank or a comment.
 | `put NAME [FIELD=VALUE,...]...` | Publishes a package, or replaces all of it. |
 | `set NAME FIELD=VALUE,...` | Replaces the given fields of a package. `FIELD=` clears one. |
 | `delete NAME`, `get NAME`, `list` | Delete a package, show one, or show them all. |
+| `rename OLD NEW` | Gives a package a new name, with the same fields. OLD is then free. |
 | `add-rule RULE at-least COUNT FIELD` | Requires that many different values in the field. |
 | `add-rule RULE only FIELD VALUE,...` | Forbids any other value in the field. |
 | `add-rule RULE distinct-names` | Forbids names that differ only in punctuation. |
@@ -68,6 +69,7 @@ the answer is `refused: NAME would break rule RULE further`.
 A line is bad if it would store an unseen character (Unicode's categories Cf, Zs, Zl and Zp), such
 as a soft hyphen or a no-break space, in a name, a field or a value. To clean up those that are
 already saved, `get`, `delete` and `set` can name such a package, and `FIELD=` clears such a field.
+`rename` can give it a clean name, and keeps its fields as they are, with any unseen characters.
 Other look-alikes still count as letters, so they can get a name past `distinct-names`, or count as
 another value. They include a minus sign (U+2212), a Cyrillic letter, and invisible characters of
 other categories, such as a variation selector (U+FE0F) or a Hangul filler (U+3164).
@@ -81,6 +83,29 @@ argument or line, and 3 if storage or output failed. Both of those stop the scri
 The folder holds a write-ahead log, which is synced for each change, and one process may have it
 open at a time. The table is held in memory: a million packages took 73 MB on disk, 3 seconds and
 500 MB to open, and about 4 seconds to scan and check for two rules.
+
+## Renaming a package
+
+`rename OLD NEW` answers `renamed OLD to NEW`. It does what `delete OLD` and then a `put` of NEW with
+the same fields would do in one transaction. NEW may be a respelling, as in
+`rename left_pad left-pad`, and two packages can swap names by way of a third.
+
+Both names are looked up as `get` would in that session. The first of these that applies refuses
+the rename, which aborts its transaction:
+
+| When | The answer, after `refused:` |
+| --- | --- |
+| OLD is missing. | `there's no package OLD` |
+| NEW is taken, or is the same as OLD. | `there's already a package NEW` |
+| Another session has committed a write of either name since the transaction began. | `NAME was changed after this transaction began` |
+| A rule would refuse that `put` of NEW. | `NEW would break rule RULE`, ending as it would for `put` |
+
+As with any write, the commit can still be refused for a later conflict or twin.
+
+**A violation doesn't move to a new name.** Fix an old violator of `at-least` or `only`, or take it
+out of scope, before you rename it. A package that's in a clash needs a name that won't be in one.
+
+The line is bad unless it has exactly two names, and NEW is one that `put` could publish.
 
 ## Covering only some packages
 
@@ -149,7 +174,8 @@ Do the same to restore it, or to move it elsewhere.
 These are proved for any table, any scopes, and any order of sessions, writes and batches. Apart
 from those about scripts, they start from a command that has been parsed, and end at the bytes that
 are handed to the log. They're about calls that return, so they don't rule out a panic or running
-out of memory.
+out of memory. In those about rules and conflicts, a rename is two writes: a delete of OLD, and then
+a `put` of NEW.
 
 Rules
 - A row is covered just if it has a value that any `where` lists, and none that an `unless` does.
@@ -182,6 +208,12 @@ Rules
 Transactions
 - An accepted `put`, `set` or `delete` changes the row that it names, as it says, and no other. A
   session's commands leave the other sessions' writes alone, and so do commands about rules.
+- An accepted `rename` leaves NEW with just the fields that OLD had, leaves nothing under OLD, and
+  changes no other row. One that's refused for its names, a conflict or a rule commits nothing, and
+  its transaction's writes are dropped.
+- In a transaction that hasn't been aborted, a rename is refused if OLD is missing, or else if NEW
+  is taken, and otherwise only for a conflict or by a rule. NEW isn't refused as a twin of OLD when
+  the rename is made.
 - Only a commit changes the committed rows, and it makes all of its writes or none. A write outside
   a transaction is committed by the time that it's answered.
 - A transaction reads the table as it was when it began, with its own writes.
@@ -190,8 +222,8 @@ Transactions
 
 Scripts
 - A line is only run if it was read with a newline at its end.
-- No `put` is run with an unseen character in its name, and no `put` or `set` with one in a value or
-  in that value's field.
+- No `put` or `rename` is run with an unseen character in the name that it publishes, and no `put`
+  or `set` with one in a value or in that value's field.
 
 Saving
 - Each reply carries a change that accounts for all that its command did to the rows, the rules and
@@ -212,6 +244,8 @@ Saving
   only show that it's let off when the rule is added, and that no other write is.
 - That a new violation is reported before a worse one.
 - That a folder from an earlier version opens, though it has writes that would now be refused.
+- That a crash leaves a renamed package under just one name. The proofs show that both names are in
+  one record, and not that the log keeps a record whole.
 - That a refused write aborts its transaction, and when `begin`, `commit` and `rollback` are refused
   as out of place, or `set` and `delete` for want of a package.
 - How far a batch goes, that `finish` goes to the end, and which scans `--auto-scan` advances.
@@ -223,8 +257,8 @@ Saving
   scan of 200,000 packages.
 
 Tests also compare interleaved sessions with a plain model. They draw every kind of write, rule and
-scope, scans, `finish`, automatic scans, restarts, and rules that are redefined under an open
-transaction.
+scope, renames, scans, `finish`, automatic scans, restarts, and rules that are redefined under an
+open transaction.
 
 ## What's checked at run time
 
