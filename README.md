@@ -171,14 +171,19 @@ Do the same to restore it, or to move it elsewhere.
 
 ## What's proved
 
-These are proved for any table, any scopes, and any order of sessions, writes and batches. Apart
-from those about scripts, they start from a command that has been parsed, and end at the bytes that
-are handed to the log. They're about calls that return, so they don't rule out a panic or running
-out of memory. In those about rules and conflicts, a rename is two writes: a delete of OLD, and then
-a `put` of NEW.
+These are proved for any table, any scopes, and any order of sessions, writes and batches. A row is
+one package. For rules and conflicts, a rename counts as two writes: a delete of OLD, and then a
+`put` of NEW.
+
+The proofs have three limits:
+- They say when a rule, a conflict or a rename's names make the engine refuse. It's only tested that
+  each command reaches the engine, in the right session, and that the engine's answer reaches you.
+- They end at the bytes that are handed to the log. Surviving a crash is only tested.
+- They don't rule out a panic, running out of memory, or being slow.
 
 Rules
-- A row is covered just if it has a value that any `where` lists, and none that an `unless` does.
+- A row is covered just if it has a value that the `where` lists, and none that the `unless` lists.
+  A clause that's left out excludes nothing.
 - `at-least` accepts a covered row just if the field has that many different values, and `only` just
   if the field has no other value. Both accept any other row, and count a violator as worse than it.
 - A rule never lists a package, or refuses a write or a commit of it, unless that version is covered
@@ -192,11 +197,11 @@ Rules
 - However old its transaction is, an accepted write makes no row a violator unless it already was
   one, in the table or with that transaction's earlier writes.
 - A commit only makes a row a violator if its transaction is older than the rule, and the writes
-  that it had made when the rule was added would have been enough to do so. No commit does once the
-  rule's scan has started.
+  that it had made when the rule was added would have been enough to do so. Those writes count even
+  if it has since undone them. Once the rule's scan has started, no commit makes a new violator.
 - A rule never refuses a delete. It refuses a write only if that row would be a new violator or a
   worse one, or if the write would make a violator of another row. It refuses a commit only for a
-  row that would be a new one.
+  row that would be a new violator.
 - No accepted write makes a package worse for an `at-least` or `only` rule. However many edits a
   transaction makes, a violator that it commits is no worse than the version that it replaces, or
   than the one that it had written when the rule was added.
@@ -209,11 +214,10 @@ Transactions
 - An accepted `put`, `set` or `delete` changes the row that it names, as it says, and no other. A
   session's commands leave the other sessions' writes alone, and so do commands about rules.
 - An accepted `rename` leaves NEW with just the fields that OLD had, leaves nothing under OLD, and
-  changes no other row. One that's refused for its names, a conflict or a rule commits nothing, and
-  its transaction's writes are dropped.
-- In a transaction that hasn't been aborted, a rename is refused if OLD is missing, or else if NEW
-  is taken, and otherwise only for a conflict or by a rule. NEW isn't refused as a twin of OLD when
-  the rename is made.
+  changes no other row. One that's refused commits nothing itself. That it also aborts its
+  transaction, so that half of it can't be committed later, is only tested.
+- The engine refuses a rename if OLD is missing, or else if NEW is taken. Otherwise only a conflict
+  or a rule can refuse it, and never for making NEW a twin of OLD.
 - Only a commit changes the committed rows, and it makes all of its writes or none. A write outside
   a transaction is committed by the time that it's answered.
 - A transaction reads the table as it was when it began, with its own writes.
@@ -221,17 +225,17 @@ Transactions
   nothing else counts as a conflict.
 
 Scripts
-- A line is only run if it was read with a newline at its end.
+- A line that's found to have no newline is never run. Noticing that it has none is only tested.
 - No `put` or `rename` is run with an unseen character in the name that it publishes, and no `put`
   or `set` with one in a value or in that value's field.
 
 Saving
-- Each reply carries a change that accounts for all that its command did to the rows, the rules and
-  the scans. That goes for the batches of `finish` and `--auto-scan` too.
-- The log has accepted that change before the reply is printed, and before the next batch or a
-  checkpoint is made. A line only succeeds once the log has accepted all of its changes.
-- Replaying the saved bytes on a registry with the same rows, rules and scans succeeds, and gives
-  the same rows, rules, scans and lists as the command did.
+- All that a command does to the committed rows, the rules and the scans goes into one record for
+  the log. Each batch of `finish` or `--auto-scan` has a record of its own.
+- The log accepts that record before the answer is printed, and before the next batch or checkpoint.
+  A line only succeeds once the log has accepted all of its records.
+- Replaying a record on the registry as it was before the command succeeds, and gives the same rows,
+  rules, scans and lists as the command did.
 
 ## What's only tested
 
