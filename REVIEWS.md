@@ -71,3 +71,79 @@ Each of these was seen. The documents allow them, but they could hurt a user.
 8. Very many twins of one name are still slow in one transaction. Deleting 40,000 and then writing
    another 40,000 times took 20 s. Taking 20,000 out of scope and publishing 20,000 more took 10 s.
    So are very many rules: under 1,000 scoped `distinct-names` rules, 5,000 commits took 14 s to open.
+
+## 2027-01-08, a second review, of f33274c
+
+The code is the same as above, so that review's findings still stand. This one looked elsewhere, and
+found three more bugs: one of time, one of memory, and a small one. It found no wrong list, no rule
+that was wrongly called valid, and no lost commit.
+
+### What was tried
+- 3,000 random folders, saved by five earlier versions (372189b, 16418e4, 7276956, aa074be and
+  093b6b6). Each opened with the same packages, rules and lists, and took more writes. The last two
+  versions also gave the same answers as today's. An earlier version leaves a newer folder unharmed.
+- 600 random scripts under `--auto-scan` and frequent checkpoints, against the same with `scan` lines.
+- 1,900 runs of a script with checkpoints, with an error or a kill at each file call in turn.
+- Logs with checkpoints, cut, damaged and zeroed at each byte. Six runs creating one folder at once,
+  300 times. A folder inside another, or with other people's files in it.
+- Every assigned character of Unicode 14 in a name (private-use ones were sampled), and each unseen
+  one in a name, a field and a value.
+- Bad and extreme arguments, signals, closed or non-blocking input, other line endings, and a script
+  that's rewritten while it runs.
+- Long histories, idle transactions, rules added under a large transaction, and one commit of 4.4 GB.
+
+### Bugs
+1. **Each scan slows every later start, even once its rule is dropped.** A team that tries rules out,
+   or adds one for a daily report and drops it, ends up waiting minutes for any command.
+
+       awk 'BEGIN { print "begin"
+         for (i = 0; i < 1000000; i++) print "put pkg-" i " license=MIT maintainers=ann,bob"
+         print "commit" }' | tmp/main tmp/tried
+       awk 'BEGIN { for (i = 0; i < 300; i++)
+         print "add-rule n distinct-names\nfinish n\ndrop-rule n" }' | tmp/main tmp/tried
+       echo status | tmp/main tmp/tried
+
+   The folder ends with the same million packages and no rule, so `status` should take the 0.7 s that
+   it took before the scans. README.md gives 3 seconds. It took 128 s, and the next two starts took
+   133 s and 139 s, though the first of those wrote a package with `--checkpoint-bytes 0`. In a like
+   folder, 50 scans made it 21 s. A start is quick again only after the next checkpoint, which a
+   user has no command to ask for.
+
+2. **Each `distinct-names` rule that's added during a large transaction takes about as much memory
+   again as the transaction, even once it's dropped.** It takes many rules to run out, but adding
+   rules under an open transaction is the program's main job.
+
+       awk 'BEGIN { print "begin"; for (i = 0; i < 200000; i++) print "put pkg-" i " m=a"
+         for (i = 0; i < 30; i++) print "add-rule r" i " distinct-names\ndrop-rule r" i
+         print "commit" }' | tmp/main tmp/fat
+
+   There's never more than one rule, so this should need a small multiple of the 150 MB that it needs
+   with none. It took 5.9 GB. With 100 in place of 30, it was killed after the 67th rule, at 23 GB,
+   and never reached its commit. Thirty scoped rules that are kept took 5.9 GB too, against 150 MB if
+   they're added before `begin`, and 430 MB for `at-least`. Under an import of a million packages,
+   ten took 6 GB.
+
+3. **A large record that's dropped from the log isn't all kept.** Run `put z`, and then commit 30,000
+   lines like `put p1 m=ann` in one transaction. Cut the log 200 bytes before its last byte that isn't
+   zero, and run `status`. NOTES.md says that the record is "kept in registry.torn", and the notice
+   says that the bytes "were saved" there. That file got 262,144 of about 829,000 bytes, and the rest
+   were erased. This only matters to someone who'd salvage a record by hand.
+
+### For the owner to decide
+Each of these was seen. The documents allow them, but they could hurt a user.
+1. **Should a value be allowed to have `=` in it?** `FIELD=VALUE,...` can be read as a list of pairs,
+   and a line that's written so is accepted with another meaning. `put b maintainers=ann,license=GPL`
+   passes both `at-least 2 maintainers` and `only license MIT`, and `get` shows it just as it was typed.
+   A rule with `where tier=critical,tier=high` becomes valid while a `tier=high` package breaks it.
+   `check` still counts the critical packages, so its count looks plausible.
+2. **Should a second `begin` abort the open transaction?** Join a script that stops after `begin` and
+   `delete a` to a whole one: `begin`, `put b`, `commit`. The second `begin` is refused, and the exit
+   code is 1, but the `commit` saves the unfinished `delete a` too.
+3. **Should a script that's rewritten in place stop the run?** One that was written again while it ran,
+   with a longer comment at its top, went on from the middle of a line. It ran `delete left`, which
+   was in neither version (both had `delete left-pad`), and only stopped 34,000 lines later.
+4. **Should an idle transaction keep versions that nobody can read?** With one package of 500 values,
+   200,000 runs of `set a downloads=N` took 87 MB. After an `eve: begin` that's left open, they took
+   7.8 GB, though eve can only see the first version.
+5. **Should a carriage return inside a line be bad?** A script whose lines end with just that, and
+   whose first line is a comment, is all one comment. It runs nothing, and exits with 0.
