@@ -27,6 +27,8 @@
 11. An accepted rename leaves the new name with just the fields that the old one had, and changes no
     other package.
 12. No session sees a renamed package under both names or under neither, and no crash leaves it so.
+13. A backup or restore that README.md's steps report as done holds just what the original held at
+    that moment, whatever is later done to the original.
 
 ## Other rules
 Transactions

@@ -161,13 +161,48 @@ folder, as a checkpoint does too, an earlier version can't open it.
 
 ## Copying a folder
 
-**A copy that was cut short can open with no error, and silently lack the latest commits.** To take
-a safe one, wait until no run has the folder open, and start none until you're done. Copy the whole
-folder to a new name, and compare it with the original before you count it as a backup:
+**A copy that was cut short can open with no error, and silently lack the latest commits.** So use
+these steps, which need GNU's cp, mv and sync. Wait until no run has either folder open, and start
+none until you're done. The two names are on the first line, and either may be changed.
 
-    cp -Rp db backup.part && diff -r db backup.part && sync && mv backup.part backup
+To back up `db` as `backup`:
 
-Do the same to restore it, or to move it elsewhere.
+    sh -eus db backup <<'END'
+    ls "$1/registry.0" "$1/registry.1" > /dev/null
+    part=$(mktemp -d "$2.part.XXXXXX")
+    trap 'rm -rf "$part"' EXIT
+    cp -RLp "$1/." "$part"
+    diff -r "$1/." "$part" >&2
+    sync -f "$part"
+    mv -T "$part" "$2"
+    sync -f "$2"
+    END
+
+That never replaces an earlier backup. It fails instead, so give each one a new name. It also serves
+to copy a registry elsewhere.
+
+To restore `backup` as `db`, whether or not there's a `db` already:
+
+    sh -eus backup db <<'END'
+    ls "$1/registry.0" "$1/registry.1" > /dev/null
+    from=$(realpath "$1")
+    to=$(realpath "$2")
+    case $from/ in "$to"/*) echo "$1 is the same folder as $2, or is inside it" >&2; exit 1; esac
+    part=$(mktemp -d "$to.part.XXXXXX")
+    trap 'rm -rf "$part"' EXIT
+    cp -RLp "$from/." "$part"
+    diff -r "$from" "$part" >&2
+    sync -f "$part"
+    mv -Tv --backup=numbered "$part" "$to"
+    sync -f "$to"
+    END
+
+The folder that it replaces is kept beside it as `db.~1~`, or with the next number, until you remove
+it. If `db` is a symbolic link, the link stays, and the folder that it leads to is the one replaced.
+
+Each either exits with 0, and has left a whole, separate copy, or says what went wrong and exits with
+another code. If one is interrupted, follow it again before you run anything else, since `db` may be
+missing in the middle of a restore. A leftover folder with `.part.` in its name can be removed.
 
 ## What's proved
 
@@ -259,6 +294,8 @@ Saving
   the log accepted. Tests simulate crashes, power cuts and disk faults, damage the log's last
   record and earlier ones, and cut it short. test/large.sh kills the real program in the middle of a
   scan of 200,000 packages.
+- The steps for copying a folder. test/backup.sh follows them as they're written above, on links,
+  names that are taken, folders that aren't registries, and tools that fail.
 
 Tests also compare interleaved sessions with a plain model. They draw every kind of write, rule and
 scope, renames, scans, `finish`, automatic scans, restarts, and rules that are redefined under an

@@ -11,7 +11,7 @@ steps() {
 }
 
 steps 1 > back-up
-sed 's/backup/NEW/g; s/db/backup/g; s/NEW/db/g' back-up > restore  # "Do the same to restore it."
+steps 2 > restore
 top=$PWD
 
 run() { echo "$2" | "$PROGRAM" "$1" 2> /dev/null; }
