@@ -234,6 +234,81 @@ test "an unseen character stops the script" with scenarios {
   })
 }
 
+fn mistyped_list(line_number: Int, value: Str) -> Text {
+  "tighten: line {line_number}: {value} has an =, so it can't be one of a list of values\n"
+}
+
+test "a comma that's typed for a space stops the script" with scenarios {
+  with_tool(() => {
+    script = """
+      add-rule two at-least 2 maintainers
+      add-rule free only license MIT
+      put a maintainers=ann,bob url=https://x.org/?a=b
+      put b maintainers=ann,license=GPL
+      put c maintainers=cy,di
+
+      """
+    expect run_script(script) == CommandResult {
+      exit_code: 2,
+      stdout: "rule two: enforced, ready to scan\nrule free: enforced, ready to scan\nwrote a\n",
+      stderr: created_notice + mistyped_list(4, "license=GPL"),
+    }
+
+    edits = """
+      eve: begin
+      eve: put d maintainers=di,eve
+      eve: set a maintainers=owner=ann,bob
+      eve: commit
+
+      """
+    expect run_script(edits) == CommandResult {
+      exit_code: 2,
+      stdout: "eve: began\neve: wrote d\n",
+      stderr: mistyped_list(3, "owner=ann"),
+    }
+
+    for (rule, value) in [
+      ("three at-least 3 maintainers where tier=critical,tier=high", "tier=high"),
+      (
+        "names distinct-names where tier=critical unless legacy=yes,status=archived",
+        "status=archived",
+      ),
+      ("open only license MIT,BSD,tier=low", "tier=low"),
+    ] {
+      expect run_script("add-rule {rule}\nstatus\n")
+        == CommandResult { exit_code: 2, stderr: mistyped_list(1, value) }
+    }
+
+    last_script = """
+      list
+      set a tier=high
+      add-rule three at-least 3 maintainers where tier=critical,high unless mirror=site=eu
+      finish three
+      rename a z
+      violations three
+      status
+
+      """
+    expect run_script(last_script) == CommandResult {
+      exit_code: 1,
+      stdout: """
+        a maintainers=ann,bob url=https://x.org/?a=b
+        wrote a
+        rule three: enforced, ready to scan
+        rule three: scan complete, 1 violation to fix
+        refused: z would break rule three
+        rule three: scan complete, 1 violation to fix
+          a
+        1 package, 3 rules
+        rule free (only license MIT): ready to scan
+        rule three (at-least 3 maintainers where tier=critical,high unless mirror=site=eu): scan complete, 1 violation to fix
+        rule two (at-least 2 maintainers): ready to scan
+
+        """,
+    }
+  })
+}
+
 test "a last line with no newline isn't run, from standard input or from a file" with scenarios {
   with_tool(() => {
     message = "tighten: line 3: the line has no newline, so it may have been cut short\n"
