@@ -41,6 +41,8 @@ pub fn parse_whole(bytes: [u8], has_newline: Bool) -> Line? {
     has_newline and stores_nothing_unseen(parsed.command)
   }
 
+  claim if succeeds and result is some(parsed) { has_only_plain_lists(parsed.command) }
+
   line = try parse(bytes)
   if not has_newline {
     fail SyntaxError { message: "the line has no newline, so it may have been cut short" }
@@ -81,6 +83,39 @@ spec fn are_all_seen(facts: [Fact]) -> Bool {
 
 spec fn is_all_seen(text: Str) -> Bool {
   every char in text.chars.remaining() { not is_unseen(char) }
+}
+
+// A value that has an = is alone in its list, so it can't be another field that was run into it.
+spec fn has_only_plain_lists(command: Command) -> Bool {
+  match command {
+    :statement(:put(_, row)) => are_plain_lists(row.facts)
+    :statement(:set(_, _, facts)) => are_plain_lists(facts)
+    :policy(:add_rule(_, rule)) => lists_plain_values(rule.kind) and has_plain_clauses(rule.scope)
+    else => true
+  }
+}
+
+spec fn lists_plain_values(kind: Kind) -> Bool {
+  if kind is :each_row(:only(_, allowed)) { is_plain_list(allowed.values) }
+}
+
+spec fn has_plain_clauses(scope: Scope) -> Bool {
+  (if scope.included is some(clause) { is_plain_list(clause.values.values) })
+    and (if scope.excluded is some(clause) { is_plain_list(clause.values.values) })
+}
+
+spec fn are_plain_lists(facts: [Fact]) -> Bool {
+  every fact in facts {
+    every other in facts {
+      other.field != fact.field or other == fact or not fact.value.has('=')
+    }
+  }
+}
+
+spec fn is_plain_list(values: [Text]) -> Bool {
+  every value in values {
+    every other in values { other == value or not value.has('=') }
+  }
 }
 
 fn parse_command(words: [Str]) -> Command {

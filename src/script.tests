@@ -111,6 +111,50 @@ test "a line can have unseen characters that no package would gain, and any look
   expect parse(line) is not none
 }
 
+// Each place where a line can give a list of values. Other words may have commas and = too.
+const list_places: List<Text> = [
+  "put a m=LIST",
+  "s=1,t=2: put a,b u=x=y c,d=LIST z=1,2",
+  "set a u= m=LIST",
+  "add-rule r=1,q=2 only m LIST",
+  "add-rule r only where LIST where a=b=c",
+  "add-rule r at-least 2 m where t=LIST",
+  "add-rule r only m a=b where t=LIST unless u=c,d",
+  "add-rule r distinct-names unless t=LIST",
+  "add-rule r distinct-names where u=c,d unless t=LIST",
+]
+
+test "a list of several values can't have an =, and the message gives the first value that does" {
+  values = List.filled_by(each(1..=3), _ => each("ann", "z=1", "b=", "="))
+  line = list_places[each(0..list_places.size)].replace("LIST", values.join(","))
+  if values.size > 1 and values.first_where(value => value.has('=')) is some(first) {
+    expect parse_whole(line, true) fails SyntaxError(problem)
+      and problem.message == "{first} has an =, so it can't be one of a list of values"
+  } else {
+    expect parse_whole(line, true) is not none
+  }
+}
+
+test "of several such lists the first is reported, and any other mistake comes before it" {
+  for (line, message) in [
+    ("put a z=1,y=2 b=c=3,4", "y=2 has an ="),
+    ("add-rule r only m 1,z=2 where a=3,b=4", "z=2 has an ="),
+    ("add-rule r distinct-names where z=1,y=2 unless a=3,b=4", "y=2 has an ="),
+    ("put a m=x,y=z,", "x,y=z, has an empty value"),
+    ("put a m=x,y=z m=w", "m is given twice"),
+    ("put a=b m=x,y=z", "expected a name"),
+    ("set a m=x,y=z v=\u{ad}", "the line has U+00AD"),
+    ("add-rule r only m x,y=z where", "expected add-rule"),
+    ("add-rule r distinct-names where m=x,y=z unless t=", "t= has no values"),
+  ] {
+    expect parse_whole(line, true) fails SyntaxError(problem)
+      and problem.message.starts_with(message)
+  }
+
+  expect parse_whole("put a m=x,y=z", false) fails SyntaxError(problem)
+    and problem.message.contains("newline")
+}
+
 test "no line makes the parser panic" (words: List<Text>) {
   verb = each("", "s: put", "set", "rename", "add-rule r only", "add-rule r at-least", "scan")
   _ = parse("{verb} {words.join(" ")}") catch _ { none }
