@@ -87,6 +87,8 @@ Scripts and files
 - A clause makes its line bad if it's repeated or out of order, lacks a field or values, or has an
   empty value or an unseen character. Clauses start after the rule's own words, so `only where a=b`
   is a rule about the field `where`.
+- A list of values that has a comma can't have an `=`, even if it only repeats one value. The message
+  gives the line's first such value, unless the line is bad anyway, even just for lack of a newline.
 - A last line with no newline is bad, unless it's blank or a comment. The message has the word
   `newline`, unless the line is bad anyway. A comment that isn't UTF-8 is bad, even if a cut made
   it so.

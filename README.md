@@ -66,6 +66,11 @@ it can't be left with fewer values in the field, or with a new forbidden one. An
 no worse than the committed version, or than the one that its own transaction last wrote. Otherwise
 the answer is `refused: NAME would break rule RULE further`.
 
+A value can contain `=` only if it's alone, as in `url=https://x.org/?a=b`. A line is bad if it has
+one in a list of several values, as `maintainers=ann,license=GPL` does, since that's usually a comma
+typed for a space. This goes for `put`, `set`, the values of `only`, `where` and `unless`. Such lists
+that are already saved stay as they are, and their packages can be edited, renamed and deleted.
+
 A line is bad if it would store an unseen character (Unicode's categories Cf, Zs, Zl and Zp), such
 as a soft hyphen or a no-break space, in a name, a field or a value. To clean up those that are
 already saved, `get`, `delete` and `set` can name such a package, and `FIELD=` clears such a field.
@@ -263,6 +268,7 @@ Scripts
 - A line that's found to have no newline is never run. Noticing that it has none is only tested.
 - No `put` or `rename` is run with an unseen character in the name that it publishes, and no `put`
   or `set` with one in a value or in that value's field.
+- No `put`, `set` or `add-rule` is run with an `=` in one of several different values of a list.
 
 Saving
 - All that a command does to the committed rows, the rules and the scans goes into one record for
@@ -276,6 +282,7 @@ Saving
 
 - Which names differ only in punctuation. The proofs about `distinct-names` take that as given.
 - Which characters are unseen, and that a line may have them where it doesn't store them.
+- That a lone value may have an `=`, that one which is repeated may not, and which one is reported.
 - Reading a rule's clauses, and refusing bad ones.
 - Splitting the input into lines, and noticing that the last has no newline. A test cuts a script at
   every byte.

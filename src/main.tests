@@ -536,8 +536,18 @@ const earlier_spare_log = """
   Ci0tLS0tLS0tLS0tLS0tLS0tLS0tLS0tLS0tLS0tLS0tLS0tLS0tLS0tLS0tLS0tLS0tLS0tLS0tLS0tLS0tCg==
   """
 
-fn restore_earlier_folder() {
-  for (path, saved) in [(log_path, earlier_log), ("db/registry.1", earlier_spare_log)] {
+// The same, from a build that allowed an = in any list. It has the packages `b m=ann,license=GPL`
+// and `c m=cy,x=y tier=high`, and the rules r and o.
+const log_with_mistyped_lists = """
+  CjIxODQyMTM0OTYgMSAKCjMwNDc4Mjc4NDYgMTUgwbZtYkFignVZEOGBrIyiAuUFlJFBbUNhbm5BbUtsaWNlbnNlPUdQTGAK
+  CjcxMDEyMTMxNiA3MiDBtm1iQWOCdVkQ4YGsjKMC5QWUkUFtQmN5QW1DeD15RHRpZXJEaGlnaGAKCjM4NTk0OTI2NTMgMTI5
+  IMKxb0FygwAAUDvBTQLBlOzCDMsDQW2CQlZirOCC5QV8eER0aWVyYkhjcml0aWNhbEl0aWVyPWhpZ2gKCjgyMTA2OTQ4OSAy
+  MDQgwrFvQW+DAABQO8FNAsGU7MJpFEF2YkExQ2s9MoJCVmKsguUFfHhBYWJBYkNjPWTgCgoyMjIwMjA2OTQyIDI2OCDDE3dB
+  csBIuGAKCjMyMzg4NzY1ODkgPTI5NAo=
+  """
+
+fn restore_earlier_folder(log: Str = earlier_log) {
+  for (path, saved) in [(log_path, log), ("db/registry.1", earlier_spare_log)] {
     write_file(path, codec.from_base64(saved.replace("\n", "")) else panic("it's base64"))
   }
 }
@@ -598,5 +608,23 @@ test "a rename cleans up a saved name, and keeps the unseen characters in its fi
 
     expect run_script("list\n").stdout
       == "a license=GPL,SSPL\nleftpad m=ann,bob\npadder m=ann,\u{a0} v\u{200b}=1\n"
+  })
+}
+
+test "saved lists that have an = stay, and their packages can be edited, renamed and deleted"
+    with scenarios {
+  with_tool(() => {
+    restore_earlier_folder(log_with_mistyped_lists)
+    expect run_script("set b v=1\nrename b d\ndelete c\n")
+      == CommandResult { stdout: "wrote b\nrenamed b to d\ndeleted c\n" }
+    expect run_command("db show") == CommandResult {
+      stdout: """
+        1 package, 2 rules
+        rule o (only v 1,k=2 unless a=b,c=d): ready to scan
+        rule r (at-least 3 m where tier=critical,tier=high): valid
+        d m=ann,license=GPL v=1
+
+        """,
+    }
   })
 }

@@ -36,6 +36,7 @@ pub type PolicyCommand =
 pub data SyntaxError { message: Text }
 
 // Parses a line as it was read. If it has no newline, it may be the start of some other command.
+// Returns none for a blank line or a comment.
 pub fn parse_whole(bytes: [u8], has_newline: Bool) -> Line? {
   claim if succeeds and result is some(parsed) {
     has_newline and stores_nothing_unseen(parsed.command)
@@ -43,16 +44,22 @@ pub fn parse_whole(bytes: [u8], has_newline: Bool) -> Line? {
 
   claim if succeeds and result is some(parsed) { has_only_plain_lists(parsed.command) }
 
-  line = try parse(bytes)
+  var mistyped: Text? = none
+  line = try parse_line(bytes, edit mistyped)
   if not has_newline {
     fail SyntaxError { message: "the line has no newline, so it may have been cut short" }
+  }
+
+  if mistyped is some(value) {
+    fail SyntaxError { message: "{value} has an =, so it can't be one of a list of values" }
   }
 
   line
 }
 
-// Returns none for a blank line or a comment.
-pub fn parse(bytes: [u8]) -> Line? {
+// Sets `mistyped` to the first value that has an = and isn't alone in its list. That's likely to be
+// a comma typed for a space. It isn't refused at once, since any other mistake is reported first.
+fn parse_line(bytes: [u8], edit mistyped: Text?) -> Line? {
   text = bytes.utf8() else fail SyntaxError { message: "the line isn't UTF-8" }
   words = text.words().list()
   first = try words.first()
@@ -62,10 +69,10 @@ pub fn parse(bytes: [u8]) -> Line? {
   }
 
   if first.strip_suffix(":") is some(session) and not session.is_empty() {
-    return Line { session, command: parse_command(words[1..]) }
+    return Line { session, command: parse_command(words[1..], edit mistyped) }
   }
 
-  Line { session: "", command: parse_command(words) }
+  Line { session: "", command: parse_command(words, edit mistyped) }
 }
 
 spec fn stores_nothing_unseen(command: Command) -> Bool {
@@ -118,22 +125,23 @@ spec fn is_plain_list(values: [Text]) -> Bool {
   }
 }
 
-fn parse_command(words: [Str]) -> Command {
+fn parse_command(words: [Str], edit mistyped: Text?) -> Command {
   claim if succeeds { stores_nothing_unseen(result) }
+  claim if succeeds and mistyped is none { has_only_plain_lists(result) }
 
   match words {
     ["begin"] => :begin
     ["commit"] => :commit
     ["rollback"] => :rollback
     ["put", word, ..] => {
-      (_, facts) = parse_fields(words[2..])
+      (_, facts) = parse_fields(words[2..], edit mistyped)
       name = parse_name(word)
       refuse_unseen(name)
       refuse_unseen_facts(facts)
       :statement(:put(name, Row.of(facts)))
     }
     ["set", word, _, ..] => {
-      (fields, facts) = parse_fields(words[2..])
+      (fields, facts) = parse_fields(words[2..], edit mistyped)
       name = parse_name(word)
       refuse_unseen_facts(facts)
       :statement(:set(name, fields, facts))
@@ -147,7 +155,8 @@ fn parse_command(words: [Str]) -> Command {
     }
     ["get", name] => :statement(:get(parse_name(name)))
     ["list"] => :statement(:list)
-    ["add-rule", rule_name, ..] => :policy(:add_rule(rule_name, parse_rule(words[2..])))
+    ["add-rule", rule_name, ..] =>
+      :policy(:add_rule(rule_name, parse_rule(words[2..], edit mistyped)))
     ["drop-rule", rule_name] => :policy(:drop_rule(rule_name))
     ["scan", rule_name] => :policy(:scan(rule_name, default_batch_size))
     ["scan", rule_name, size] => :policy(:scan(rule_name, parse_batch_size(size)))
@@ -178,40 +187,44 @@ fn misuse(verb: Str) -> SyntaxError {
   SyntaxError { message: "expected {verb}{operands}" }
 }
 
-fn parse_rule(words: [Str]) -> Rule {
-  (kind, size) = parse_kind(words)
-  Rule { kind, scope: parse_scope(words[size..]) }
+fn parse_rule(words: [Str], edit mistyped: Text?) -> Rule {
+  (kind, size) = parse_kind(words, edit mistyped)
+  Rule { kind, scope: parse_scope(words[size..], edit mistyped) }
 }
 
 // Also returns how many words it took. Any of them may be `where` or `unless`, as a field can be.
-fn parse_kind(words: [Str]) -> (Kind, Size) {
+fn parse_kind(words: [Str], edit mistyped: Text?) -> (Kind, Size) {
   match words {
     ["at-least", digits, field, ..] => {
       count = whole_number(digits) else fail SyntaxError { message: "{digits} isn't a count" }
       (:each_row(:at_least(count, parse_name(field))), 3)
     }
     ["only", field, values, ..] =>
-      (:each_row(:only(parse_name(field), ValueSet.of(parse_values(values)))), 3)
+      (:each_row(:only(parse_name(field), ValueSet.of(parse_values(values, edit mistyped)))), 3)
     ["distinct-names", ..] => (:distinct_names, 1)
     else => fail misuse("add-rule")
   }
 }
 
-fn parse_scope(words: [Str]) -> Scope {
+fn parse_scope(words: [Str], edit mistyped: Text?) -> Scope {
   match words {
     [] => Scope {}
-    ["where", included] => Scope { included: parse_clause(included) }
-    ["unless", excluded] => Scope { excluded: parse_clause(excluded) }
+    ["where", included] => Scope { included: parse_clause(included, edit mistyped) }
+    ["unless", excluded] => Scope { excluded: parse_clause(excluded, edit mistyped) }
     ["where", included, "unless", excluded] => Scope {
-      included: parse_clause(included),
-      excluded: parse_clause(excluded),
+      included: parse_clause(included, edit mistyped),
+      excluded: parse_clause(excluded, edit mistyped),
     }
     else => fail misuse("add-rule")
   }
 }
 
-fn parse_clause(word: Str) -> Clause {
-  (_, facts) = parse_fields([word])
+fn parse_clause(word: Str, edit mistyped: Text?) -> Clause {
+  claim if succeeds and mistyped is none {
+    old mistyped is none and is_plain_list(result.values.values)
+  }
+
+  (_, facts) = parse_fields([word], edit mistyped)
   first = facts.first() else fail SyntaxError { message: "{word} has no values" }
   refuse_unseen_facts(facts)
   Clause { field: first.field, values: Frozen.of(ValueSet.of(facts.map(fact => copy fact.value))) }
@@ -234,23 +247,35 @@ fn parse_name(word: Str) -> Text {
 }
 
 // Returns the fields that the words name, and their values. `FIELD=` has none.
-fn parse_fields(words: [Str]) -> (List<Text>, List<Fact>) {
+fn parse_fields(words: [Str], edit mistyped: Text?) -> (List<Text>, List<Fact>) {
+  claim if succeeds and mistyped is none { old mistyped is none and are_plain_lists(result.1) }
+  claim if succeeds and words.size == 1 {
+    every fact in result.1 { fact.field == words[0].cut('=').0 }
+  }
+
   var fields = Set<Text>(), facts = List<Fact>()
   for word in words {
+    invariant every fact in facts { fields.has(fact.field) }
+    invariant every fact in facts { words.size != 1 or fact.field == words[0].cut('=').0 }
+    invariant if mistyped is none { old mistyped is none and are_plain_lists(facts) }
+
     (field, rest) = word.cut('=')
     if field.is_empty() { fail SyntaxError { message: "{word} names no field" } }
     values = rest else fail SyntaxError { message: "expected FIELD=VALUE, but found {word}" }
     if not fields.add(field) { fail SyntaxError { message: "{field} is given twice" } }
     if values.is_empty() { continue }
-    for value in parse_values(values) { facts.push(Fact { field, value }) }
+    for value in parse_values(values, edit mistyped) { facts.push(Fact { field, value }) }
   }
 
   (fields.into_list(), facts)
 }
 
-fn parse_values(text: Str) -> List<Text> {
+fn parse_values(text: Str, edit mistyped: Text?) -> List<Text> {
+  claim if succeeds and mistyped is none { old mistyped is none and is_plain_list(result) }
+
   values: List<Text> = text.split(',').map(value => copy value)
   if values.has("") { fail SyntaxError { message: "{text} has an empty value" } }
+  if mistyped is none and values.size > 1 { mistyped = values.first_where(value => value.has('=')) }
   values
 }
 

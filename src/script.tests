@@ -1,5 +1,7 @@
 import ./samples { distinct_names, kept_by, two_maintainers }
 
+pub fn parse(line: [u8]) -> Line? { parse_whole(line, true) }
+
 test "a line may name a session" {
   expect parse("ann: begin") == Line { session: "ann", command: :begin }
   expect parse("\t commit ") == Line { session: "", command: :commit }
@@ -14,7 +16,8 @@ test "writes have fields with lists of values" {
 }
 
 test "a rule is read as it's described" {
-  clause = Clause { field: "unless", values: Frozen.of(ValueSet.of(["a=b", "where"])) }
+  values = if each(true, false) { ValueSet.of(["a=b"]) } else { ValueSet.of(["a", "where"]) }
+  clause = Clause { field: "unless", values: Frozen.of(values) }
   rule = Rule {
     kind: each(
       two_maintainers().kind,
@@ -128,10 +131,10 @@ test "a list of several values can't have an =, and the message gives the first 
   values = List.filled_by(each(1..=3), _ => each("ann", "z=1", "b=", "="))
   line = list_places[each(0..list_places.size)].replace("LIST", values.join(","))
   if values.size > 1 and values.first_where(value => value.has('=')) is some(first) {
-    expect parse_whole(line, true) fails SyntaxError(problem)
+    expect parse(line) fails SyntaxError(problem)
       and problem.message == "{first} has an =, so it can't be one of a list of values"
   } else {
-    expect parse_whole(line, true) is not none
+    expect parse(line) is not none
   }
 }
 
@@ -147,8 +150,7 @@ test "of several such lists the first is reported, and any other mistake comes b
     ("add-rule r only m x,y=z where", "expected add-rule"),
     ("add-rule r distinct-names where m=x,y=z unless t=", "t= has no values"),
   ] {
-    expect parse_whole(line, true) fails SyntaxError(problem)
-      and problem.message.starts_with(message)
+    expect parse(line) fails SyntaxError(problem) and problem.message.starts_with(message)
   }
 
   expect parse_whole("put a m=x,y=z", false) fails SyntaxError(problem)
