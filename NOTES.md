@@ -29,6 +29,8 @@
 12. No session sees a renamed package under both names or under neither, and no crash leaves it so.
 13. A backup or restore that README.md's steps report as done holds just what the original held at
     that moment, whatever is later done to the original.
+14. A folder is refused if a commit or a list in its log doesn't agree with the rows, even if the rule
+    has since been dropped.
 
 ## Other rules
 Transactions
@@ -92,6 +94,10 @@ Scripts and files
 - A last line with no newline is bad, unless it's blank or a comment. The message has the word
   `newline`, unless the line is bad anyway. A comment that isn't UTF-8 is bad, even if a cut made
   it so.
+- A run that has saved something makes a checkpoint once old scans would cost a start about one and a
+  half times what loading the packages does. To bring that on, it pads the log by up to about the
+  size of the last checkpoint. If that fails, the run goes on, with a notice on standard error. An
+  earlier version can't open a log that a crash or a failure has left with padding in it.
 - Once a record is synced, the log adds a mark after it. If a crash has left the last record without
   its mark, damage in it can't be told from a torn write, so that record alone is dropped, with a
   notice on standard error, and kept in registry.torn. Damage that has a sound record or mark after

@@ -81,6 +81,9 @@ other categories, such as a variation selector (U+FE0F) or a Hangul filler (U+31
 
 With `--auto-scan N`, each rule that's ready scans N more rows after every command. With
 `--checkpoint-bytes N`, the log grows by at least N bytes (4 MiB unless given) between checkpoints.
+Scans can bring one on sooner, since a start checks each scan that's in the log again. So however
+many there have been, a start takes at most about three times what it would without them. A very
+large N puts those checkpoints off too.
 
 The exit code is 0 if the script ran, and 1 if it ran but a command was refused. It's 2 for a bad
 argument or line, and 3 if storage or output failed. Both of those stop the script.
@@ -301,6 +304,7 @@ Saving
   the log accepted. Tests simulate crashes, power cuts and disk faults, damage the log's last
   record and earlier ones, and cut it short. test/large.sh kills the real program in the middle of a
   scan of 200,000 packages.
+- That old scans don't slow a start. test/many-scans.sh times one after each kind of rule.
 - The steps for copying a folder. test/backup.sh follows them as they're written above, on links,
   names that are taken, folders that aren't registries, and tools that fail.
 

@@ -1,12 +1,21 @@
 // All of the state that's durable: the committed rows, and each rule with its scan and its list.
 import ./audits { Audit, Progress }
+import ./costs
 import ./drafts { Breach, Draft, Write }
 import ./names { are_twins }
 import ./packages { Packages, twins_break_together }
 import ./policy { Rule }
 import ./rows { Row }
 
-pub type Registry { pub readonly packages: Packages, pub readonly audits: Map<Text, Audit> }
+pub type Registry {
+  pub readonly packages: Packages,
+  pub readonly audits: Map<Text, Audit>,
+
+  // What a start would spend on loading the rows, and on the scans and rules so far that a
+  // checkpoint would merge or leave out.
+  pub readonly load_cost: Int = 0,
+  pub readonly history_cost: Int = 0,
+}
   // Each list has exactly the violators that its scan has passed.
   claim every _, audit in @audits { audit.is_exact(@packages) }
 
@@ -90,7 +99,8 @@ pub fn Registry.drop_rule(edit self, rule_name: Str) {
   claim not @audits.has(rule_name)
   claim @keeps_other_rules(old self, rule_name)
 
-  @audits.swap_remove(rule_name)
+  audit = @audits.swap_remove(rule_name) else return
+  @history_cost += costs.replaying(audit, @packages) + costs.record
 }
 
 pub spec fn Registry.keeps_other_rules(self, was: Registry, rule_name: Str) -> Bool {
@@ -109,6 +119,7 @@ pub fn Registry.scan(edit self, rule_name: Str, goal: Progress) -> List<Text> {
     and audit.finds(@packages, goal, result)
   claim @keeps_other_rules(old self, rule_name)
 
+  @history_cost += costs.record
   @audits[rule_name].advance(@packages, goal)
 }
 
@@ -486,6 +497,7 @@ fn Registry.write(edit self, name: Str, row: Row?) {
 
   replaced = @packages.write(name, row)
   follow_write(edit @audits, @packages, name, replaced)
+  @load_cost += costs.loading(name, row) - costs.loading(name, replaced)
 }
 
 // The same rules are there, and each one's scan is in the same place.

@@ -3,7 +3,7 @@
 import ./names { NameIndex }
 import ./policy { stem }
 
-const max_searched_twins = 8
+pub const max_searched_twins = 8
 
 pub type Shortlist { crowded_stems: Set<Text>, covered: NameIndex }
 
@@ -58,6 +58,11 @@ fn Shortlist.add_stem(edit self, names: NameIndex, key: Str, is_covered: fn(Str)
   }
 
   @crowded_stems.add(key)
+}
+
+// Counts the names that have a crowded stem, covered or not.
+pub fn Shortlist.count_names(self, names: NameIndex) -> Int {
+  @crowded_stems.map(key => names.count_with_stem(key)).sum()
 }
 
 // Returns the index to search for this name's covered twins.
