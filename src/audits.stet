@@ -50,14 +50,22 @@ fn Progress.next_row(self, packages: Packages) -> Text? {
 pub fn Progress.after_batch(self, packages: Packages, size: BatchSize) -> Progress {
   claim self is :complete or @is_before(result)
 
-  var place = copy self
-  for done in 0..size {
-    invariant if done == 0 { place == self } else { @is_before(place) }
-
-    place = :through(place.next_row(packages) else return :complete)
+  rest = match self {
+    :unstarted => packages.rows.iter()
+    :through(last) => packages.rows.iter().greater_than(last)
+    :complete => return :complete
   }
 
-  if place.next_row(packages) is none { :complete } else { place }
+  for done, entry in rest {
+    invariant 0 <= done <= rest.entries().size and _rest.entries() == rest.entries()[done..]
+
+    if done + 1 == size {
+      place = Progress.through(entry.key)
+      return if place.next_row(packages) is none { :complete } else { place }
+    }
+  }
+
+  :complete
 }
 
 pub data Audit {
