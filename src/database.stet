@@ -37,7 +37,14 @@ pub type Database {
   // Only a transaction that's older than a rule has writes that are excused from it.
   claim every _, transaction in @transactions { transaction.has_fair_excuses() }
 
-  // And those excuses cover nothing that it has done since the rule was added.
+  // No write carries an excuse from a rule that's gone, so dropped rules don't add up.
+  claim every _, transaction in @transactions {
+    every _, write in transaction.draft.writes {
+      every rule_name in write.excused { @registry.audits.has(rule_name) }
+    }
+  }
+
+  // And the excuses cover nothing that it has done since the rule was added.
   claim every _, transaction in @transactions {
     every rule_name, audit in @registry.audits {
       if transaction.newer_rules.has(rule_name) {
