@@ -69,6 +69,7 @@ Rules
 - Case counts in names, so `Left-Pad` and `leftpad` aren't twins.
 - Two twins clash if either is covered. Every package in a clash is a violator, covered or not,
   whichever came first.
+- If a name would clash with several twins, the refusal may give any of them.
 - A new name is refused if it would clash, even if the same transaction deletes another of its twins.
 - A package can enter the scope of `distinct-names` unless that makes a new violator of it or of a
   twin. If another session then gives it a twin, the commit is refused, but a further edit isn't.

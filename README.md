@@ -90,7 +90,9 @@ argument or line, and 3 if storage or output failed. Both of those stop the scri
 
 The folder holds a write-ahead log, which is synced for each change, and one process may have it
 open at a time. The table is held in memory: a million packages took 73 MB on disk, 3 seconds and
-500 MB to open, and about 4 seconds to scan and check for two rules.
+500 MB to open, and about 4 seconds to scan and check for two rules. A rule that's added
+during a transaction costs a note of its name on each write so far, until it's dropped. Under 200,000
+writes, ten rules took 265 MB with short names and 475 MB with names of 38 bytes, against 155 MB.
 
 ## Renaming a package
 
@@ -305,6 +307,7 @@ Saving
   record and earlier ones, and cut it short. test/large.sh kills the real program in the middle of a
   scan of 200,000 packages.
 - That old scans don't slow a start. test/many-scans.sh times one after each kind of rule.
+- What rules cost in memory when they're added during a large transaction (test/late-rules.sh).
 - The steps for copying a folder. test/backup.sh follows them as they're written above, on links,
   names that are taken, folders that aren't registries, and tools that fail.
 

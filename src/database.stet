@@ -52,13 +52,7 @@ pub type Database {
       }
     }
   }
-  claim every _, transaction in @transactions {
-    every rule_name, audit in @registry.audits {
-      if transaction.newer_rules.has(rule_name) and audit.rule.kind is :distinct_names {
-        transaction.remembers_draft_before(rule_name)
-      }
-    }
-  }
+  claim every _, transaction in @transactions { transaction.remembers_all_drafts(@registry) }
 
   // No write that can still commit has made its package worse since a rule was added.
   claim every _, transaction in @transactions {
@@ -557,10 +551,21 @@ pub fn Database.drop_rule(edit self, rule_name: Str) -> Change {
   claim if succeeds { result == :rule_dropped(rule_name) }
   claim if succeeds { result.leads(old @registry, @registry) }
   claim if fails { identical(@registry, old @registry) }
-  claim identical(@transactions, old @transactions)
 
-  if not @registry.audits.has(rule_name) { fail Refusal.no_such_rule(rule_name) }
+  // The same transactions are open, with the same writes.
+  claim every session: Text {
+    @transactions.has(session) == (old @transactions).has(session)
+  }
+
+  claim every session, was in old @transactions {
+    @transactions.get(session) is some(now) and now.draft.has_same_rows(was.draft)
+  }
+
+  scope =
+    copy (@registry.audits.get(rule_name) else fail Refusal.no_such_rule(rule_name)).rule.scope
   @registry.drop_rule(rule_name)
+  unused_scope = if @registry.is_watching(scope) { none } else { some(scope) }
+  for _, edit transaction in @transactions { transaction.forget(rule_name, unused_scope) }
   :rule_dropped(rule_name)
 }
 

@@ -20,7 +20,11 @@ pub Write is Bytes
 // Why a write breaks a rule.
 pub type Breach = bad_row | worse_row | twin(Text)
 
-data Watch { scope: Scope, shortlist: Shortlist }
+// Which twin a refusal names depends on how its shortlist grew. So a few are kept after their rules
+// are dropped, for a rule that's added again to go on naming the same one.
+const max_spare_watches = 4
+
+data Watch { scope: Scope, shortlist: Shortlist, is_spare: Bool = false }
 
 // `kept` and `deleted` split the names in `writes`, so that finding a twin needs no search.
 pub type Draft {
@@ -143,8 +147,20 @@ pub spec fn Draft.keeps_excuses(self, earlier: Draft) -> Bool {
   }
 }
 
+// Each name is still where it was among the writes, and any new ones come after them.
+pub spec fn Draft.keeps_places(self, earlier: Draft) -> Bool {
+  earlier.writes.size <= @writes.size and every name: Text {
+    if earlier.writes.has(name) {
+      @writes.position(name) == earlier.writes.position(name)
+    } else if @writes.position(name) is some(at) {
+      at >= earlier.writes.size
+    }
+  }
+}
+
 // Replaces any earlier write of the same name.
 pub fn Draft.stage(edit self, name: Str, take write: Write) {
+  claim @keeps_places(old self)
   claim @writes.get(name) == old write
   claim every other: Text {
     other == name or @writes.get(other) == (old @writes).get(other)
@@ -168,9 +184,28 @@ pub fn Draft.stage(edit self, name: Str, take write: Write) {
 pub fn Draft.watch(edit self, rule: Rule) {
   claim identical(@writes, old @writes)
 
-  if not rule.spares_twins() or @shortlist_for(rule.scope) is not none { return }
+  if not rule.spares_twins() { return }
+  if edit @watches.first_where(watch => watch.scope == rule.scope) is some(known) {
+    known.is_spare = false
+    return
+  }
+
   shortlist = Shortlist.of(@kept, name => is_covered(@writes, rule.scope, name))
   @watches.push(Watch { scope: rule.scope, shortlist })
+}
+
+// Notes that no rule has this scope any more.
+pub fn Draft.unwatch(edit self, scope: Scope) {
+  claim identical(@writes, old @writes)
+
+  if edit @watches.first_where(watch => watch.scope == scope) is some(known) {
+    known.is_spare = true
+  }
+
+  if @watches.count(watch => watch.is_spare) > max_spare_watches
+      and @watches.find_where(watch => watch.is_spare) is some(oldest) {
+    _ = @watches.remove(oldest)
+  }
 }
 
 fn Draft.shortlist_for(self, scope: Scope) -> read Shortlist? {
@@ -183,7 +218,7 @@ fn Draft.shortlist_for(self, scope: Scope) -> read Shortlist? {
 
 // Notes that the writes so far were made before this rule was added.
 pub fn Draft.excuse_from(edit self, rule_name: Str) {
-  claim @has_same_rows(old self) and @keeps_excuses(old self)
+  claim @has_same_rows(old self) and @keeps_places(old self) and @keeps_excuses(old self)
   claim every _, write in @writes { write.excused.has(rule_name) }
   claim every name, write in @writes {
     (old @writes).get(name) is some(earlier)
@@ -192,6 +227,17 @@ pub fn Draft.excuse_from(edit self, rule_name: Str) {
   }
 
   for _, edit write in @writes { write.excused.push_unique(rule_name) }
+}
+
+pub fn Draft.forget_excuses(edit self, rule_name: Str) {
+  claim @has_same_rows(old self) and @keeps_places(old self)
+  claim every other: Text {
+    every name: Text {
+      @is_excused(other, name) == (other != rule_name and (old self).is_excused(other, name))
+    }
+  }
+
+  for _, edit write in @writes { write.excused.retain(other => other != rule_name) }
 }
 
 // An edit of an old violator adds no violation, and nor does keeping a name that's already there.

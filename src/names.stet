@@ -8,7 +8,7 @@ pub type NameIndex { by_stem: Map<Text, Set<Text>> = Map() }
     every name in group { stem(name) == key }
   }
 
-pub spec fn NameIndex.has(self, name: Str) -> Bool {
+pub fn NameIndex.has(self, name: Str) -> Bool {
   @by_stem.get(stem(name)) is some(group) and group.has(name)
 }
 

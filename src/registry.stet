@@ -6,6 +6,7 @@ import ./names { are_twins }
 import ./packages { Packages, twins_break_together }
 import ./policy { Rule }
 import ./rows { Row }
+import ./scopes { Scope }
 
 pub type Registry {
   pub readonly packages: Packages,
@@ -129,6 +130,10 @@ pub fn Registry.watched(self, take draft: Draft) -> Draft {
 
   for _, audit in @audits { draft.watch(audit.rule) }
   draft
+}
+
+pub fn Registry.is_watching(self, scope: Scope) -> Bool {
+  @audits.any((_, audit) => audit.rule.spares_twins() and audit.rule.scope == scope)
 }
 
 // A write is let off a rule that's newer than it, but never once that rule's scan has started.

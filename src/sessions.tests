@@ -108,6 +108,35 @@ test "a rule that's dropped and added again is a new rule to an open transaction
     """)
 }
 
+test "a rule that's added again keeps its turn to refuse a commit" {
+  expect_transcript("""
+    > put a-b
+    wrote a-b
+    > put a_b
+    wrote a_b
+    > s: begin
+    s: began
+    > s: put a.b
+    s: wrote a.b
+    > s: delete a_b
+    s: deleted a_b
+    > add-rule p distinct-names
+    rule p: enforced, waiting for s
+    > add-rule q distinct-names
+    rule q: enforced, waiting for s
+    > drop-rule p
+    rule p: dropped
+    > add-rule p distinct-names
+    rule p: enforced, waiting for s
+    > s: put a_b
+    s: wrote a_b
+    > delete a-b
+    deleted a-b
+    > s: commit
+    s: refused: a.b would break rule p, as a twin of a_b
+    """)
+}
+
 test "commands that don't apply are refused, and what's left open is rolled back" {
   expect_transcript("""
     > commit
@@ -840,6 +869,19 @@ test "however many twins a covered package has, it's found, and the list follows
   expect rig.ask("put a.").lines == ["refused: a. would break rule r, as a twin of {covered}"]
   expect rig.ask("{each("put", "delete")} {covered}").lines.last() == "rule r: valid"
   expect rig.ask("put a.").lines == ["wrote a."]
+}
+
+test "a rule that's added again names the same one of many twins" {
+  var rig = Rig { sessions: Sessions(Registry.new()) }
+  add_rule = "add-rule r distinct-names where tier=top"
+  _ = rig.ask("begin")
+  for i in 0..10 { _ = rig.ask("put a{"-".repeat(i)}") }
+  for line in ["put a- tier=top", add_rule, "put a tier=top"] { _ = rig.ask(line) }
+  for _ in 0..each(0, 1, 9) {
+    for line in ["drop-rule r", add_rule] { _ = rig.ask(line) }
+  }
+
+  expect rig.ask("put a.").lines == ["refused: a. would break rule r, as a twin of a-"]
 }
 
 // Returns false if the step is refused.

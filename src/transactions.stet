@@ -1,11 +1,14 @@
 // An open transaction, and which of its writes are older than a rule.
-import ./drafts { Draft }
+import ./audits { Audit }
+import ./drafts { Draft, Write }
 import ./history { Snapshot }
 import ./names { are_twins }
+import ./outlines { EarlierNames, Outline }
 import ./packages { Packages, twins_break_together }
 import ./policy { Rule }
 import ./registry { Blocked, Registry, new_clashes_have_excuses }
 import ./rows { Row }
+import ./scopes { Scope }
 
 part proofs/transactions
 
@@ -17,8 +20,8 @@ pub data Transaction {
   // The draft as it was when each of those rules was added.
   drafts_before: ProofOnly<SpecMap<Text, Draft>> = proof_only(SpecMap<Text, Draft>()),
 
-  // Of those drafts, the code only keeps the ones for distinct-names, which `late_twin` needs.
-  drafts_before_names: Map<Text, Draft> = Map(),
+  // The code only keeps outlines of the ones for distinct-names, which `late_twin` needs.
+  outlines: Map<Text, Outline> = Map(),
 }
 
 pub spec fn Transaction.has_fair_excuses(self) -> Bool {
@@ -45,23 +48,36 @@ pub fn Transaction.predate(edit self, rule_name: Str, added: Rule) {
     }
   }
 
-  claim every other: Text {
-    if other == rule_name {
-      added.kind is not :distinct_names or @remembers_draft_before(other)
-    } else {
-      @remembers_draft_before(other) == (old self).remembers_draft_before(other)
-    }
-  }
+  claim added.kind is not :distinct_names or @remembers_draft_before(rule_name, added.scope)
+  claim @remembers_other_drafts(old self, rule_name)
 
   claim @stays_no_worse(old self, rule_name) by {
     earlier_writes_are_no_worse(old self, self, rule_name)
   }
 
-  if added.kind is :distinct_names { @drafts_before_names[rule_name] = @draft }
+  if added.kind is :distinct_names { @outlines[rule_name] = Outline.of(@draft, added.scope) }
   @drafts_before = proof_only(@drafts_before.with_entry(rule_name, @draft))
   @newer_rules.add(rule_name)
   @draft.excuse_from(rule_name)
   @draft.watch(added)
+}
+
+// Frees what it kept for a rule that has just been dropped, except for the name.
+pub fn Transaction.forget(edit self, rule_name: Str, unused_scope: Scope?) {
+  claim @snapshot == old @snapshot and @draft.has_same_rows(old @draft)
+  claim identical(@newer_rules, old @newer_rules) and identical(@drafts_before, old @drafts_before)
+  claim @remembers_other_drafts(old self, rule_name)
+  claim every other: Text {
+    every name: Text {
+      @draft.is_excused(other, name)
+        == (other != rule_name and (old @draft).is_excused(other, name))
+    }
+  }
+
+  // The entry keeps its place, which decides which of two rules a refusal names.
+  if edit @outlines.get(rule_name) is some(outline) { outline = Outline.empty() }
+  if @newer_rules.has(rule_name) { @draft.forget_excuses(rule_name) }
+  if unused_scope is some(scope) { @draft.unwatch(scope) }
 }
 
 // Its excuses from this rule only cover what it had written when the rule was added.
@@ -105,58 +121,143 @@ pub spec fn Transaction.worsens_no_rule(self, registry: Registry, name: Text) ->
   }
 }
 
-pub spec fn Transaction.remembers_draft_before(self, rule_name: Text) -> Bool {
-  identical(@drafts_before_names.get(rule_name), @drafts_before.get(rule_name))
+// It has an outline for this distinct-names rule just if it's older than the rule.
+pub spec fn Transaction.remembers_draft_before(self, rule_name: Text, scope: Scope) -> Bool {
+  outline = @outlines.get(rule_name) else return not @newer_rules.has(rule_name)
+  @drafts_before.get(rule_name) is some(earlier) and outline.describes(earlier, scope, @draft)
+}
+
+pub spec fn Transaction.remembers_other_drafts(self, was: Transaction, changed: Str) -> Bool {
+  every rule_name: Text {
+    every scope: Scope {
+      if rule_name != changed and was.remembers_draft_before(rule_name, scope) {
+        @remembers_draft_before(rule_name, scope)
+      }
+    }
+  }
+}
+
+pub spec fn Transaction.remembers_all_drafts(self, registry: Registry) -> Bool {
+  every rule_name, audit in registry.audits {
+    audit.rule.kind is not :distinct_names or @remembers_draft_before(rule_name, audit.rule.scope)
+  }
 }
 
 // Returns a name that would become a violator of distinct-names only through writes that are newer
 // than the rule. A name that was put back may have added no violator at the time, thanks to a third
 // twin that another transaction has since deleted.
 pub fn Transaction.late_twin(self, registry: Registry) -> Blocked? {
+  proved require @remembers_all_drafts(registry)
   claim if result is some(blocked) {
     registry.is_new_violation(@draft, blocked)
       and registry.is_within_scope(@draft, @draft.writes.get(blocked.name)?.row, blocked)
       and registry.audits.get(blocked.rule_name)?.rule is some(rule)
       and rule.kind is :distinct_names
-      and @drafts_before_names.get(blocked.rule_name) is some(earlier)
+      and @drafts_before.get(blocked.rule_name) is some(earlier)
       and not earlier.would_break(registry.packages, rule, blocked.name)
   } else {
     @has_no_late_twin(registry)
   }
 
-  packages = registry.packages
-  for rule_name, earlier in @drafts_before_names {
+  for rule_name, outline in @outlines {
     audit = registry.audits.get(rule_name) else continue
-    rule = audit.rule
-    if rule.kind is not :distinct_names { continue }
-    for name, write in @draft.writes {
-      row = write.row else continue
-      if is_bystander(packages, earlier, rule, name, row) { continue }
-      if not audit.is_violator(packages, name)
-          and @draft.clash_of(packages, audit, name, row) is some(twin)
-          and not earlier.is_in_clash(packages, audit, name) {
-        return Blocked { name, rule_name, breach: :twin(twin) }
-      }
+    if audit.rule.kind is :distinct_names
+        and first_late_twin(@draft, outline, registry.packages, audit) is some((name, twin)) {
+      return Blocked { name, rule_name, breach: :twin(twin) }
     }
   }
 
   none
 }
 
-// If a package was there all along and isn't covered, a twin's write is to blame for any clash.
-pub fn is_bystander(packages: Packages, earlier: Draft, rule: Rule, name: Str, row: Row) -> Bool {
+// Returns such a name for one rule, and a twin that it would clash with.
+fn first_late_twin(
+  draft: Draft,
+  outline: Outline,
+  packages: Packages,
+  audit: Audit,
+) -> (Text, Text)? {
+  proved require audit.fits(packages), audit.rule.kind is :distinct_names
+  claim if result is some((name, twin)) {
+    draft.writes.get(name)?.row is some(row)
+      and draft.clashes(packages, audit.rule, name, row, twin)
+  }
+
+  claim every earlier: Draft {
+    if outline.describes(earlier, audit.rule.scope, draft) {
+      if result is some((name, _)) {
+        is_late_twin(draft, earlier, packages, audit.rule, name)
+      } else {
+        every name, _ in draft.writes {
+          not is_late_twin(draft, earlier, packages, audit.rule, name)
+        }
+      }
+    }
+  }
+
+  // Most commits make no new violator, and so don't need the earlier names.
+  if not draft.writes.any((name, _) => new_twin(draft, packages, audit, name) is not none) {
+    return none
+  }
+
+  earlier_names = outline.names(draft)
+  for name, write in draft.writes {
+    twin = new_twin(draft, packages, audit, name) else continue
+
+    // If a package was there all along and isn't covered, a twin's write is to blame for any clash.
+    was_there = not audit.rule.scope.covers(write.row)
+      and packages.rows.has(name)
+      and not earlier_names.deletes(name)
+    if not was_there and not earlier_names.is_in_clash(packages, audit, name) {
+      return (name, twin)
+    }
+  }
+
+  none
+}
+
+// If the draft writes this name and makes it a new violator, returns a twin that it would clash
+// with.
+fn new_twin(draft: Draft, packages: Packages, audit: Audit, name: Str) -> Text? {
+  proved require audit.fits(packages), audit.rule.kind is :distinct_names
+  claim (result is not none)
+    == (draft.keeps(name)
+      and draft.would_break(packages, audit.rule, name)
+      and not packages.breaks(audit.rule, name))
+  claim if result is some(twin) {
+    draft.writes.get(name)?.row is some(row)
+      and draft.clashes(packages, audit.rule, name, row, twin)
+  }
+
+  some(Write { row: some(row), .. }) = draft.writes.get(name) else return none
+  if audit.is_violator(packages, name) { return none }
+  draft.clash_of(packages, audit, name, row)
+}
+
+spec fn is_bystander(packages: Packages, earlier: Draft, rule: Rule, name: Str, row: Row) -> Bool {
   not rule.scope.covers(row) and packages.rows.has(name) and not earlier.deletes(name)
 }
 
+spec fn is_late_twin(
+  draft: Draft,
+  earlier: Draft,
+  packages: Packages,
+  rule: Rule,
+  name: Str,
+) -> Bool {
+  draft.writes.get(name)?.row is some(row)
+    and not is_bystander(packages, earlier, rule, name, row)
+    and draft.would_break(packages, rule, name)
+    and not earlier.is_known_violator(packages, rule, name)
+}
+
 pub spec fn Transaction.has_no_late_twin(self, registry: Registry) -> Bool {
-  every rule_name, earlier in @drafts_before_names {
-    every name, write in @draft.writes {
-      if registry.audits.get(rule_name)?.rule is some(rule)
-          and rule.kind is :distinct_names
-          and write.row is some(row)
-          and not is_bystander(registry.packages, earlier, rule, name, row)
-          and @draft.would_break(registry.packages, rule, name) {
-        registry.packages.breaks(rule, name) or earlier.would_break(registry.packages, rule, name)
+  every rule_name, _ in @outlines {
+    if registry.audits.get(rule_name)?.rule is some(rule)
+        and rule.kind is :distinct_names
+        and @drafts_before.get(rule_name) is some(earlier) {
+      every name, _ in @draft.writes {
+        not is_late_twin(@draft, earlier, registry.packages, rule, name)
       }
     }
   }

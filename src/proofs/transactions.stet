@@ -14,7 +14,8 @@ pub proof fn new_violators_come_from_old_writes(
   require registry.audits.get(rule_name)?.rule == rule, transaction.has_fair_excuses()
   require if transaction.newer_rules.has(rule_name) {
     transaction.excuses_only_old_writes(rule_name, rule)
-      and (rule.kind is not :distinct_names or transaction.remembers_draft_before(rule_name))
+      and (rule.kind is not :distinct_names
+        or transaction.remembers_draft_before(rule_name, rule.scope))
   }
 
   require registry.permits_all(draft), transaction.has_no_late_twin(registry)
@@ -32,7 +33,7 @@ pub proof fn new_violators_come_from_old_writes(
     // Some write has an excuse, so the transaction is older than the rule.
     new_clashes_have_excuses(registry, draft, rule_name, registry.audits[rule_name], name)
     prove transaction.newer_rules.has(rule_name)
-    if transaction.drafts_before_names.get(rule_name) is some(earlier) {
+    if transaction.drafts_before.get(rule_name) is some(earlier) {
       bystanders_follow_their_twins(draft, earlier, packages, rule, name)
     }
   }
