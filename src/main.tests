@@ -101,6 +101,75 @@ test "a scope lasts from one run to the next, and the list follows it during the
   })
 }
 
+test "older writes that are undone still excuse an entry into scope, among rules that come and go"
+    with scenarios {
+  with_tool(() => {
+    script = """
+      put p-0
+      put p_0
+      put p-1
+      put p_1
+      put q
+      begin
+      put p.0 t=x
+      put p.1 t=x
+      add-rule r distinct-names
+      add-rule n distinct-names where t=x
+      drop-rule r
+      set p-0 t=x
+      set p-1 t=x
+      delete p.0
+      delete p.1
+      commit
+      add-rule r distinct-names
+      finish r
+      drop-rule r
+      scan n 3
+
+      """
+    expect run_script(script) == CommandResult {
+      stdout: """
+        wrote p-0
+        wrote p_0
+        wrote p-1
+        wrote p_1
+        wrote q
+        began
+        wrote p.0
+        wrote p.1
+        rule r: enforced, waiting for the unnamed session
+        rule n: enforced, waiting for the unnamed session
+        rule r: dropped
+        wrote p-0
+        wrote p-1
+        deleted p.0
+        deleted p.1
+        committed
+        rule r: enforced, ready to scan
+        rule r: scan complete, 4 violations to fix
+        rule r: dropped
+        rule n: scanned through p_0, 3 violations so far
+
+        """,
+      stderr: created_notice,
+    }
+
+    expect run_script("status\nfinish n\nviolations n\n") == CommandResult {
+      stdout: """
+        5 packages, 1 rule
+        rule n (distinct-names where t=x): scanned through p_0, 3 violations so far
+        rule n: scan complete, 4 violations to fix
+        rule n: scan complete, 4 violations to fix
+          p-0
+          p-1
+          p_0
+          p_1
+
+        """,
+    }
+  })
+}
+
 test "a rename keeps the fields, frees the old name and lasts to the next run" with scenarios {
   with_tool(() => {
     script = """
