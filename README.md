@@ -308,6 +308,7 @@ Saving
   scan of 200,000 packages.
 - That old scans don't slow a start. test/many-scans.sh times one after each kind of rule.
 - What rules cost in memory when they're added during a large transaction (test/late-rules.sh).
+- That a scope doesn't make a large commit much slower, or a later start (test/large-commits.sh).
 - The steps for copying a folder. test/backup.sh follows them as they're written above, on links,
   names that are taken, folders that aren't registries, and tools that fail.
 

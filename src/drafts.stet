@@ -135,7 +135,7 @@ pub spec fn Draft.has_same_rows(self, other: Draft) -> Bool {
   }
 }
 
-pub fn Draft.is_excused(self, rule_name: Str, name: Str) -> Bool {
+pub spec fn Draft.is_excused(self, rule_name: Str, name: Str) -> Bool {
   @writes.get(name) is some(write) and write.excused.has(rule_name)
 }
 
@@ -389,10 +389,20 @@ pub spec fn Draft.excuses_stem(self, rule_name: Str, name: Str) -> Bool {
     or any twin: Text { are_twins(name, twin) and @is_excused(rule_name, twin) }
 }
 
-pub fn Draft.has_excuse_for(self, rule_name: Str, name: Str) -> Bool {
-  claim result == @excuses_stem(rule_name, name)
+// Returns the stem of each write that's older than the rule.
+pub fn Draft.excused_stems(self, rule_name: Str) -> Set<Text> {
+  claim every name: Text { result.has(stem(name)) == @excuses_stem(rule_name, name) }
 
-  @is_excused(rule_name, name)
-    or @kept.twin_of(name, other => @is_excused(rule_name, other)) is not none
-    or @deleted.any(other => @is_excused(rule_name, other) and stem(other) == stem(name))
+  var stems = Set<Text>()
+  for name, write in @writes {
+    invariant every key: Text {
+      stems.has(key) == any other: Text {
+        not _rest.has(other) and @is_excused(rule_name, other) and stem(other) == key
+      }
+    }
+
+    if write.excused.has(rule_name) { stems.add(stem(name)) }
+  }
+
+  stems
 }

@@ -4,7 +4,7 @@ import ./costs
 import ./drafts { Breach, Draft, Write }
 import ./names { are_twins }
 import ./packages { Packages, twins_break_together }
-import ./policy { Rule }
+import ./policy { Rule, stem }
 import ./rows { Row }
 import ./scopes { Scope }
 
@@ -216,32 +216,50 @@ pub fn Registry.clash_blocker(self, draft: Draft, name: Str, row: Row) -> Blocke
   none
 }
 
-// Returns a rule that a committed package would newly break, as this write brings it into scope.
-// The write passed when it was made, but another commit may have added a twin since, or fixed a
-// clash.
-fn Registry.entry_blocker(self, draft: Draft, name: Str, write: Write) -> Blocked? {
-  proved require draft.writes.get(name) == write
-  claim (result is none) == @permits_entry(draft, name)
-  claim if result is some(blocked) { @is_within_scope(draft, write.row, blocked) }
+// Returns the first committed package that would newly break this rule, as the draft brings it into
+// scope. The write passed when it was made, but another commit may have added a twin since, or
+// fixed a clash.
+fn Registry.entry_blocker(self, draft: Draft, rule_name: Str) -> Blocked? {
+  require @audits.has(rule_name)
   claim if result is some(blocked) {
-    blocked.name == name
-      and @is_new_violation(draft, blocked)
-      and @forbids_entry(draft, name, blocked.rule_name)
+    @is_bad_entry(draft, blocked)
+  } else {
+    every name: Text { not @forbids_entry(draft, name, rule_name) }
   }
 
-  row = try write.row
-  for rule_name, audit in @audits {
-    if audit.rule.spares_twins()
-        and audit.rule.scope.covers(row)  // This saves a lookup.
+  audit = @audits[rule_name]
+  if not audit.rule.spares_twins() { return none }
+
+  excused = if audit.progress is :unstarted { draft.excused_stems(rule_name) } else { Set<Text>() }
+  for name, write in draft.writes {
+    row = write.row else continue
+    if audit.rule.scope.covers(row)  // This saves a lookup.
         and audit.rule.scope.is_entry(@packages.rows.get(name), row)
+        and not excused.has(stem(name))
         and not audit.is_violator(@packages, name)
-        and draft.clash_of(@packages, audit, name, row) is some(twin)
-        and not (audit.progress is :unstarted and draft.has_excuse_for(rule_name, name)) {
+        and draft.clash_of(@packages, audit, name, row) is some(twin) {
       return Blocked { name, rule_name, breach: :twin(twin) }
     }
   }
 
   none
+}
+
+spec fn Registry.is_bad_entry(self, draft: Draft, blocked: Blocked) -> Bool {
+  draft.writes.get(blocked.name) is some(write)
+    and @is_within_scope(draft, write.row, blocked)
+    and @is_new_violation(draft, blocked)
+    and @forbids_entry(draft, blocked.name, blocked.rule_name)
+}
+
+// Returns that package for each rule that has one.
+fn Registry.entry_blockers(self, draft: Draft) -> List<Blocked> {
+  claim every blocked in result { @is_bad_entry(draft, blocked) }
+  claim if result.is_empty() {
+    every name: Text { @permits_entry(draft, name) }
+  }
+
+  @audits.filter_map((rule_name, _) => @entry_blocker(draft, rule_name))
 }
 
 // Returns the first rule, in order of name, that this write would make its package worse for.
@@ -381,9 +399,10 @@ pub fn Registry.commit(edit self, draft: Draft) {
     }
   }
 
+  entries = @entry_blockers(draft)
   for name, write in draft.writes {
     if @blocker(draft, name, write) is some(blocked) { fail blocked }
-    if @entry_blocker(draft, name, write) is some(blocked) { fail blocked }
+    if entries.first_where(entry => entry.name == name) is some(blocked) { fail blocked }
   }
 
   spec before = self
