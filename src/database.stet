@@ -38,11 +38,7 @@ pub type Database {
   claim every _, transaction in @transactions { transaction.has_fair_excuses() }
 
   // No write carries an excuse from a rule that's gone, so dropped rules don't add up.
-  claim every _, transaction in @transactions {
-    every _, write in transaction.draft.writes {
-      every rule_name in write.excused { @registry.audits.has(rule_name) }
-    }
-  }
+  claim every _, transaction in @transactions { transaction.has_live_excuses(@registry) }
 
   // And the excuses cover nothing that it has done since the rule was added.
   claim every _, transaction in @transactions {
@@ -299,6 +295,7 @@ pub fn Database.write(edit self, session: Str, name: Str, take row: Row?) {
 
   spec was = transaction
   transaction.draft.stage(name, write)
+  prove if was.remembers_all_drafts(@registry) { transaction.remembers_all_drafts(@registry) }
   prove every other: Text {
     if was.worsens_no_rule(@registry, other) { transaction.worsens_no_rule(@registry, other) }
   } by {
@@ -530,8 +527,14 @@ pub fn Database.add_rule(edit self, rule_name: Str, rule: Rule) -> Change {
   if @registry.audits.has(rule_name) { fail Refusal.rule_exists(rule_name) }
   @registry.add_rule(rule_name, rule)
   for _, edit transaction in @transactions {
+    invariant every session, done in @transactions {
+      _rest.has(session) or every _, write in done.draft.writes { write.excused.has(rule_name) }
+    }
+
     spec was = transaction
     transaction.predate(rule_name, rule)
+    prove if was.has_live_excuses(old @registry) { transaction.has_live_excuses(@registry) }
+    prove if was.remembers_all_drafts(old @registry) { transaction.remembers_all_drafts(@registry) }
     proof transactions.new_rules_find_nothing_worse(
       was,
       transaction,
@@ -544,8 +547,8 @@ pub fn Database.add_rule(edit self, rule_name: Str, rule: Rule) -> Change {
   :rule_added(rule_name, rule)
 }
 
-// Transactions may go on naming the rule. That's harmless, since another rule of the same name
-// would be newer than all of them too.
+// Transactions may go on counting the rule as newer. That's harmless, since another rule of the
+// same name would be newer than all of them too.
 pub fn Database.drop_rule(edit self, rule_name: Str) -> Change {
   claim succeeds == (old @registry).audits.has(rule_name)
   claim if succeeds { result == :rule_dropped(rule_name) }
@@ -561,11 +564,22 @@ pub fn Database.drop_rule(edit self, rule_name: Str) -> Change {
     @transactions.get(session) is some(now) and now.draft.has_same_rows(was.draft)
   }
 
-  scope =
-    copy (@registry.audits.get(rule_name) else fail Refusal.no_such_rule(rule_name)).rule.scope
+  if not @registry.audits.has(rule_name) { fail Refusal.no_such_rule(rule_name) }
+  scope = @registry.audits[rule_name].rule.scope
   @registry.drop_rule(rule_name)
   unused_scope = if @registry.is_watching(scope) { none } else { some(scope) }
-  for _, edit transaction in @transactions { transaction.forget(rule_name, unused_scope) }
+  for _, edit transaction in @transactions {
+    spec was = transaction
+    transaction.forget(rule_name, unused_scope)
+    proof transactions.dropped_rules_leave_the_rest(
+      was,
+      transaction,
+      old @registry,
+      @registry,
+      rule_name,
+    )
+  }
+
   :rule_dropped(rule_name)
 }
 

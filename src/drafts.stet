@@ -147,6 +147,20 @@ pub spec fn Draft.keeps_excuses(self, earlier: Draft) -> Bool {
   }
 }
 
+pub spec fn Draft.gains_only_excuse(self, earlier: Draft, rule_name: Str) -> Bool {
+  every name, write in @writes {
+    every excuse in write.excused { excuse == rule_name or earlier.is_excused(excuse, name) }
+  }
+}
+
+pub spec fn Draft.lacks_only_excuse(self, earlier: Draft, rule_name: Str) -> Bool {
+  every name, write in @writes {
+    every other: Text {
+      write.excused.has(other) == (other != rule_name and earlier.is_excused(other, name))
+    }
+  }
+}
+
 // Each name is still where it was among the writes, and any new ones come after them.
 pub spec fn Draft.keeps_places(self, earlier: Draft) -> Bool {
   earlier.writes.size <= @writes.size and every name: Text {
@@ -231,13 +245,18 @@ pub fn Draft.excuse_from(edit self, rule_name: Str) {
 
 pub fn Draft.forget_excuses(edit self, rule_name: Str) {
   claim @has_same_rows(old self) and @keeps_places(old self)
+  claim @lacks_only_excuse(old self, rule_name)
+
+  for _, edit write in @writes { write.forget_excuse(rule_name) }
+}
+
+fn Write.forget_excuse(edit self, rule_name: Str) {
+  claim @row == old @row
   claim every other: Text {
-    every name: Text {
-      @is_excused(other, name) == (other != rule_name and (old self).is_excused(other, name))
-    }
+    @excused.has(other) == (other != rule_name and (old @excused).has(other))
   }
 
-  for _, edit write in @writes { write.excused.retain(other => other != rule_name) }
+  @excused.retain(other => other != rule_name)
 }
 
 // An edit of an old violator adds no violation, and nor does keeping a name that's already there.

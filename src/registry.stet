@@ -401,10 +401,14 @@ pub fn Registry.commit(edit self, draft: Draft) {
 
   entries = @entry_blockers(draft)
   for name, write in draft.writes {
+    invariant every entry in entries { _rest.has(entry.name) }
+
     if @blocker(draft, name, write) is some(blocked) { fail blocked }
     if entries.first_where(entry => entry.name == name) is some(blocked) { fail blocked }
   }
 
+  prove entries.first() is none
+  prove @permits_all(draft)
   spec before = self
   @write_all(draft)
   prove every rule_name, audit in before.audits {

@@ -30,10 +30,17 @@ pub spec fn Transaction.has_fair_excuses(self) -> Bool {
   }
 }
 
+pub spec fn Transaction.has_live_excuses(self, registry: Registry) -> Bool {
+  every _, write in @draft.writes {
+    every rule_name in write.excused { registry.audits.has(rule_name) }
+  }
+}
+
 // Notes that a rule has just been added.
 pub fn Transaction.predate(edit self, rule_name: Str, added: Rule) {
   claim @snapshot == old @snapshot and @draft.has_same_rows(old @draft)
   claim every _, write in @draft.writes { write.excused.has(rule_name) }
+  claim @draft.gains_only_excuse(old @draft, rule_name)
   claim if (old self).has_fair_excuses() { @has_fair_excuses() }
   claim every other: Text {
     @newer_rules.has(other) == (other == rule_name or (old @newer_rules).has(other))
@@ -64,15 +71,12 @@ pub fn Transaction.predate(edit self, rule_name: Str, added: Rule) {
 
 // Frees what it kept for a rule that has just been dropped, except for the name.
 pub fn Transaction.forget(edit self, rule_name: Str, unused_scope: Scope?) {
+  proved require @has_fair_excuses()
+  claim @has_fair_excuses()
   claim @snapshot == old @snapshot and @draft.has_same_rows(old @draft)
   claim identical(@newer_rules, old @newer_rules) and identical(@drafts_before, old @drafts_before)
   claim @remembers_other_drafts(old self, rule_name)
-  claim every other: Text {
-    every name: Text {
-      @draft.is_excused(other, name)
-        == (other != rule_name and (old @draft).is_excused(other, name))
-    }
-  }
+  claim @draft.lacks_only_excuse(old @draft, rule_name)
 
   // The entry keeps its place, which decides which of two rules a refusal names.
   if edit @outlines.get(rule_name) is some(outline) { outline = Outline.empty() }
@@ -202,6 +206,14 @@ fn first_late_twin(
 
   earlier_names = outline.names(draft)
   for name, write in draft.writes {
+    invariant every earlier: Draft {
+      every other: Text {
+        if outline.describes(earlier, audit.rule.scope, draft) and not _rest.has(other) {
+          not is_late_twin(draft, earlier, packages, audit.rule, other)
+        }
+      }
+    }
+
     twin = new_twin(draft, packages, audit, name) else continue
 
     // If a package was there all along and isn't covered, a twin's write is to blame for any clash.

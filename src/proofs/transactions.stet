@@ -108,6 +108,29 @@ pub proof fn new_rules_find_nothing_worse(
   }
 }
 
+pub proof fn dropped_rules_leave_the_rest(
+  was: Transaction,
+  now: Transaction,
+  before: Registry,
+  after: Registry,
+  dropped: Text,
+) {
+  require identical(after.packages, before.packages), after.keeps_other_rules(before, dropped)
+  require not after.audits.has(dropped), identical(now.drafts_before, was.drafts_before)
+  require now.draft.has_same_rows(was.draft), now.draft.lacks_only_excuse(was.draft, dropped)
+  claim if was.has_live_excuses(before) { now.has_live_excuses(after) }
+  claim every name: Text {
+    if was.worsens_no_rule(before, name) { now.worsens_no_rule(after, name) }
+  }
+
+  prove every rule_name: Text {
+    every name: Text {
+      rule_name == dropped
+        or now.draft.is_excused(rule_name, name) == was.draft.is_excused(rule_name, name)
+    }
+  }
+}
+
 // An edit that's no worse than the one before it is no worse than what that one was judged by.
 pub proof fn fair_edits_add_up(
   was: Transaction,
