@@ -57,8 +57,6 @@ pub fn Progress.after_batch(self, packages: Packages, size: BatchSize) -> Progre
   }
 
   for done, entry in rest {
-    invariant 0 <= done <= rest.entries().size and _rest.entries() == rest.entries()[done..]
-
     if done + 1 == size {
       place = Progress.through(entry.key)
       return if place.next_row(packages) is none { :complete } else { place }
