@@ -1,10 +1,7 @@
 # Notes
 
 ## Open questions
-- May an old violator of `at-least` or `only` be renamed, and take its violation along? The ticket
-  doesn't say, and the spec lets a violator be edited, but lets no write add a violation. It's refused
-  for now, as the `delete` and `put` that it replaces are, since the list would gain a name. So such
-  a package has to be fixed, or taken out of scope, first.
+None.
 
 ## Rules that must always hold
 1. A rule is called valid only when every committed row satisfies it, and then it stays valid.
