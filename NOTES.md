@@ -98,8 +98,8 @@ Scripts and files
   earlier version can't open a log that a crash or a failure has left with padding in it.
 - Once a record is synced, the log adds a mark after it. If a crash has left the last record without
   its mark, damage in it can't be told from a torn write, so that record alone is dropped, with a
-  notice on standard error, and kept in registry.torn. Damage that has a sound record or mark after
-  it keeps the folder from opening.
+  notice on standard error. Its first 256 KB are kept in registry.torn. Damage that has a sound
+  record or mark after it keeps the folder from opening.
 - Damage that runs to the log's end looks like a torn write too, however many records it covers. If
   the log was cut between two records, there's no notice. Either way, a log that has lost its end
   usually opens, without the changes that were lost.
