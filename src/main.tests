@@ -247,6 +247,90 @@ test "with --auto-scan, the engine waits and scans by itself between commands" w
   })
 }
 
+test "an automatic scan waits for an older transaction, and goes on after a checkpoint"
+    with scenarios {
+  with_tool(() => {
+    script = """
+      put a m=ann
+      put b m=ann,bob
+      put c m=cy
+      s: begin
+      s: put d m=di
+      add-rule two at-least 2 m
+      violations two
+      s: commit
+      violations two
+
+      """
+    expect run_command("{eager} --auto-scan 1", input: script) == CommandResult {
+      stdout: """
+        wrote a
+        wrote b
+        wrote c
+        s: began
+        s: wrote d
+        rule two: enforced, waiting for s
+        rule two: waiting for s
+        s: committed
+        rule two: scanned through a, 1 violation so far
+          a
+
+        """,
+      stderr: created_notice,
+    }
+
+    next_script = "violations two\ndelete a\nset c m=cy,di\nset d m=cy,di\n"
+    expect run_command("db --auto-scan 2", input: next_script) == CommandResult {
+      stdout: """
+        rule two: scanned through b, 1 violation so far
+          a
+        rule two: scan complete, 3 violations to fix
+        deleted a
+        wrote c
+        wrote d
+        rule two: valid
+
+        """,
+    }
+  })
+}
+
+test "any other mistake in a line is reported before a comma that's typed for a space"
+    with scenarios {
+  with_tool(() => {
+    lines = [
+      "\u{feff}add-rule n distinct-names",
+      "put left-pad m=ann,ann",
+      "",
+      "# a note",
+      "put Left-Pad",
+      "put left\u{2014}pad",
+      "list",
+      "put b m=x,y=z m=w",
+      "list",
+    ]
+    expect run_script(lines.join("\r\n") + "\r\n") == CommandResult {
+      exit_code: 2,
+      stdout: """
+        rule n: enforced, ready to scan
+        wrote left-pad
+        wrote Left-Pad
+        refused: left\u{2014}pad would break rule n, as a twin of left-pad
+        Left-Pad
+        left-pad m=ann
+
+        """,
+      stderr: "{created_notice}tighten: line 8: m is given twice\n",
+    }
+
+    expect run_script("get left-pad\nput b m=x,y=z") == CommandResult {
+      exit_code: 2,
+      stdout: "left-pad m=ann\n",
+      stderr: "tighten: line 2: the line has no newline, so it may have been cut short\n",
+    }
+  })
+}
+
 test "a mistake stops the script, and keeps only what was committed" with scenarios {
   with_tool(() => {
     expect run_script("put a\nbegin\nput b\n\noops\ncommit\n") == CommandResult {

@@ -819,6 +819,137 @@ test "a rename looks both names up in its snapshot, before it looks for a confli
   }
 }
 
+test "a conflict refuses a write or a commit, and never a read" {
+  expect_transcript("""
+    > put a m=ann
+    wrote a
+    > s: begin
+    s: began
+    > t: begin
+    t: began
+    > u: begin
+    u: began
+    > s: set a m=bob
+    s: wrote a
+    > t: put b
+    t: wrote b
+    > t: set a m=cy
+    t: wrote a
+    > s: commit
+    s: committed
+    > u: get a
+    u: a m=ann
+    > t: commit
+    t: refused: a was changed after this transaction began
+    > u: delete a
+    u: refused: a was changed after this transaction began
+    > u: rollback
+    u: rolled back
+    > list
+    a m=bob
+    """)
+}
+
+test "a transaction outlasts a second begin and a refused command about rules" {
+  expect_transcript("""
+    > commit
+    refused: no transaction is open
+    > drop-rule r
+    refused: there's no rule r
+    > begin
+    began
+    > put a
+    wrote a
+    > begin
+    refused: a transaction is already open
+    > add-rule r at-least 1 m
+    rule r: enforced, waiting for the unnamed session
+    > add-rule r distinct-names
+    refused: there's already a rule r
+    > drop-rule other
+    refused: there's no rule other
+    > add-rule other distinct-names
+    rule other: enforced, waiting for the unnamed session
+    > drop-rule other
+    rule other: dropped
+    > set a v=2
+    wrote a
+    > commit
+    committed
+    > z: begin
+    z: began
+    > z: delete a
+    z: deleted a
+    > finish r
+    rule r: scan complete, 1 violation to fix
+    z: rolled back at the end of the script
+    """)
+}
+
+test "a commit is refused for its first bad write, whichever check finds it" {
+  expect_transcript("""
+    > put a-b
+    wrote a-b
+    > add-rule n distinct-names where t=x
+    rule n: enforced, ready to scan
+    > s: begin
+    s: began
+    > s: set a-b t=x
+    s: wrote a-b
+    > s: put c-d t=x
+    s: wrote c-d
+    > put ab
+    wrote ab
+    > put cd
+    wrote cd
+    > s: commit
+    s: refused: a-b would break rule n, as a twin of ab
+    > delete ab
+    deleted ab
+    > delete cd
+    deleted cd
+    > s: begin
+    s: began
+    > s: put c-d t=x
+    s: wrote c-d
+    > s: set a-b t=x
+    s: wrote a-b
+    > put ab
+    wrote ab
+    > put cd
+    wrote cd
+    > s: commit
+    s: refused: c-d would break rule n, as a twin of cd
+    """)
+}
+
+test "a name that's put back can't commit a clash that the older writes no longer make" {
+  expect_transcript("""
+    > put a-b
+    wrote a-b
+    > put a_b
+    wrote a_b
+    > s: begin
+    s: began
+    > s: put a.b
+    s: wrote a.b
+    > s: delete a_b
+    s: deleted a_b
+    > add-rule n distinct-names
+    rule n: enforced, waiting for s
+    > s: put a_b
+    s: wrote a_b
+    > delete a-b
+    deleted a-b
+    > s: commit
+    s: refused: a.b would break rule n, as a twin of a_b
+    > finish n
+    rule n: valid
+    > list
+    a_b
+    """)
+}
+
 // The engine, driven by the model's steps.
 type Rig { sessions: Sessions, log: List<List<u8>> = [], restarts: Int = 0 }
 
