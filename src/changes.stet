@@ -1,6 +1,7 @@
 // The records of the log. Replaying them in order rebuilds a Registry.
 import bytes { Bytes }
 import ./audits { Progress }
+import ./checks
 import ./drafts { Draft, Write }
 import ./policy { Rule }
 import ./registry { Registry, has_same_scans, matching_violators }
@@ -39,7 +40,7 @@ pub spec fn Change.leads(self, was: Registry, now: Registry) -> Bool {
 }
 
 pub spec fn is_commit(draft: Draft, was: Registry, now: Registry) -> Bool {
-  was.permits_all(draft) and has_same_scans(now.audits, was.audits) and every name: Text {
+  checks.permits_all(was, draft) and has_same_scans(now.audits, was.audits) and every name: Text {
     now.packages.rows.get(name) == draft.outcome(was.packages, name)
   }
 }
@@ -120,7 +121,7 @@ fn apply(edit registry: Registry, take change: Change) -> Bool {
 spec fn Change.fits(self, registry: Registry) -> Bool {
   match self {
     :committed(writes) => every draft: Draft {
-      draft.writes != writes or registry.permits_all(draft)
+      draft.writes != writes or checks.permits_all(registry, draft)
     }
     :rule_added(rule_name, _) => not registry.audits.has(rule_name)
     :rule_dropped(rule_name) => registry.audits.has(rule_name)

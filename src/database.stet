@@ -4,11 +4,12 @@
 // changes what's durable returns that Change, for the caller to save before it tells anyone.
 import ./audits { Audit, BatchSize }
 import ./changes { Change, is_whole_change }
+import ./checks { Blocked }
 import ./drafts { Draft, Write }
 import ./history { History, Snapshot }
 import ./packages { Packages }
 import ./policy { Rule }
-import ./registry { Blocked, Registry }
+import ./registry { Registry }
 import ./rows { Row }
 import ./transactions { Transaction }
 
@@ -246,7 +247,7 @@ pub fn Database.write(edit self, session: Str, name: Str, take row: Row?) {
   // Nor does it make its package worse for any rule.
   claim if succeeds and old row is some(accepted) {
     every rule_name: Text {
-      not @registry.worsens((old @transactions)[session].draft, name, accepted, rule_name)
+      not checks.worsens(@registry, (old @transactions)[session].draft, name, accepted, rule_name)
     }
   }
 
@@ -256,21 +257,33 @@ pub fn Database.write(edit self, session: Str, name: Str, take row: Row?) {
   claim if fails Refusal.blocked(blocked) {
     old row is some(refused)
       and if blocked.breach is :worse_row {
-        @registry.is_first_worsened((old @transactions)[session].draft, name, refused, blocked)
+        checks.is_first_worsened(
+          @registry,
+          (old @transactions)[session].draft,
+          name,
+          refused,
+          blocked,
+        )
       } else {
-        @registry.justifies((old @transactions)[session].draft, name, refused, blocked)
+        checks.justifies(@registry, (old @transactions)[session].draft, name, refused, blocked)
       }
   }
 
   // No rule refuses a version that it doesn't cover, unless it's as the twin of one that it does.
   claim if fails Refusal.blocked(blocked) {
-    @registry.is_within_scope((old @transactions)[session].draft, old row, blocked)
+    checks.is_within_scope(@registry, (old @transactions)[session].draft, old row, blocked)
   }
 
   // `at-least` and `only` never refuse an edit that's no worse.
   claim if fails Refusal.blocked(blocked) and old row is some(refused) {
     @registry.audits.get(blocked.rule_name)?.rule.kind == :distinct_names
-      or @registry.worsens((old @transactions)[session].draft, name, refused, blocked.rule_name)
+      or checks.worsens(
+        @registry,
+        (old @transactions)[session].draft,
+        name,
+        refused,
+        blocked.rule_name,
+      )
   }
 
   edit transaction = @transactions[session]
@@ -278,18 +291,18 @@ pub fn Database.write(edit self, session: Str, name: Str, take row: Row?) {
 
   excused = lasting_excuses(@registry, transaction.draft, name, row)
   write = Write { row, excused }
-  if @registry.blocker(transaction.draft, name, write) is some(blocked) {
+  if checks.blocker(@registry, transaction.draft, name, write) is some(blocked) {
     proof row_rules_only_block_worse_edits(old self, session, name, write, blocked.rule_name)
     fail Refusal.blocked(blocked)
   }
 
   if write.row is some(new_row)
-      and @registry.clash_blocker(transaction.draft, name, new_row) is some(blocked) {
+      and checks.clash_blocker(@registry, transaction.draft, name, new_row) is some(blocked) {
     fail Refusal.blocked(blocked)
   }
 
   if write.row is some(new_row)
-      and @registry.worsening_blocker(transaction.draft, name, new_row) is some(blocked) {
+      and checks.worsening_blocker(@registry, transaction.draft, name, new_row) is some(blocked) {
     fail Refusal.blocked(blocked)
   }
 
@@ -372,8 +385,9 @@ pub fn Database.commit(edit self, session: Str) -> Change? {
   claim succeeds or fails Refusal.conflict(_) or fails Refusal.blocked(_)
   claim if fails Refusal.blocked(blocked) {
     (old @transactions).get(session) is some(transaction)
-      and (old @registry).is_new_violation(transaction.draft, blocked)
-      and (old @registry).is_within_scope(
+      and checks.is_new_violation(old @registry, transaction.draft, blocked)
+      and checks.is_within_scope(
+        old @registry,
         transaction.draft,
         transaction.draft.writes.get(blocked.name)?.row,
         blocked,

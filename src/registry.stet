@@ -1,12 +1,15 @@
 // All of the state that's durable: the committed rows, and each rule with its scan and its list.
 import ./audits { Audit, Progress }
+import ./checks { Blocked }
 import ./costs
-import ./drafts { Breach, Draft, Write }
+import ./drafts { Draft, Write }
 import ./names { are_twins }
-import ./packages { Packages, twins_break_together }
-import ./policy { Rule, stem }
+import ./packages { Packages }
+import ./policy { Rule }
 import ./rows { Row }
 import ./scopes { Scope }
+
+part proofs/registry
 
 pub type Registry {
   pub readonly packages: Packages,
@@ -31,9 +34,6 @@ pub type Registry {
       }
     }
   }
-
-// A write that would have added a violation, or made one worse.
-pub data Blocked { name: Text, rule_name: Text, breach: Breach }
 
 // No committed row breaks a rule that's called valid.
 pub proof fn valid_rules_hold(registry: Registry, rule_name: Text, name: Text) {
@@ -136,11 +136,6 @@ pub fn Registry.is_watching(self, scope: Scope) -> Bool {
   @audits.any((_, audit) => audit.rule.spares_twins() and audit.rule.scope == scope)
 }
 
-// A write is let off a rule that's newer than it, but never once that rule's scan has started.
-fn is_exempt(write: Write, rule_name: Str, audit: Audit) -> Bool {
-  audit.progress is :unstarted and write.excused.has(rule_name)
-}
-
 // An edit keeps the earlier write's excuse from each rule that its row was breaking.
 pub spec fn Registry.carries_excuses(self, earlier: Write?, excused: [Text]) -> Bool {
   every rule_name, audit in @audits {
@@ -150,237 +145,22 @@ pub spec fn Registry.carries_excuses(self, earlier: Write?, excused: [Text]) -> 
   }
 }
 
-// Returns a rule that this write would add a violation of, if it were committed with the draft.
-pub fn Registry.blocker(self, draft: Draft, name: Str, write: Write) -> Blocked? {
-  claim (result is none) == @permits(draft, name, write)
-  claim if result is some(blocked) { @is_within_scope(draft, write.row, blocked) }
-  claim if result is some(blocked) and draft.writes.get(name) == write {
-    @is_new_violation(draft, blocked)
-  }
-
-  claim if result is some(blocked) {
-    blocked.breach is not :worse_row
-      and write.row is some(row)
-      and @justifies(draft, name, row, blocked)
-  }
-
-  claim if result is some(blocked) {
-    blocked.name == name and @forbids(draft, name, write, blocked.rule_name)
-  }
-
-  row = try write.row
-  for rule_name, audit in @audits {
-    if is_exempt(write, rule_name, audit) { continue }
-    if draft.breach(@packages, audit, name, row) is some(breach) {
-      return Blocked { name, rule_name, breach }
-    }
-  }
-
-  none
-}
-
-// Returns a rule that would gain a violator if the draft put back a name that it has deleted, or
-// brought one into scope. `blocker` can't find that, since it sees only an edit of a known name.
-pub fn Registry.clash_blocker(self, draft: Draft, name: Str, row: Row) -> Blocked? {
-  claim if result is some(blocked) { @is_within_scope(draft, row, blocked) }
-  claim if result is none and (draft.writes.has(name) or @packages.rows.has(name)) {
-    every _, audit in @audits {
-      every twin: Text {
-        audit.rule.kind is not :distinct_names
-          or not draft.is_new_clash(@packages, audit.rule, name, row, twin)
-      }
-    }
-  }
-
-  claim if result is some(blocked) {
-    blocked.breach is :twin(_)
-      and @audits.get(blocked.rule_name)?.rule.kind == :distinct_names
-      and @justifies(draft, name, row, blocked)
-  }
-
-  for rule_name, audit in @audits {
-    if audit.rule.kind is :distinct_names
-        and draft.new_clash(@packages, audit, name, row) is some(twin) {
-      prove every staged: Draft {
-        if staged.is_after_put(draft, name, row) {
-          not staged.is_no_worse(draft, @packages, audit.rule)
-        }
-      } by {
-        drafts.only_new_clashes_add_violators(draft, staged, @packages, audit.rule, name, row)
-      }
-
-      return Blocked { name, rule_name, breach: :twin(twin) }
-    }
-  }
-
-  none
-}
-
-// Returns the first committed package that would newly break this rule, as the draft brings it into
-// scope. The write passed when it was made, but another commit may have added a twin since, or
-// fixed a clash.
-fn Registry.entry_blocker(self, draft: Draft, rule_name: Str) -> Blocked? {
-  require @audits.has(rule_name)
-  claim if result is some(blocked) {
-    @is_bad_entry(draft, blocked)
-  } else {
-    every name: Text { not @forbids_entry(draft, name, rule_name) }
-  }
-
-  audit = @audits[rule_name]
-  if not audit.rule.spares_twins() { return none }
-
-  excused = if audit.progress is :unstarted { draft.excused_stems(rule_name) } else { Set<Text>() }
-  for name, write in draft.writes {
-    row = write.row else continue
-    if audit.rule.scope.covers(row)  // This saves a lookup.
-        and audit.rule.scope.is_entry(@packages.rows.get(name), row)
-        and not excused.has(stem(name))
-        and not audit.is_violator(@packages, name)
-        and draft.clash_of(@packages, audit, name, row) is some(twin) {
-      return Blocked { name, rule_name, breach: :twin(twin) }
-    }
-  }
-
-  none
-}
-
-spec fn Registry.is_bad_entry(self, draft: Draft, blocked: Blocked) -> Bool {
-  draft.writes.get(blocked.name) is some(write)
-    and @is_within_scope(draft, write.row, blocked)
-    and @is_new_violation(draft, blocked)
-    and @forbids_entry(draft, blocked.name, blocked.rule_name)
-}
-
-// Returns that package for each rule that has one.
-fn Registry.entry_blockers(self, draft: Draft) -> List<Blocked> {
-  claim every blocked in result { @is_bad_entry(draft, blocked) }
-  claim if result.is_empty() {
-    every name: Text { @permits_entry(draft, name) }
-  }
-
-  @audits.filter_map((rule_name, _) => @entry_blocker(draft, rule_name))
-}
-
-// Returns the first rule, in order of name, that this write would make its package worse for.
-//
-// A commit doesn't ask again. If the committed version has changed since, that's a conflict. And
-// the log is replayed through `commit`, though an earlier build may have saved such a write in it.
-pub fn Registry.worsening_blocker(self, draft: Draft, name: Str, row: Row) -> Blocked? {
-  claim if result is some(blocked) { @is_within_scope(draft, row, blocked) }
-  claim if result is some(blocked) {
-    blocked.breach is :worse_row and @is_first_worsened(draft, name, row, blocked)
-  } else {
-    every rule_name: Text { not @worsens(draft, name, row, rule_name) }
-  }
-
-  var first: Text? = none
-  for rule_name, audit in @audits {
-    invariant if first is some(found) { @worsens(draft, name, row, found) }
-    invariant every other: Text {
-      if not _rest.has(other) and @worsens(draft, name, row, other) {
-        first is some(found) and found <= other
-      }
-    }
-
-    if first is some(earlier) and earlier < rule_name { continue }
-    if draft.would_worsen(@packages, audit.rule, name, row) { first = rule_name }
-  }
-
-  Blocked { name, rule_name: try first, breach: :worse_row }
-}
-
-pub spec fn Registry.worsens(self, draft: Draft, name: Str, row: Row, rule_name: Str) -> Bool {
-  @audits.get(rule_name)?.rule is some(rule) and not draft.is_fair_edit(@packages, rule, name, row)
-}
-
-pub spec fn Registry.is_first_worsened(
-  self,
-  draft: Draft,
-  name: Str,
-  row: Row,
-  blocked: Blocked,
-) -> Bool {
-  blocked.name == name and @worsens(draft, name, row, blocked.rule_name) and every other: Text {
-    if @worsens(draft, name, row, other) { blocked.rule_name <= other }
-  }
-}
-
-// Under the rule that the refusal names, this row would be a violator that the table doesn't have,
-// or writing it would make one of another row.
-pub spec fn Registry.justifies(self, draft: Draft, name: Str, row: Row, blocked: Blocked) -> Bool {
-  audit = @audits.get(blocked.rule_name) else return false
-  blocked.name == name and every staged: Draft {
-    if staged.is_after_put(draft, name, row) {
-      @is_new_violation(staged, blocked) or not staged.is_no_worse(draft, @packages, audit.rule)
-    }
-  }
-}
-
-// The rule that the refusal names reaches this row, which would clash with any twin that it names.
-pub spec fn Registry.is_within_scope(self, draft: Draft, row: Row?, blocked: Blocked) -> Bool {
-  opaque
-  rule = @audits.get(blocked.rule_name)?.rule else return false
-  row is some(refused)
-    and draft.is_in_reach(@packages, rule, blocked.name, refused)
-    and if blocked.breach is :twin(twin) {
-      draft.clashes(@packages, rule, blocked.name, refused, twin)
-    }
-}
-
-pub spec fn Registry.is_new_violation(self, draft: Draft, blocked: Blocked) -> Bool {
-  @audits.get(blocked.rule_name) is some(audit)
-    and draft.would_break(@packages, audit.rule, blocked.name)
-    and not @packages.breaks(audit.rule, blocked.name)
-}
-
-pub spec fn Registry.permits(self, draft: Draft, name: Str, write: Write) -> Bool {
-  every rule_name, audit in @audits {
-    if write.row is some(row) and not is_exempt(write, rule_name, audit) {
-      draft.adds_nothing(@packages, audit.rule, name, row)
-    }
-  }
-}
-
-pub spec fn Registry.forbids(self, draft: Draft, name: Str, write: Write, rule_name: Str) -> Bool {
-  @audits.get(rule_name) is some(audit)
-    and write.row is some(row)
-    and not is_exempt(write, rule_name, audit)
-    and not draft.adds_nothing(@packages, audit.rule, name, row)
-}
-
-pub spec fn Registry.permits_entry(self, draft: Draft, name: Str) -> Bool {
-  opaque
-  every rule_name, _ in @audits { not @forbids_entry(draft, name, rule_name) }
-}
-
-pub spec fn Registry.forbids_entry(self, draft: Draft, name: Str, rule_name: Str) -> Bool {
-  @audits.get(rule_name) is some(audit)
-    and audit.rule.kind is :distinct_names
-    and draft.enters_clash(@packages, audit.rule, name)
-    and not (audit.progress is :unstarted and draft.excuses_stem(rule_name, name))
-}
-
-pub spec fn Registry.permits_all(self, draft: Draft) -> Bool {
-  every name, write in draft.writes { @permits(draft, name, write) and @permits_entry(draft, name) }
-}
-
 // Makes all of a draft's writes, or fails with `Blocked` and makes none. They're judged against the
 // table as it is now, since other commits may have come between the writes and this.
 pub fn Registry.commit(edit self, draft: Draft) {
   claim if fails { identical(self, old self) }
-  claim if fails Blocked(blocked) { (old self).is_new_violation(draft, blocked) }
+  claim if fails Blocked(blocked) { checks.is_new_violation(old self, draft, blocked) }
   claim if fails Blocked(blocked) {
     draft.writes.get(blocked.name) is some(write)
-      and ((old self).forbids(draft, blocked.name, write, blocked.rule_name)
-        or (old self).forbids_entry(draft, blocked.name, blocked.rule_name))
+      and (checks.forbids(old self, draft, blocked.name, write, blocked.rule_name)
+        or checks.forbids_entry(old self, draft, blocked.name, blocked.rule_name))
   }
 
   claim if fails Blocked(blocked) {
-    (old self).is_within_scope(draft, draft.writes.get(blocked.name)?.row, blocked)
+    checks.is_within_scope(old self, draft, draft.writes.get(blocked.name)?.row, blocked)
   }
 
-  claim succeeds == (old self).permits_all(draft)
+  claim succeeds == checks.permits_all(old self, draft)
   claim if succeeds {
     every name: Text {
       @packages.rows.get(name) == draft.outcome(old @packages, name)
@@ -399,16 +179,16 @@ pub fn Registry.commit(edit self, draft: Draft) {
     }
   }
 
-  entries = @entry_blockers(draft)
+  entries = checks.entry_blockers(self, draft)
   for name, write in draft.writes {
     invariant every entry in entries { _rest.has(entry.name) }
 
-    if @blocker(draft, name, write) is some(blocked) { fail blocked }
+    if checks.blocker(self, draft, name, write) is some(blocked) { fail blocked }
     if entries.first_where(entry => entry.name == name) is some(blocked) { fail blocked }
   }
 
   prove entries.first() is none
-  prove @permits_all(draft)
+  prove checks.permits_all(self, draft)
   spec before = self
   @write_all(draft)
   prove every rule_name, audit in before.audits {
@@ -427,64 +207,6 @@ pub fn Registry.commit(edit self, draft: Draft) {
     prove every name: Text { not before.packages.breaks(audit.rule, name) }
     prove every name: Text { not @packages.breaks(audit.rule, name) }
     rules_that_hold_are_valid(self, rule_name)
-  }
-}
-
-proof fn permitted_drafts_add_nothing(
-  before: Registry,
-  draft: Draft,
-  after: Packages,
-  rule_name: Text,
-  audit: Audit,
-  name: Text,
-) {
-  require before.permits_all(draft)
-  require every other: Text {
-    after.rows.get(other) == draft.outcome(before.packages, other)
-  }
-
-  require before.audits.has(rule_name) and identical(before.audits[rule_name], audit)
-  require after.breaks(audit.rule, name), not before.packages.breaks(audit.rule, name)
-  claim audit.progress is :unstarted and is_due_to_older_write(draft, rule_name, audit.rule, name)
-
-  if audit.rule.kind is :distinct_names {
-    prove draft.would_break(before.packages, audit.rule, name)
-    new_clashes_have_excuses(before, draft, rule_name, audit, name)
-  } else {
-    prove before.permits(draft, name, draft.writes[name])
-  }
-}
-
-// In a new clash, one of the two twins is new or has entered the scope, and that takes an excuse.
-pub proof fn new_clashes_have_excuses(
-  registry: Registry,
-  draft: Draft,
-  rule_name: Text,
-  audit: Audit,
-  name: Text,
-) {
-  spec packages = registry.packages
-  spec rule = audit.rule
-
-  require registry.audits.has(rule_name) and identical(registry.audits[rule_name], audit)
-  require rule.kind is :distinct_names, registry.permits_all(draft)
-  require draft.would_break(packages, rule, name), not packages.breaks(rule, name)
-
-  claim audit.progress is :unstarted and draft.excuses_stem(rule_name, name)
-
-  spec is_let_off = audit.progress is :unstarted and draft.excuses_stem(rule_name, name)
-  prove every twin: Text {
-    if draft.outcome(packages, name) is some(row)
-        and draft.clashes(packages, rule, name, row, twin) {
-      is_let_off
-    }
-  } by {
-    twins_break_together(packages, rule, name)
-    prove are_twins(twin, name) and draft.would_break(packages, rule, twin)
-    prove packages.rows.has(name) or is_let_off
-    prove packages.rows.has(twin) or is_let_off
-    prove if draft.enters_clash(packages, rule, name) { is_let_off }
-    prove if draft.enters_clash(packages, rule, twin) { is_let_off }
   }
 }
 

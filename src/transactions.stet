@@ -1,12 +1,13 @@
 // An open transaction, and which of its writes are older than a rule.
 import ./audits { Audit }
+import ./checks { Blocked }
 import ./drafts { Draft, Write }
 import ./history { Snapshot }
 import ./names { are_twins }
-import ./outlines { EarlierNames, Outline }
+import ./outlines { Outline }
 import ./packages { Packages, twins_break_together }
 import ./policy { Rule }
-import ./registry { Blocked, Registry, new_clashes_have_excuses }
+import ./registry { Registry }
 import ./rows { Row }
 import ./scopes { Scope }
 
@@ -153,8 +154,8 @@ pub spec fn Transaction.remembers_all_drafts(self, registry: Registry) -> Bool {
 pub fn Transaction.late_twin(self, registry: Registry) -> Blocked? {
   proved require @remembers_all_drafts(registry)
   claim if result is some(blocked) {
-    registry.is_new_violation(@draft, blocked)
-      and registry.is_within_scope(@draft, @draft.writes.get(blocked.name)?.row, blocked)
+    checks.is_new_violation(registry, @draft, blocked)
+      and checks.is_within_scope(registry, @draft, @draft.writes.get(blocked.name)?.row, blocked)
       and registry.audits.get(blocked.rule_name)?.rule is some(rule)
       and rule.kind is :distinct_names
       and @drafts_before.get(blocked.rule_name) is some(earlier)

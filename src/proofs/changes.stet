@@ -8,8 +8,10 @@ proof fn fits_a_copy(change: Change, was: Registry, now: Registry, before: Regis
   if change is :committed(writes) {
     prove every draft: Draft {
       every original: Draft {
-        if draft.writes == writes and original.writes == writes and was.permits_all(original) {
-          before.permits_all(draft)
+        if draft.writes == writes
+            and original.writes == writes
+            and checks.permits_all(was, original) {
+          checks.permits_all(before, draft)
         }
       }
     } by {
@@ -24,20 +26,20 @@ proof fn fits_a_copy(change: Change, was: Registry, now: Registry, before: Regis
 }
 
 proof fn permits_a_copy(was: Registry, original: Draft, before: Registry, draft: Draft) {
-  require before.matches(was), was.permits_all(original)
+  require before.matches(was), checks.permits_all(was, original)
   require every name: Text { draft.writes.get(name) == original.writes.get(name) }
-  claim before.permits_all(draft)
+  claim checks.permits_all(before, draft)
 
   prove every name: Text {
     draft.outcome(before.packages, name) == original.outcome(was.packages, name)
   }
 
-  prove every name, write in draft.writes { before.permits(draft, name, write) } by {
-    prove was.permits(original, name, write)
+  prove every name, write in draft.writes { checks.permits(before, draft, name, write) } by {
+    prove checks.permits(was, original, name, write)
   }
 
-  prove every name, _ in draft.writes { before.permits_entry(draft, name) } by {
-    prove was.permits_entry(original, name)
+  prove every name, _ in draft.writes { checks.permits_entry(before, draft, name) } by {
+    prove checks.permits_entry(was, original, name)
     prove every rule: Rule {
       draft.enters_clash(before.packages, rule, name)
         == original.enters_clash(was.packages, rule, name)

@@ -7,7 +7,7 @@ proof fn commit_adds_only_old_violators(before: Database, session: Str, after: P
   spec transaction = before.transactions[session]
   spec registry = before.registry
 
-  require registry.permits_all(transaction.draft), transaction.has_no_late_twin(registry)
+  require checks.permits_all(registry, transaction.draft), transaction.has_no_late_twin(registry)
   require every name: Text {
     after.rows.get(name) == transaction.draft.outcome(registry.packages, name)
   }
@@ -41,10 +41,11 @@ proof fn row_rules_only_block_worse_edits(
 
   require registry.carries_excuses(transaction.draft.writes.get(name), write.excused)
   require every excuse in write.excused { transaction.draft.is_excused(excuse, name) }
-  require registry.forbids(transaction.draft, name, write, rule_name)
+  require checks.forbids(registry, transaction.draft, name, write, rule_name)
 
   claim registry.audits.get(rule_name)?.rule.kind == :distinct_names
-    or (write.row is some(row) and registry.worsens(transaction.draft, name, row, rule_name))
+    or (write.row is some(row)
+      and checks.worsens(registry, transaction.draft, name, row, rule_name))
 
   if write.row is some(row) {
     transactions.unexcused_violators_are_worse(
@@ -61,7 +62,7 @@ proof fn row_rules_block_no_commit(before: Database, session: Str, name: Text, r
 
   claim if not before.has_missed(session, name)
       and transaction.draft.writes.get(name) is some(write)
-      and registry.forbids(transaction.draft, name, write, rule_name) {
+      and checks.forbids(registry, transaction.draft, name, write, rule_name) {
     registry.audits.get(rule_name)?.rule.kind == :distinct_names
   } by {
     prove not transaction.draft.is_excused(rule_name, name)

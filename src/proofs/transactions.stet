@@ -18,7 +18,7 @@ pub proof fn new_violators_come_from_old_writes(
         or transaction.remembers_draft_before(rule_name, rule.scope))
   }
 
-  require registry.permits_all(draft), transaction.has_no_late_twin(registry)
+  require checks.permits_all(registry, draft), transaction.has_no_late_twin(registry)
   require draft.would_break(packages, rule, name), not packages.breaks(rule, name)
 
   claim transaction.broke_it_earlier(packages, rule_name, rule, name)
@@ -31,7 +31,7 @@ pub proof fn new_violators_come_from_old_writes(
 
   if rule.kind is :distinct_names {
     // Some write has an excuse, so the transaction is older than the rule.
-    new_clashes_have_excuses(registry, draft, rule_name, registry.audits[rule_name], name)
+    checks.new_clashes_have_excuses(registry, draft, rule_name, registry.audits[rule_name], name)
     prove transaction.newer_rules.has(rule_name)
     if transaction.drafts_before.get(rule_name) is some(earlier) {
       bystanders_follow_their_twins(draft, earlier, packages, rule, name)
@@ -143,7 +143,9 @@ pub proof fn fair_edits_add_up(
   require name == edited or now.draft.writes.get(name) == was.draft.writes.get(name)
   require if now.draft.writes.get(edited) is some(write) and write.row is some(row) {
     registry.carries_excuses(was.draft.writes.get(edited), write.excused)
-      and every rule_name: Text { not registry.worsens(was.draft, edited, row, rule_name) }
+      and every rule_name: Text {
+        not checks.worsens(registry, was.draft, edited, row, rule_name)
+      }
   }
 
   claim now.worsens_no_rule(registry, name)
@@ -170,7 +172,7 @@ pub proof fn unexcused_violators_are_worse(
   require not excused.has(rule_name)
   claim if registry.audits.get(rule_name)?.rule is some(rule) and rule.kind is :each_row(_) {
     transaction.draft.adds_nothing(registry.packages, rule, name, row)
-      or registry.worsens(transaction.draft, name, row, rule_name)
+      or checks.worsens(registry, transaction.draft, name, row, rule_name)
   }
 
   if registry.audits.get(rule_name)?.rule is some(rule) { policy.no_worse_carries_over(rule) }

@@ -1,0 +1,49 @@
+// Catches a write that makes an old violator of `at-least` or `only` worse.
+part of checks
+
+// Returns the first rule, in order of name, that this write would make its package worse for.
+//
+// A commit doesn't ask again. If the committed version has changed since, that's a conflict. And
+// the log is replayed through `commit`, though an earlier build may have saved such a write in it.
+pub fn worsening_blocker(registry: Registry, draft: Draft, name: Str, row: Row) -> Blocked? {
+  claim if result is some(blocked) { is_within_scope(registry, draft, row, blocked) }
+  claim if result is some(blocked) {
+    blocked.breach is :worse_row and is_first_worsened(registry, draft, name, row, blocked)
+  } else {
+    every rule_name: Text { not worsens(registry, draft, name, row, rule_name) }
+  }
+
+  var first: Text? = none
+  for rule_name, audit in registry.audits {
+    invariant if first is some(found) { worsens(registry, draft, name, row, found) }
+    invariant every other: Text {
+      if not _rest.has(other) and worsens(registry, draft, name, row, other) {
+        first is some(found) and found <= other
+      }
+    }
+
+    if first is some(earlier) and earlier < rule_name { continue }
+    if draft.would_worsen(registry.packages, audit.rule, name, row) { first = rule_name }
+  }
+
+  Blocked { name, rule_name: try first, breach: :worse_row }
+}
+
+pub spec fn worsens(registry: Registry, draft: Draft, name: Str, row: Row, rule_name: Str) -> Bool {
+  registry.audits.get(rule_name)?.rule is some(rule)
+    and not draft.is_fair_edit(registry.packages, rule, name, row)
+}
+
+pub spec fn is_first_worsened(
+  registry: Registry,
+  draft: Draft,
+  name: Str,
+  row: Row,
+  blocked: Blocked,
+) -> Bool {
+  blocked.name == name
+    and worsens(registry, draft, name, row, blocked.rule_name)
+    and every other: Text {
+      if worsens(registry, draft, name, row, other) { blocked.rule_name <= other }
+    }
+}
