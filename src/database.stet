@@ -421,7 +421,7 @@ pub fn Database.commit(edit self, session: Str) -> Change? {
   claim (old self).accounts_for_new_violators(session, @registry.packages)
 
   conflict = first_conflict(@history, @transactions[session])
-  late_twin = @transactions[session].late_twin(@registry)
+  late_twin = checks.late_twin(@transactions[session], @registry)
   Transaction { draft, .. } = @end(session)
   if conflict is some(name) { fail Refusal.conflict(name) }
   if late_twin is some(blocked) { fail Refusal.blocked(blocked) }

@@ -1,8 +1,8 @@
-// The writes that a transaction has made but not committed, and whether one would add a violation.
+// The writes that a transaction has made but not committed, and the clashes that they'd be in.
 import bytes { Bytes }
 import ./audits { Audit }
 import ./names { NameIndex, are_twins }
-import ./packages { Packages, clash, twins_break_together }
+import ./packages { Packages, clash }
 import ./policy { Rule, stem }
 import ./rows { Row }
 import ./scopes { Scope }
@@ -17,9 +17,6 @@ pub data Write {
 
 pub Write is Bytes
 
-// Why a write breaks a rule.
-pub type Breach = bad_row | worse_row | twin(Text)
-
 // Which twin a refusal names depends on how its shortlist grew. So a few are kept after their rules
 // are dropped, for a rule that's added again to go on naming the same one.
 const max_spare_watches = 4
@@ -29,7 +26,7 @@ data Watch { scope: Scope, shortlist: Shortlist, is_spare: Bool = false }
 // `kept` and `deleted` split the names in `writes`, so that finding a twin needs no search.
 pub type Draft {
   pub readonly writes: Map<Text, Write>,
-  kept: NameIndex,
+  pub readonly kept: NameIndex,
   deleted: Set<Text>,
   watches: List<Watch> = [],
 }
@@ -78,7 +75,7 @@ pub spec fn Draft.outcome(self, packages: Packages, name: Str) -> Row? {
   if @writes.get(name) is some(write) { write.row } else { packages.rows.get(name) }
 }
 
-fn Draft.pending_row(self, packages: Packages, name: Str) -> read Row? {
+pub fn Draft.pending_row(self, packages: Packages, name: Str) -> read Row? {
   claim result == @outcome(packages, name)
 
   if @writes.get(name) is some(write) { write.row } else { packages.rows.get(name) }
@@ -102,14 +99,6 @@ pub spec fn Draft.would_break(self, packages: Packages, rule: Rule, name: Str) -
     :each_row(_) => not rule.accepts(row)
     :distinct_names => any other: Text { @clashes(packages, rule, name, row, other) }
   }
-}
-
-// This version is covered, or the rule is distinct-names and the name would have a covered twin.
-pub spec fn Draft.is_in_reach(self, packages: Packages, rule: Rule, name: Str, row: Row) -> Bool {
-  rule.scope.covers(row)
-    or (rule.kind is :distinct_names and any twin: Text {
-      are_twins(name, twin) and rule.scope.covers(@outcome(packages, twin))
-    })
 }
 
 // Each row that would break the rule already breaks it, in the table or with the earlier draft.
@@ -259,58 +248,6 @@ fn Write.forget_excuse(edit self, rule_name: Str) {
   @excused.retain(other => other != rule_name)
 }
 
-// An edit of an old violator adds no violation, and nor does keeping a name that's already there.
-// Bringing such a name into scope is judged separately.
-pub spec fn Draft.adds_nothing(self, packages: Packages, rule: Rule, name: Str, row: Row) -> Bool {
-  match rule.kind {
-    :each_row(_) => rule.accepts(row) or packages.breaks(rule, name)
-    :distinct_names => packages.rows.has(name)
-      or every other: Text { not @clashes(packages, rule, name, row, other) }
-  }
-}
-
-// Says why committing `row` under `name`, along with this draft, would add a violation of the rule.
-pub fn Draft.breach(self, packages: Packages, audit: Audit, name: Str, row: Row) -> Breach? {
-  proved require audit.fits(packages)
-  claim (result is none) == @adds_nothing(packages, audit.rule, name, row)
-  claim result != :worse_row
-  claim if result is some(:twin(_)) { audit.rule.kind is :distinct_names }
-  claim if audit.rule.kind is :distinct_names and result is some(breach) {
-    not packages.rows.has(name)
-      and breach is :twin(twin)
-      and @clashes(packages, audit.rule, name, row, twin)
-  }
-
-  match audit.rule.kind {
-    :each_row(_) => {
-      if audit.rule.accepts(row) or audit.is_violator(packages, name) { none } else { :bad_row }
-    }
-    :distinct_names => {
-      if packages.rows.has(name) { return none }
-      :twin(try @clash_of(packages, audit, name, row))
-    }
-  }
-}
-
-// The row meets the rule, or is no worse than the committed version or this draft's own.
-pub spec fn Draft.is_fair_edit(self, packages: Packages, rule: Rule, name: Str, row: Row) -> Bool {
-  rule.accepts(row)
-    or (packages.rows.get(name) is some(committed) and rule.is_no_worse(row, committed))
-    or (@writes.get(name)?.row is some(written) and rule.is_no_worse(row, written))
-}
-
-pub fn Draft.would_worsen(self, packages: Packages, rule: Rule, name: Str, row: Row) -> Bool {
-  claim result == not @is_fair_edit(packages, rule, name, row)
-
-  if rule.accepts(row) { return false }
-  if packages.rows.get(name) is some(committed) and rule.is_no_worse(row, committed) {
-    return false
-  }
-
-  some(Write { row: some(written), .. }) = @writes.get(name) else return true
-  not rule.is_no_worse(row, written)
-}
-
 // Returns a twin that the name would clash with, if it were committed with this row and this draft.
 pub fn Draft.clash_of(self, packages: Packages, audit: Audit, name: Str, row: Row) -> Text? {
   proved require audit.fits(packages)
@@ -348,58 +285,8 @@ pub fn Draft.is_in_clash(self, packages: Packages, audit: Audit, name: Str) -> B
   @pending_row(packages, name) is some(row) and @clash_of(packages, audit, name, row) is not none
 }
 
-// The row is covered, and would take the place of one that isn't. The first tests save a lookup.
-fn Draft.enters_scope(self, packages: Packages, scope: Scope, name: Str, row: Row) -> Bool {
-  scope.has_clause() and scope.covers(row) and scope.is_entry(@pending_row(packages, name), row)
-}
-
-// With this row, the name would clash with the twin, and one of the two isn't a violator yet, in
-// the table or with this draft.
-pub spec fn Draft.is_new_clash(
-  self,
-  packages: Packages,
-  rule: Rule,
-  name: Str,
-  row: Row,
-  twin: Str,
-) -> Bool {
-  @clashes(packages, rule, name, row, twin)
-    and not (@is_known_violator(packages, rule, name) and @is_known_violator(packages, rule, twin))
-}
-
 pub spec fn Draft.is_known_violator(self, packages: Packages, rule: Rule, name: Str) -> Bool {
   packages.breaks(rule, name) or @would_break(packages, rule, name)
-}
-
-// If this row would make a new violator by putting back a deleted name, or by bringing one into
-// scope, returns a twin that it would clash with.
-pub fn Draft.new_clash(self, packages: Packages, audit: Audit, name: Str, row: Row) -> Text? {
-  proved require audit.fits(packages), audit.rule.kind is :distinct_names
-  claim if result is some(twin) {
-    @is_new_clash(packages, audit.rule, name, row, twin)
-  } else if @writes.has(name) or packages.rows.has(name) {
-    every twin: Text { not @is_new_clash(packages, audit.rule, name, row, twin) }
-  }
-
-  if not (@deletes(name) or @enters_scope(packages, audit.rule.scope, name, row)) { return none }
-  twin = try @clash_of(packages, audit, name, row)
-  if @is_in_clash(packages, audit, name) { return none }
-  if not audit.is_violator(packages, name) { return twin }
-
-  // If one twin is in a clash, they all are. So only one that the table lacks can be new to it.
-  proof twins_break_together(packages, audit.rule, name)
-  proof twins_would_break_together(self, packages, audit.rule, twin)
-  if @is_in_clash(packages, audit, twin) { return none }
-  if not packages.rows.has(twin) { return twin }
-  @kept.twin_of(name, other => not packages.rows.has(other))
-}
-
-// The draft brings this committed package into scope, where it would be a new violator.
-pub spec fn Draft.enters_clash(self, packages: Packages, rule: Rule, name: Str) -> Bool {
-  @outcome(packages, name) is some(row)
-    and rule.scope.is_entry(packages.rows.get(name), row)
-    and @would_break(packages, rule, name)
-    and not packages.breaks(rule, name)
 }
 
 // A write of this name or of a twin is older than the rule.

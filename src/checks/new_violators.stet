@@ -22,7 +22,7 @@ pub fn blocker(registry: Registry, draft: Draft, name: Str, write: Write) -> Blo
   row = try write.row
   for rule_name, audit in registry.audits {
     if is_exempt(write, rule_name, audit) { continue }
-    if draft.breach(registry.packages, audit, name, row) is some(breach) {
+    if breach(draft, registry.packages, audit, name, row) is some(breach) {
       return Blocked { name, rule_name, breach }
     }
   }
@@ -38,7 +38,7 @@ fn is_exempt(write: Write, rule_name: Str, audit: Audit) -> Bool {
 pub spec fn permits(registry: Registry, draft: Draft, name: Str, write: Write) -> Bool {
   every rule_name, audit in registry.audits {
     if write.row is some(row) and not is_exempt(write, rule_name, audit) {
-      draft.adds_nothing(registry.packages, audit.rule, name, row)
+      adds_nothing(draft, registry.packages, audit.rule, name, row)
     }
   }
 }
@@ -53,5 +53,44 @@ pub spec fn forbids(
   registry.audits.get(rule_name) is some(audit)
     and write.row is some(row)
     and not is_exempt(write, rule_name, audit)
-    and not draft.adds_nothing(registry.packages, audit.rule, name, row)
+    and not adds_nothing(draft, registry.packages, audit.rule, name, row)
+}
+
+// Says why committing `row` under `name`, along with this draft, would add a violation of the rule.
+fn breach(draft: Draft, packages: Packages, audit: Audit, name: Str, row: Row) -> Breach? {
+  proved require audit.fits(packages)
+  claim (result is none) == adds_nothing(draft, packages, audit.rule, name, row)
+  claim result != :worse_row
+  claim if result is some(:twin(_)) { audit.rule.kind is :distinct_names }
+  claim if audit.rule.kind is :distinct_names and result is some(breach) {
+    not packages.rows.has(name)
+      and breach is :twin(twin)
+      and draft.clashes(packages, audit.rule, name, row, twin)
+  }
+
+  match audit.rule.kind {
+    :each_row(_) => {
+      if audit.rule.accepts(row) or audit.is_violator(packages, name) { none } else { :bad_row }
+    }
+    :distinct_names => {
+      if packages.rows.has(name) { return none }
+      :twin(try draft.clash_of(packages, audit, name, row))
+    }
+  }
+}
+
+// An edit of an old violator adds no violation, and nor does keeping a name that's already there.
+// Bringing such a name into scope is judged separately.
+pub spec fn adds_nothing(
+  draft: Draft,
+  packages: Packages,
+  rule: Rule,
+  name: Str,
+  row: Row,
+) -> Bool {
+  match rule.kind {
+    :each_row(_) => rule.accepts(row) or packages.breaks(rule, name)
+    :distinct_names => packages.rows.has(name)
+      or every other: Text { not draft.clashes(packages, rule, name, row, other) }
+  }
 }

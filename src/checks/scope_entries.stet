@@ -55,6 +55,14 @@ pub spec fn permits_entry(registry: Registry, draft: Draft, name: Str) -> Bool {
 pub spec fn forbids_entry(registry: Registry, draft: Draft, name: Str, rule_name: Str) -> Bool {
   registry.audits.get(rule_name) is some(audit)
     and audit.rule.kind is :distinct_names
-    and draft.enters_clash(registry.packages, audit.rule, name)
+    and enters_clash(draft, registry.packages, audit.rule, name)
     and not (audit.progress is :unstarted and draft.excuses_stem(rule_name, name))
+}
+
+// The draft brings this committed package into scope, where it would be a new violator.
+pub spec fn enters_clash(draft: Draft, packages: Packages, rule: Rule, name: Str) -> Bool {
+  draft.outcome(packages, name) is some(row)
+    and rule.scope.is_entry(packages.rows.get(name), row)
+    and draft.would_break(packages, rule, name)
+    and not packages.breaks(rule, name)
 }

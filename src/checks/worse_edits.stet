@@ -23,7 +23,7 @@ pub fn worsening_blocker(registry: Registry, draft: Draft, name: Str, row: Row) 
     }
 
     if first is some(earlier) and earlier < rule_name { continue }
-    if draft.would_worsen(registry.packages, audit.rule, name, row) { first = rule_name }
+    if would_worsen(draft, registry.packages, audit.rule, name, row) { first = rule_name }
   }
 
   Blocked { name, rule_name: try first, breach: :worse_row }
@@ -31,7 +31,7 @@ pub fn worsening_blocker(registry: Registry, draft: Draft, name: Str, row: Row) 
 
 pub spec fn worsens(registry: Registry, draft: Draft, name: Str, row: Row, rule_name: Str) -> Bool {
   registry.audits.get(rule_name)?.rule is some(rule)
-    and not draft.is_fair_edit(registry.packages, rule, name, row)
+    and not is_fair_edit(draft, registry.packages, rule, name, row)
 }
 
 pub spec fn is_first_worsened(
@@ -46,4 +46,29 @@ pub spec fn is_first_worsened(
     and every other: Text {
       if worsens(registry, draft, name, row, other) { blocked.rule_name <= other }
     }
+}
+
+fn would_worsen(draft: Draft, packages: Packages, rule: Rule, name: Str, row: Row) -> Bool {
+  claim result == not is_fair_edit(draft, packages, rule, name, row)
+
+  if rule.accepts(row) { return false }
+  if packages.rows.get(name) is some(committed) and rule.is_no_worse(row, committed) {
+    return false
+  }
+
+  some(Write { row: some(written), .. }) = draft.writes.get(name) else return true
+  not rule.is_no_worse(row, written)
+}
+
+// The row meets the rule, or is no worse than the committed version or this draft's own.
+pub spec fn is_fair_edit(
+  draft: Draft,
+  packages: Packages,
+  rule: Rule,
+  name: Str,
+  row: Row,
+) -> Bool {
+  rule.accepts(row)
+    or (packages.rows.get(name) is some(committed) and rule.is_no_worse(row, committed))
+    or (draft.writes.get(name)?.row is some(written) and rule.is_no_worse(row, written))
 }

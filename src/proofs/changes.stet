@@ -41,8 +41,8 @@ proof fn permits_a_copy(was: Registry, original: Draft, before: Registry, draft:
   prove every name, _ in draft.writes { checks.permits_entry(before, draft, name) } by {
     prove checks.permits_entry(was, original, name)
     prove every rule: Rule {
-      draft.enters_clash(before.packages, rule, name)
-        == original.enters_clash(was.packages, rule, name)
+      checks.enters_clash(draft, before.packages, rule, name)
+        == checks.enters_clash(original, was.packages, rule, name)
     }
   }
 }

@@ -7,7 +7,8 @@ proof fn commit_adds_only_old_violators(before: Database, session: Str, after: P
   spec transaction = before.transactions[session]
   spec registry = before.registry
 
-  require checks.permits_all(registry, transaction.draft), transaction.has_no_late_twin(registry)
+  require checks.permits_all(registry, transaction.draft),
+    checks.has_no_late_twin(transaction, registry)
   require every name: Text {
     after.rows.get(name) == transaction.draft.outcome(registry.packages, name)
   }
@@ -21,9 +22,7 @@ proof fn commit_adds_only_old_violators(before: Database, session: Str, after: P
       }
     }
   } by {
-    transactions.new_violators_come_from_old_writes(
-      transaction, registry, rule_name, audit.rule, name,
-    )
+    checks.new_violators_come_from_old_writes(transaction, registry, rule_name, audit.rule, name)
   }
 }
 

@@ -1,75 +1,5 @@
-// Why a commit's new and worse violators all come from writes that are older than the rule.
+// Why a commit's worse violators all come from writes that are older than the rule.
 part of transactions
-
-pub proof fn new_violators_come_from_old_writes(
-  transaction: Transaction,
-  registry: Registry,
-  rule_name: Text,
-  rule: Rule,
-  name: Text,
-) {
-  spec draft = transaction.draft
-  spec packages = registry.packages
-
-  require registry.audits.get(rule_name)?.rule == rule, transaction.has_fair_excuses()
-  require if transaction.newer_rules.has(rule_name) {
-    transaction.excuses_only_old_writes(rule_name, rule)
-      and (rule.kind is not :distinct_names
-        or transaction.remembers_draft_before(rule_name, rule.scope))
-  }
-
-  require checks.permits_all(registry, draft), transaction.has_no_late_twin(registry)
-  require draft.would_break(packages, rule, name), not packages.breaks(rule, name)
-
-  claim transaction.broke_it_earlier(packages, rule_name, rule, name)
-
-  prove every written, write in draft.writes {
-    if write.row is some(row) {
-      draft.is_excused(rule_name, written) or draft.adds_nothing(packages, rule, written, row)
-    }
-  }
-
-  if rule.kind is :distinct_names {
-    // Some write has an excuse, so the transaction is older than the rule.
-    checks.new_clashes_have_excuses(registry, draft, rule_name, registry.audits[rule_name], name)
-    prove transaction.newer_rules.has(rule_name)
-    if transaction.drafts_before.get(rule_name) is some(earlier) {
-      bystanders_follow_their_twins(draft, earlier, packages, rule, name)
-    }
-  }
-}
-
-proof fn bystanders_follow_their_twins(
-  draft: Draft,
-  earlier: Draft,
-  packages: Packages,
-  rule: Rule,
-  name: Text,
-) {
-  require rule.kind is :distinct_names
-  require every other: Text { draft.writes.has(other) or not earlier.writes.has(other) }
-  require every other, write in draft.writes {
-    if write.row is some(row)
-        and not is_bystander(packages, earlier, rule, other, row)
-        and draft.would_break(packages, rule, other) {
-      earlier.is_known_violator(packages, rule, other)
-    }
-  }
-
-  require draft.would_break(packages, rule, name)
-  claim earlier.is_known_violator(packages, rule, name)
-
-  twins_break_together(packages, rule, name)
-  drafts.twins_would_break_together(earlier, packages, rule, name)
-  prove every twin: Text {
-    if draft.outcome(packages, name) is some(row)
-        and draft.clashes(packages, rule, name, row, twin) {
-      earlier.is_known_violator(packages, rule, name)
-    }
-  } by {
-    prove are_twins(twin, name) and draft.would_break(packages, rule, twin)
-  }
-}
 
 // Each row is no worse for the rule that was just added, nor for any that it was no worse for.
 pub spec fn Transaction.stays_no_worse(self, was: Transaction, added: Text) -> Bool {
@@ -171,7 +101,7 @@ pub proof fn unexcused_violators_are_worse(
   require registry.carries_excuses(transaction.draft.writes.get(name), excused)
   require not excused.has(rule_name)
   claim if registry.audits.get(rule_name)?.rule is some(rule) and rule.kind is :each_row(_) {
-    transaction.draft.adds_nothing(registry.packages, rule, name, row)
+    checks.adds_nothing(transaction.draft, registry.packages, rule, name, row)
       or checks.worsens(registry, transaction.draft, name, row, rule_name)
   }
 
