@@ -1,4 +1,22 @@
-// The checks that refuse a write or a commit for breaking a rule.
+// The checks that refuse a write or a commit for breaking a rule. They run in this order, and the
+// first to find something gives the refusal. Database looks for a conflict before any of them.
+//
+// At a write (`at_write`):
+// 1. `new_violator_at_any_stage`: its row would be a violator that the table doesn't have.
+// 2. `clashing_edit_at_write`: it makes a violator by putting back a name that the transaction has
+//    deleted, or by bringing one into scope.
+// 3. `worse_edit_at_write`: it makes an old violator of `at-least` or `only` worse.
+//
+// At a commit, since other commits may have come in between:
+// 4. `late_clash_at_commit`: it makes a clash that its writes from before the rule wouldn't have.
+//
+// Then, and whenever that commit is replayed, for each write in turn (`at_commit_and_replay`):
+// 5. `new_violator_at_any_stage` again.
+// 6. `clashing_entries_at_commit_and_replay`: it brings a committed package into scope, where that
+//    would be a new violator.
+//
+// A replay can't run 2, 3 or 4. They look at the transaction's earlier writes, and a record has
+// only the last write of each name. An earlier build may also have saved what they'd refuse.
 import ./audits { Audit }
 import ./drafts { Draft, Write }
 import ./names { are_twins }
@@ -10,8 +28,8 @@ import ./rows { Row }
 import ./scopes { Scope }
 import ./transactions { Transaction }
 
-part checks/new_violators, checks/renewed_clashes, checks/worse_edits
-part checks/late_clashes, checks/scope_entries
+part checks/new_violators, checks/clashing_edits, checks/worse_edits
+part checks/late_clashes, checks/clashing_entries
 part proofs/checks
 
 // Why a write breaks a rule.
@@ -19,6 +37,34 @@ pub type Breach = bad_row | worse_row | twin(Text)
 
 // A write that would have added a violation, or made one worse.
 pub data Blocked { name: Text, rule_name: Text, breach: Breach }
+
+// Judges a write that's about to join the draft. Database.write has the claims about it.
+pub fn at_write(registry: Registry, draft: Draft, name: Str, write: Write) -> Blocked? {
+  row = try write.row
+  new_violator_at_any_stage(registry, draft, name, write)
+    else clashing_edit_at_write(registry, draft, name, row)
+    else worse_edit_at_write(registry, draft, name, row)
+}
+
+// Judges a whole draft against the table as it is now. Registry.commit has the claims about why it
+// may be refused.
+pub fn at_commit_and_replay(registry: Registry, draft: Draft) -> Blocked? {
+  claim (result is none) == permits_all(registry, draft)
+
+  // Entries are found a rule at a time, so that each rule's excuses are only gathered once. But a
+  // refusal names the draft's first bad write, whichever check finds it, so each waits for its
+  // turn.
+  entries = clashing_entries_at_commit_and_replay(registry, draft)
+  for name, write in draft.writes {
+    invariant every entry in entries { _rest.has(entry.name) }
+
+    if new_violator_at_any_stage(registry, draft, name, write) is some(blocked) { return blocked }
+    if entries.first_where(entry => entry.name == name) is some(blocked) { return blocked }
+  }
+
+  prove entries.first() is none
+  none
+}
 
 pub spec fn permits_all(registry: Registry, draft: Draft) -> Bool {
   every name, write in draft.writes {

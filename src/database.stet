@@ -291,18 +291,8 @@ pub fn Database.write(edit self, session: Str, name: Str, take row: Row?) {
 
   excused = lasting_excuses(@registry, transaction.draft, name, row)
   write = Write { row, excused }
-  if checks.blocker(@registry, transaction.draft, name, write) is some(blocked) {
+  if checks.at_write(@registry, transaction.draft, name, write) is some(blocked) {
     proof row_rules_only_block_worse_edits(old self, session, name, write, blocked.rule_name)
-    fail Refusal.blocked(blocked)
-  }
-
-  if write.row is some(new_row)
-      and checks.clash_blocker(@registry, transaction.draft, name, new_row) is some(blocked) {
-    fail Refusal.blocked(blocked)
-  }
-
-  if write.row is some(new_row)
-      and checks.worsening_blocker(@registry, transaction.draft, name, new_row) is some(blocked) {
     fail Refusal.blocked(blocked)
   }
 
@@ -421,10 +411,10 @@ pub fn Database.commit(edit self, session: Str) -> Change? {
   claim (old self).accounts_for_new_violators(session, @registry.packages)
 
   conflict = first_conflict(@history, @transactions[session])
-  late_twin = checks.late_twin(@transactions[session], @registry)
+  late_clash = checks.late_clash_at_commit(@transactions[session], @registry)
   Transaction { draft, .. } = @end(session)
   if conflict is some(name) { fail Refusal.conflict(name) }
-  if late_twin is some(blocked) { fail Refusal.blocked(blocked) }
+  if late_clash is some(blocked) { fail Refusal.blocked(blocked) }
   if draft.writes.is_empty() { return none }
 
   replaced = if @history.has_readers() { some(replaced_rows(@registry, draft)) } else { none }

@@ -179,16 +179,8 @@ pub fn Registry.commit(edit self, draft: Draft) {
     }
   }
 
-  entries = checks.entry_blockers(self, draft)
-  for name, write in draft.writes {
-    invariant every entry in entries { _rest.has(entry.name) }
+  if checks.at_commit_and_replay(self, draft) is some(blocked) { fail blocked }
 
-    if checks.blocker(self, draft, name, write) is some(blocked) { fail blocked }
-    if entries.first_where(entry => entry.name == name) is some(blocked) { fail blocked }
-  }
-
-  prove entries.first() is none
-  prove checks.permits_all(self, draft)
   spec before = self
   @write_all(draft)
   prove every rule_name, audit in before.audits {

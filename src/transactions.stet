@@ -19,7 +19,8 @@ pub data Transaction {
   // The draft as it was when each of those rules was added.
   drafts_before: ProofOnly<SpecMap<Text, Draft>> = proof_only(SpecMap<Text, Draft>()),
 
-  // The code only keeps outlines of the ones for distinct-names, which `late_twin` needs.
+  // The code only keeps outlines of the ones for distinct-names, which `late_clash_at_commit`
+  // needs.
   outlines: Map<Text, Outline> = Map(),
 }
 

@@ -4,7 +4,7 @@ part of checks
 // Returns a name that would become a violator of distinct-names only through writes that are newer
 // than the rule. A name that was put back may have added no violator at the time, thanks to a third
 // twin that another transaction has since deleted.
-pub fn late_twin(transaction: Transaction, registry: Registry) -> Blocked? {
+pub fn late_clash_at_commit(transaction: Transaction, registry: Registry) -> Blocked? {
   proved require transaction.remembers_all_drafts(registry)
   claim if result is some(blocked) {
     is_new_violation(registry, transaction.draft, blocked)
@@ -19,13 +19,13 @@ pub fn late_twin(transaction: Transaction, registry: Registry) -> Blocked? {
       and transaction.drafts_before.get(blocked.rule_name) is some(earlier)
       and not earlier.would_break(registry.packages, rule, blocked.name)
   } else {
-    has_no_late_twin(transaction, registry)
+    has_no_late_clash(transaction, registry)
   }
 
   for rule_name, outline in transaction.outlines {
     audit = registry.audits.get(rule_name) else continue
     if audit.rule.kind is :distinct_names
-        and first_late_twin(transaction.draft, outline, registry.packages, audit)
+        and first_late_clash(transaction.draft, outline, registry.packages, audit)
           is some((name, twin)) {
       return Blocked { name, rule_name, breach: :twin(twin) }
     }
@@ -35,7 +35,7 @@ pub fn late_twin(transaction: Transaction, registry: Registry) -> Blocked? {
 }
 
 // Returns such a name for one rule, and a twin that it would clash with.
-fn first_late_twin(
+fn first_late_clash(
   draft: Draft,
   outline: Outline,
   packages: Packages,
@@ -50,17 +50,19 @@ fn first_late_twin(
   claim every earlier: Draft {
     if outline.describes(earlier, audit.rule.scope, draft) {
       if result is some((name, _)) {
-        is_late_twin(draft, earlier, packages, audit.rule, name)
+        is_in_late_clash(draft, earlier, packages, audit.rule, name)
       } else {
         every name, _ in draft.writes {
-          not is_late_twin(draft, earlier, packages, audit.rule, name)
+          not is_in_late_clash(draft, earlier, packages, audit.rule, name)
         }
       }
     }
   }
 
   // Most commits make no new violator, and so don't need the earlier names.
-  if not draft.writes.any((name, _) => new_twin(draft, packages, audit, name) is not none) {
+  if not draft.writes.any(
+    (name, _) => twin_of_new_violator(draft, packages, audit, name) is not none
+  ) {
     return none
   }
 
@@ -69,12 +71,12 @@ fn first_late_twin(
     invariant every earlier: Draft {
       every other: Text {
         if outline.describes(earlier, audit.rule.scope, draft) and not _rest.has(other) {
-          not is_late_twin(draft, earlier, packages, audit.rule, other)
+          not is_in_late_clash(draft, earlier, packages, audit.rule, other)
         }
       }
     }
 
-    twin = new_twin(draft, packages, audit, name) else continue
+    twin = twin_of_new_violator(draft, packages, audit, name) else continue
 
     // If a package was there all along and isn't covered, a twin's write is to blame for any clash.
     was_there = not audit.rule.scope.covers(write.row)
@@ -90,7 +92,7 @@ fn first_late_twin(
 
 // If the draft writes this name and makes it a new violator, returns a twin that it would clash
 // with.
-fn new_twin(draft: Draft, packages: Packages, audit: Audit, name: Str) -> Text? {
+fn twin_of_new_violator(draft: Draft, packages: Packages, audit: Audit, name: Str) -> Text? {
   proved require audit.fits(packages), audit.rule.kind is :distinct_names
   claim (result is not none)
     == (draft.keeps(name)
@@ -110,7 +112,7 @@ spec fn is_bystander(packages: Packages, earlier: Draft, rule: Rule, name: Str, 
   not rule.scope.covers(row) and packages.rows.has(name) and not earlier.deletes(name)
 }
 
-spec fn is_late_twin(
+spec fn is_in_late_clash(
   draft: Draft,
   earlier: Draft,
   packages: Packages,
@@ -123,13 +125,13 @@ spec fn is_late_twin(
     and not earlier.is_known_violator(packages, rule, name)
 }
 
-pub spec fn has_no_late_twin(transaction: Transaction, registry: Registry) -> Bool {
+pub spec fn has_no_late_clash(transaction: Transaction, registry: Registry) -> Bool {
   every rule_name, _ in transaction.outlines {
     if registry.audits.get(rule_name)?.rule is some(rule)
         and rule.kind is :distinct_names
         and transaction.drafts_before.get(rule_name) is some(earlier) {
       every name, _ in transaction.draft.writes {
-        not is_late_twin(transaction.draft, earlier, registry.packages, rule, name)
+        not is_in_late_clash(transaction.draft, earlier, registry.packages, rule, name)
       }
     }
   }

@@ -2,7 +2,12 @@
 part of checks
 
 // Returns a rule that this write would add a violation of, if it were committed with the draft.
-pub fn blocker(registry: Registry, draft: Draft, name: Str, write: Write) -> Blocked? {
+fn new_violator_at_any_stage(
+  registry: Registry,
+  draft: Draft,
+  name: Str,
+  write: Write,
+) -> Blocked? {
   claim (result is none) == permits(registry, draft, name, write)
   claim if result is some(blocked) { is_within_scope(registry, draft, write.row, blocked) }
   claim if result is some(blocked) and draft.writes.get(name) == write {
@@ -22,7 +27,7 @@ pub fn blocker(registry: Registry, draft: Draft, name: Str, write: Write) -> Blo
   row = try write.row
   for rule_name, audit in registry.audits {
     if is_exempt(write, rule_name, audit) { continue }
-    if breach(draft, registry.packages, audit, name, row) is some(breach) {
+    if breach_of_rule(draft, registry.packages, audit, name, row) is some(breach) {
       return Blocked { name, rule_name, breach }
     }
   }
@@ -38,7 +43,7 @@ fn is_exempt(write: Write, rule_name: Str, audit: Audit) -> Bool {
 pub spec fn permits(registry: Registry, draft: Draft, name: Str, write: Write) -> Bool {
   every rule_name, audit in registry.audits {
     if write.row is some(row) and not is_exempt(write, rule_name, audit) {
-      adds_nothing(draft, registry.packages, audit.rule, name, row)
+      is_compliant_or_old(draft, registry.packages, audit.rule, name, row)
     }
   }
 }
@@ -53,13 +58,13 @@ pub spec fn forbids(
   registry.audits.get(rule_name) is some(audit)
     and write.row is some(row)
     and not is_exempt(write, rule_name, audit)
-    and not adds_nothing(draft, registry.packages, audit.rule, name, row)
+    and not is_compliant_or_old(draft, registry.packages, audit.rule, name, row)
 }
 
 // Says why committing `row` under `name`, along with this draft, would add a violation of the rule.
-fn breach(draft: Draft, packages: Packages, audit: Audit, name: Str, row: Row) -> Breach? {
+fn breach_of_rule(draft: Draft, packages: Packages, audit: Audit, name: Str, row: Row) -> Breach? {
   proved require audit.fits(packages)
-  claim (result is none) == adds_nothing(draft, packages, audit.rule, name, row)
+  claim (result is none) == is_compliant_or_old(draft, packages, audit.rule, name, row)
   claim result != :worse_row
   claim if result is some(:twin(_)) { audit.rule.kind is :distinct_names }
   claim if audit.rule.kind is :distinct_names and result is some(breach) {
@@ -81,7 +86,7 @@ fn breach(draft: Draft, packages: Packages, audit: Audit, name: Str, row: Row) -
 
 // An edit of an old violator adds no violation, and nor does keeping a name that's already there.
 // Bringing such a name into scope is judged separately.
-pub spec fn adds_nothing(
+pub spec fn is_compliant_or_old(
   draft: Draft,
   packages: Packages,
   rule: Rule,

@@ -2,10 +2,8 @@
 part of checks
 
 // Returns the first rule, in order of name, that this write would make its package worse for.
-//
-// A commit doesn't ask again. If the committed version has changed since, that's a conflict. And
-// the log is replayed through `commit`, though an earlier build may have saved such a write in it.
-pub fn worsening_blocker(registry: Registry, draft: Draft, name: Str, row: Row) -> Blocked? {
+// A commit needn't ask again, since it's a conflict if the committed version has changed.
+fn worse_edit_at_write(registry: Registry, draft: Draft, name: Str, row: Row) -> Blocked? {
   claim if result is some(blocked) { is_within_scope(registry, draft, row, blocked) }
   claim if result is some(blocked) {
     blocked.breach is :worse_row and is_first_worsened(registry, draft, name, row, blocked)

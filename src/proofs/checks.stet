@@ -69,14 +69,15 @@ pub proof fn new_violators_come_from_old_writes(
         or transaction.remembers_draft_before(rule_name, rule.scope))
   }
 
-  require permits_all(registry, draft), has_no_late_twin(transaction, registry)
+  require permits_all(registry, draft), has_no_late_clash(transaction, registry)
   require draft.would_break(packages, rule, name), not packages.breaks(rule, name)
 
   claim transaction.broke_it_earlier(packages, rule_name, rule, name)
 
   prove every written, write in draft.writes {
     if write.row is some(row) {
-      draft.is_excused(rule_name, written) or adds_nothing(draft, packages, rule, written, row)
+      draft.is_excused(rule_name, written)
+        or is_compliant_or_old(draft, packages, rule, written, row)
     }
   }
 

@@ -8,7 +8,7 @@ proof fn commit_adds_only_old_violators(before: Database, session: Str, after: P
   spec registry = before.registry
 
   require checks.permits_all(registry, transaction.draft),
-    checks.has_no_late_twin(transaction, registry)
+    checks.has_no_late_clash(transaction, registry)
   require every name: Text {
     after.rows.get(name) == transaction.draft.outcome(registry.packages, name)
   }
@@ -40,13 +40,15 @@ proof fn row_rules_only_block_worse_edits(
 
   require registry.carries_excuses(transaction.draft.writes.get(name), write.excused)
   require every excuse in write.excused { transaction.draft.is_excused(excuse, name) }
-  require checks.forbids(registry, transaction.draft, name, write, rule_name)
 
-  claim registry.audits.get(rule_name)?.rule.kind == :distinct_names
-    or (write.row is some(row)
-      and checks.worsens(registry, transaction.draft, name, row, rule_name))
+  spec is_forbidden = checks.forbids(registry, transaction.draft, name, write, rule_name)
+  claim if is_forbidden {
+    registry.audits.get(rule_name)?.rule.kind == :distinct_names
+      or (write.row is some(row)
+        and checks.worsens(registry, transaction.draft, name, row, rule_name))
+  }
 
-  if write.row is some(row) {
+  if is_forbidden and write.row is some(row) {
     transactions.unexcused_violators_are_worse(
       transaction, registry, name, row, write.excused, rule_name,
     )

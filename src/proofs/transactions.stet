@@ -101,7 +101,7 @@ pub proof fn unexcused_violators_are_worse(
   require registry.carries_excuses(transaction.draft.writes.get(name), excused)
   require not excused.has(rule_name)
   claim if registry.audits.get(rule_name)?.rule is some(rule) and rule.kind is :each_row(_) {
-    checks.adds_nothing(transaction.draft, registry.packages, rule, name, row)
+    checks.is_compliant_or_old(transaction.draft, registry.packages, rule, name, row)
       or checks.worsens(registry, transaction.draft, name, row, rule_name)
   }
 

@@ -1,20 +1,18 @@
 // Catches a commit that brings a committed package into scope, where it would be in a new clash.
 part of checks
 
-// Returns that package for each rule that has one.
-pub fn entry_blockers(registry: Registry, draft: Draft) -> List<Blocked> {
+// Returns the first such package for each rule that has one. Its write passed when it was made, but
+// another commit may have added a twin since, or fixed a clash.
+fn clashing_entries_at_commit_and_replay(registry: Registry, draft: Draft) -> List<Blocked> {
   claim every blocked in result { is_bad_entry(registry, draft, blocked) }
   claim if result.is_empty() {
     every name: Text { permits_entry(registry, draft, name) }
   }
 
-  registry.audits.filter_map((rule_name, _) => entry_blocker(registry, draft, rule_name))
+  registry.audits.filter_map((rule_name, _) => first_clashing_entry(registry, draft, rule_name))
 }
 
-// Returns the first committed package that would newly break this rule, as the draft brings it into
-// scope. The write passed when it was made, but another commit may have added a twin since, or
-// fixed a clash.
-fn entry_blocker(registry: Registry, draft: Draft, rule_name: Str) -> Blocked? {
+fn first_clashing_entry(registry: Registry, draft: Draft, rule_name: Str) -> Blocked? {
   require registry.audits.has(rule_name)
   claim if result is some(blocked) {
     is_bad_entry(registry, draft, blocked)

@@ -2,8 +2,8 @@
 part of checks
 
 // Returns a rule that would gain a violator if the draft put back a name that it has deleted, or
-// brought one into scope. `blocker` can't find that, since it sees only an edit of a known name.
-pub fn clash_blocker(registry: Registry, draft: Draft, name: Str, row: Row) -> Blocked? {
+// brought one into scope. The check for new violators sees only an edit of a known name there.
+fn clashing_edit_at_write(registry: Registry, draft: Draft, name: Str, row: Row) -> Blocked? {
   claim if result is some(blocked) { is_within_scope(registry, draft, row, blocked) }
   claim if result is none and (draft.writes.has(name) or registry.packages.rows.has(name)) {
     every _, audit in registry.audits {
@@ -22,7 +22,7 @@ pub fn clash_blocker(registry: Registry, draft: Draft, name: Str, row: Row) -> B
 
   for rule_name, audit in registry.audits {
     if audit.rule.kind is :distinct_names
-        and new_clash(draft, registry.packages, audit, name, row) is some(twin) {
+        and twin_of_clashing_edit(draft, registry.packages, audit, name, row) is some(twin) {
       prove every staged: Draft {
         if staged.is_after_put(draft, name, row) {
           not staged.is_no_worse(draft, registry.packages, audit.rule)
@@ -40,7 +40,13 @@ pub fn clash_blocker(registry: Registry, draft: Draft, name: Str, row: Row) -> B
 
 // If this row would make a new violator by putting back a deleted name, or by bringing one into
 // scope, returns a twin that it would clash with.
-fn new_clash(draft: Draft, packages: Packages, audit: Audit, name: Str, row: Row) -> Text? {
+fn twin_of_clashing_edit(
+  draft: Draft,
+  packages: Packages,
+  audit: Audit,
+  name: Str,
+  row: Row,
+) -> Text? {
   proved require audit.fits(packages), audit.rule.kind is :distinct_names
   claim if result is some(twin) {
     is_new_clash(draft, packages, audit.rule, name, row, twin)
