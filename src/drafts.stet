@@ -6,7 +6,8 @@ import ./packages { Packages, clash }
 import ./policy { Rule, stem }
 import ./rows { Row }
 import ./scopes { Scope }
-import ./shortlists { Shortlist, candidates }
+import ./shortlists { candidates }
+import ./watches { Watches }
 
 part proofs/drafts
 
@@ -17,18 +18,12 @@ pub data Write {
 
 pub Write is Bytes
 
-// Which twin a refusal names depends on how its shortlist grew. So a few are kept after their rules
-// are dropped, for a rule that's added again to go on naming the same one.
-const max_spare_watches = 4
-
-data Watch { scope: Scope, shortlist: Shortlist, is_spare: Bool = false }
-
 // `kept` and `deleted` split the names in `writes`, so that finding a twin needs no search.
 pub type Draft {
   pub readonly writes: Map<Text, Write>,
   pub readonly kept: NameIndex,
   deleted: Set<Text>,
-  watches: List<Watch> = [],
+  watches: Watches,
 }
   claim every name: Text {
     @kept.has(name) == (@writes.get(name) is some(write) and write.row is not none)
@@ -36,22 +31,12 @@ pub type Draft {
   claim every name: Text {
     @deleted.has(name) == (@writes.get(name) is some(write) and write.row is none)
   }
-  claim every watch in @watches { watch.fits(@writes) }
-
-spec fn Watch.fits(self, writes: Map<Text, Write>) -> Bool {
-  every name: Text {
-    if is_covered(writes, @scope, name) { not @shortlist.omits(name) }
-  }
-}
-
-fn is_covered(writes: Map<Text, Write>, scope: Scope, name: Str) -> Bool {
-  writes.get(name) is some(write) and scope.covers(write.row)
-}
+  claim @watches.fit(@writes)
 
 pub fn Draft.new() -> Draft {
   claim result.writes.is_empty()
 
-  Draft { writes: Map(), kept: NameIndex.new(), deleted: Set() }
+  Draft { writes: Map(), kept: NameIndex.new(), deleted: Set(), watches: Watches.new() }
 }
 
 pub fn Draft.of(take writes: Map<Text, Write>) -> Draft {
@@ -178,45 +163,22 @@ pub fn Draft.stage(edit self, name: Str, take write: Write) {
   }
 
   @writes[name] = write
-  for edit watch in @watches {
-    watch.shortlist.follow_write(@kept, name, other => is_covered(@writes, watch.scope, other))
-  }
+  @watches.follow_write(@writes, @kept, name)
 }
 
-// Starts a shortlist of the writes that the rule covers, if it needs one. That only affects speed.
+// Starts a shortlist of the writes that the rule covers, if it needs one. That only affects speed,
+// and which of many twins a refusal names.
 pub fn Draft.watch(edit self, rule: Rule) {
   claim identical(@writes, old @writes)
 
-  if not rule.spares_twins() { return }
-  if edit @watches.first_where(watch => watch.scope == rule.scope) is some(known) {
-    known.is_spare = false
-    return
-  }
-
-  shortlist = Shortlist.of(@kept, name => is_covered(@writes, rule.scope, name))
-  @watches.push(Watch { scope: rule.scope, shortlist })
+  if rule.spares_twins() { @watches.start(@writes, @kept, rule.scope) }
 }
 
 // Notes that no rule has this scope any more.
 pub fn Draft.unwatch(edit self, scope: Scope) {
   claim identical(@writes, old @writes)
 
-  if edit @watches.first_where(watch => watch.scope == scope) is some(known) {
-    known.is_spare = true
-  }
-
-  if @watches.count(watch => watch.is_spare) > max_spare_watches
-      and @watches.find_where(watch => watch.is_spare) is some(oldest) {
-    _ = @watches.remove(oldest)
-  }
-}
-
-fn Draft.shortlist_for(self, scope: Scope) -> read Shortlist? {
-  claim every name: Text {
-    if result is some(shortlist) and is_covered(@writes, scope, name) { not shortlist.omits(name) }
-  }
-
-  (try @watches.first_where(watch => watch.scope == scope)).shortlist
+  @watches.retire(scope)
 }
 
 // Notes that the writes so far were made before this rule was added.
@@ -265,8 +227,8 @@ pub fn Draft.clash_of(self, packages: Packages, audit: Audit, name: Str, row: Ro
 
   // Finding the shortlist compares scopes, which may be long, and most names have no twin.
   if @kept.twin_of(name, _ => true) is not none {
-    written = candidates(@shortlist_for(scope), @kept, name)
-    if written.twin_of(name, other => is_covered(@writes, scope, other)) is some(twin) {
+    written = candidates(@watches.shortlist_for(scope), @kept, name)
+    if written.twin_of(name, other => watches.is_covered(@writes, scope, other)) is some(twin) {
       return twin
     }
   }
