@@ -7,6 +7,7 @@ import ./policy { Rule, stem }
 import ./rows { Row }
 import ./scopes { Scope }
 import ./shortlists { candidates }
+import ./twin_search { PendingWrites, clashing_twin }
 import ./watches { Watches }
 
 part proofs/drafts
@@ -219,25 +220,20 @@ pub fn Draft.clash_of(self, packages: Packages, audit: Audit, name: Str, row: Ro
     every other: Text { not @clashes(packages, audit.rule, name, row, other) }
   }
 
-  scope = audit.rule.scope
-  if scope.covers(row) {
-    return @kept.twin_of(name, _ => true)
-      else packages.names.twin_of(name, other => not @deleted.has(other))
-  }
+  clashing_twin(self, packages, audit, name, audit.rule.scope.covers(row))
+}
 
-  // Finding the shortlist compares scopes, which may be long, and most names have no twin.
-  if @kept.twin_of(name, _ => true) is not none {
+Draft is PendingWrites {
+  fn has_write(self, name: Str) -> Bool { @writes.has(name) }
+  fn has_delete(self, name: Str) -> Bool { @deleted.has(name) }
+  fn kept_twin(self, name: Str) -> Text? { @kept.twin_of(name, _ => true) }
+
+  fn covered_twin(self, scope: Scope, name: Str) -> Text? {
+    // Finding the shortlist compares scopes, which may be long, and most names have no twin.
+    if @kept.twin_of(name, _ => true) is none { return none }
     written = candidates(@watches.shortlist_for(scope), @kept, name)
-    if written.twin_of(name, other => watches.is_covered(@writes, scope, other)) is some(twin) {
-      return twin
-    }
+    written.twin_of(name, other => watches.is_covered(@writes, scope, other))
   }
-
-  committed = candidates(audit.shortlist, packages.names, name)
-  committed.twin_of(
-    name,
-    other => not @writes.has(other) and scope.covers(packages.rows.get(other)),
-  )
 }
 
 pub fn Draft.is_in_clash(self, packages: Packages, audit: Audit, name: Str) -> Bool {

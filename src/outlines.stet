@@ -4,7 +4,7 @@ import ./drafts { Draft, Write }
 import ./names { NameIndex }
 import ./packages { Packages }
 import ./scopes { Scope }
-import ./shortlists { candidates }
+import ./twin_search { PendingWrites, clashing_twin }
 
 type Mark = deleted | uncovered | covered
 
@@ -71,7 +71,14 @@ pub fn Outline.names(self, draft: Draft) -> EarlierNames {
 
 pub fn EarlierNames.deletes(self, name: Str) -> Bool { @deleted.has(name) }
 
-fn EarlierNames.has(self, name: Str) -> Bool { @kept.has(name) or @deleted.has(name) }
+EarlierNames is PendingWrites {
+  fn has_write(self, name: Str) -> Bool { @kept.has(name) or @deleted.has(name) }
+  fn has_delete(self, name: Str) -> Bool { @deleted.has(name) }
+  fn kept_twin(self, name: Str) -> Text? { @kept.twin_of(name, _ => true) }
+
+  // An outline is only ever asked about the scope that it was made for.
+  fn covered_twin(self, _scope: Scope, name: Str) -> Text? { @covered.twin_of(name, _ => true) }
+}
 
 // Whether the name would be in a clash if the earlier draft were committed now.
 pub fn EarlierNames.is_in_clash(self, packages: Packages, audit: Audit, name: Str) -> Bool {
@@ -82,15 +89,12 @@ pub fn EarlierNames.is_in_clash(self, packages: Packages, audit: Audit, name: St
     }
   }
 
-  scope = audit.rule.scope
-  if not @kept.has(name) and (@deleted.has(name) or not packages.rows.has(name)) { return false }
-  if @covered.has(name) or (not @kept.has(name) and scope.covers(packages.rows.get(name))) {
-    return @kept.twin_of(name, _ => true) is not none
-      or packages.names.twin_of(name, other => not @deleted.has(other)) is not none
+  if @deleted.has(name) { return false }
+  is_covered = if @kept.has(name) {
+    @covered.has(name)
+  } else {
+    audit.rule.scope.covers(packages.rows.get(name) else return false)
   }
 
-  committed = candidates(audit.shortlist, packages.names, name)
-  @covered.twin_of(name, _ => true) is not none
-    or committed.twin_of(name, other => not @has(other) and scope.covers(packages.rows.get(other)))
-      is not none
+  clashing_twin(self, packages, audit, name, is_covered) is not none
 }
