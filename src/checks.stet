@@ -91,7 +91,7 @@ pub spec fn justifies(
   blocked.name == name and every staged: Draft {
     if staged.is_after_put(draft, name, row) {
       is_new_violation(registry, staged, blocked)
-        or not staged.is_no_worse(draft, registry.packages, audit.rule)
+        or not staged.adds_no_violator(draft, registry.packages, audit.rule)
     }
   }
 }

@@ -2,7 +2,7 @@
 //
 // Each session has at most one open transaction, which goes by the session's name. A method that
 // changes what's durable returns that Change, for the caller to save before it tells anyone.
-import ./audits { Audit, BatchSize }
+import ./audits { BatchSize }
 import ./changes { Change, is_whole_change }
 import ./checks { Blocked }
 import ./drafts { Draft, Write }
@@ -241,7 +241,7 @@ pub fn Database.write(edit self, session: Str, name: Str, take row: Row?) {
   // However old the transaction is, the write makes no row a violator that wasn't one already,
   // either in the table or among the transaction's writes.
   claim @transactions.get(session) is some(now) and every _, audit in @registry.audits {
-    now.draft.is_no_worse((old @transactions)[session].draft, @registry.packages, audit.rule)
+    now.draft.adds_no_violator((old @transactions)[session].draft, @registry.packages, audit.rule)
   }
 
   // Nor does it make its package worse for any rule.
@@ -289,7 +289,7 @@ pub fn Database.write(edit self, session: Str, name: Str, take row: Row?) {
   edit transaction = @transactions[session]
   if @history.version_at(transaction.snapshot, name) is not none { fail Refusal.conflict(name) }
 
-  excused = lasting_excuses(@registry, transaction.draft, name, row)
+  excused = transactions.lasting_excuses(@registry, transaction.draft, name, row)
   write = Write { row, excused }
   if checks.at_write(@registry, transaction.draft, name, write) is some(blocked) {
     proof row_rules_only_block_worse_edits(old self, session, name, write, blocked.rule_name)
@@ -303,52 +303,6 @@ pub fn Database.write(edit self, session: Str, name: Str, take row: Row?) {
     if was.worsens_no_rule(@registry, other) { transaction.worsens_no_rule(@registry, other) }
   } by {
     transactions.fair_edits_add_up(was, transaction, @registry, name, other)
-  }
-}
-
-// A row that was written before a rule was added is as old as a committed one, so it may be edited
-// in the same ways: it can keep its name, and can go on breaking a rule that it already breaks. But
-// bringing it into scope is a new write, unless it's in a clash anyway.
-fn lasting_excuses(registry: Registry, draft: Draft, name: Str, next: Row?) -> List<Text> {
-  spec earlier = draft.writes.get(name)
-
-  claim every rule_name in result {
-    earlier is some(write)
-      and write.excused.has(rule_name)
-      and write.row is some(row)
-      and not (registry.audits.get(rule_name)?.rule is some(rule)
-        and rule.kind is :each_row(_)
-        and rule.accepts(row))
-  }
-
-  claim registry.carries_excuses(earlier, result)
-
-  some(Write { excused, .. }) = draft.writes.get(name) else return []
-  var lasting = List<Text>()
-  for rule_name in excused {
-    if registry.audits.get(rule_name) is some(audit)
-        and stays_old(registry.packages, audit, draft, name, next) {
-      lasting.push(rule_name)
-    }
-  }
-
-  lasting
-}
-
-fn stays_old(packages: Packages, audit: Audit, draft: Draft, name: Str, next: Row?) -> Bool {
-  proved require audit.fits(packages)
-  claim if draft.writes.get(name)?.row is some(row) {
-    audit.rule.kind is :distinct_names or result == not audit.rule.accepts(row)
-  } else {
-    not result
-  }
-
-  some(Write { row: some(row), .. }) = draft.writes.get(name) else return false
-  match audit.rule.kind {
-    :each_row(_) => not audit.rule.accepts(row)
-    :distinct_names if next is some(new_row) and audit.rule.scope.is_entry(row, new_row) =>
-      draft.is_in_clash(packages, audit, name)
-    :distinct_names => true
   }
 }
 

@@ -2,7 +2,7 @@
 import ./audits { Audit, Progress }
 import ./checks { Blocked }
 import ./costs
-import ./drafts { Draft, Write }
+import ./drafts { Draft }
 import ./names { are_twins }
 import ./packages { Packages }
 import ./policy { Rule }
@@ -134,15 +134,6 @@ pub fn Registry.watched(self, take draft: Draft) -> Draft {
 
 pub fn Registry.is_watching(self, scope: Scope) -> Bool {
   @audits.any((_, audit) => audit.rule.spares_twins() and audit.rule.scope == scope)
-}
-
-// An edit keeps the earlier write's excuse from each rule that its row was breaking.
-pub spec fn Registry.carries_excuses(self, earlier: Write?, excused: [Text]) -> Bool {
-  every rule_name, audit in @audits {
-    if earlier is some(write) and write.row is some(row) {
-      excused.has(rule_name) or audit.rule.accepts(row) or not write.excused.has(rule_name)
-    }
-  }
 }
 
 // Makes all of a draft's writes, or fails with `Blocked` and makes none. They're judged against the

@@ -1,3 +1,4 @@
+import ./drafts { Write }
 import ./samples { distinct_names, kept_by, two_maintainers }
 
 // Has these packages, each with one maintainer, and then a rule called "rule".

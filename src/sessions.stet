@@ -274,7 +274,7 @@ fn rename(edit database: Database, session: Str, old_name: Str, new_name: Str) {
   claim database.transactions.get(session) is some(now)
     and was.transactions.get(session) is some(earlier)
     and every _, audit in was.registry.audits {
-      now.draft.is_no_worse(earlier.draft, was.registry.packages, audit.rule)
+      now.draft.adds_no_violator(earlier.draft, was.registry.packages, audit.rule)
     }
 
   row = database.get(session, old_name) else fail Refusal.no_such_row(old_name)

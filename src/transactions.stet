@@ -1,6 +1,7 @@
 // An open transaction, and which of its writes are older than a rule.
 import ./checks
-import ./drafts { Draft }
+import ./audits { Audit }
+import ./drafts { Draft, Write }
 import ./history { Snapshot }
 import ./outlines { Outline }
 import ./packages { Packages }
@@ -82,6 +83,61 @@ pub fn Transaction.forget(edit self, rule_name: Str, unused_scope: Scope?) {
   if edit @outlines.get(rule_name) is some(outline) { outline = Outline.empty() }
   if @newer_rules.has(rule_name) { @draft.forget_excuses(rule_name) }
   if unused_scope is some(scope) { @draft.unwatch(scope) }
+}
+
+// A row that was written before a rule was added is as old as a committed one, so it may be edited
+// in the same ways: it can keep its name, and can go on breaking a rule that it already breaks. But
+// bringing it into scope is a new write, unless it's in a clash anyway.
+pub fn lasting_excuses(registry: Registry, draft: Draft, name: Str, next: Row?) -> List<Text> {
+  spec earlier = draft.writes.get(name)
+
+  claim every rule_name in result {
+    earlier is some(write)
+      and write.excused.has(rule_name)
+      and write.row is some(row)
+      and not (registry.audits.get(rule_name)?.rule is some(rule)
+        and rule.kind is :each_row(_)
+        and rule.accepts(row))
+  }
+
+  claim carries_excuses(registry, earlier, result)
+
+  some(Write { excused, .. }) = draft.writes.get(name) else return []
+  var lasting = List<Text>()
+  for rule_name in excused {
+    if registry.audits.get(rule_name) is some(audit)
+        and stays_old(registry.packages, audit, draft, name, next) {
+      lasting.push(rule_name)
+    }
+  }
+
+  lasting
+}
+
+fn stays_old(packages: Packages, audit: Audit, draft: Draft, name: Str, next: Row?) -> Bool {
+  proved require audit.fits(packages)
+  claim if draft.writes.get(name)?.row is some(row) {
+    audit.rule.kind is :distinct_names or result == not audit.rule.accepts(row)
+  } else {
+    not result
+  }
+
+  some(Write { row: some(row), .. }) = draft.writes.get(name) else return false
+  match audit.rule.kind {
+    :each_row(_) => not audit.rule.accepts(row)
+    :distinct_names if next is some(new_row) and audit.rule.scope.is_entry(row, new_row) =>
+      draft.is_in_clash(packages, audit, name)
+    :distinct_names => true
+  }
+}
+
+// An edit keeps the earlier write's excuse from each rule that its row was breaking.
+pub spec fn carries_excuses(registry: Registry, earlier: Write?, excused: [Text]) -> Bool {
+  every rule_name, audit in registry.audits {
+    if earlier is some(write) and write.row is some(row) {
+      excused.has(rule_name) or audit.rule.accepts(row) or not write.excused.has(rule_name)
+    }
+  }
 }
 
 // Its excuses from this rule only cover what it had written when the rule was added.

@@ -25,7 +25,7 @@ fn clashing_edit_at_write(registry: Registry, draft: Draft, name: Str, row: Row)
         and twin_of_clashing_edit(draft, registry.packages, audit, name, row) is some(twin) {
       prove every staged: Draft {
         if staged.is_after_put(draft, name, row) {
-          not staged.is_no_worse(draft, registry.packages, audit.rule)
+          not staged.adds_no_violator(draft, registry.packages, audit.rule)
         }
       } by {
         only_new_clashes_add_violators(draft, staged, registry.packages, audit.rule, name, row)

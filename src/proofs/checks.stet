@@ -43,7 +43,7 @@ proof fn only_new_clashes_add_violators(
   row: Row,
 ) {
   require rule.kind is :distinct_names, staged.is_after_put(draft, name, row)
-  claim staged.is_no_worse(draft, packages, rule)
+  claim staged.adds_no_violator(draft, packages, rule)
     == every twin: Text { not is_new_clash(draft, packages, rule, name, row, twin) }
 
   prove every other: Text {

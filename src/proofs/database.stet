@@ -38,7 +38,7 @@ proof fn row_rules_only_block_worse_edits(
   spec transaction = before.transactions[session]
   spec registry = before.registry
 
-  require registry.carries_excuses(transaction.draft.writes.get(name), write.excused)
+  require transactions.carries_excuses(registry, transaction.draft.writes.get(name), write.excused)
   require every excuse in write.excused { transaction.draft.is_excused(excuse, name) }
 
   spec is_forbidden = checks.forbids(registry, transaction.draft, name, write, rule_name)

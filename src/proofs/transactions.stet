@@ -72,7 +72,7 @@ pub proof fn fair_edits_add_up(
   require was.worsens_no_rule(registry, name), identical(now.drafts_before, was.drafts_before)
   require name == edited or now.draft.writes.get(name) == was.draft.writes.get(name)
   require if now.draft.writes.get(edited) is some(write) and write.row is some(row) {
-    registry.carries_excuses(was.draft.writes.get(edited), write.excused)
+    carries_excuses(registry, was.draft.writes.get(edited), write.excused)
       and every rule_name: Text {
         not checks.worsens(registry, was.draft, edited, row, rule_name)
       }
@@ -98,7 +98,7 @@ pub proof fn unexcused_violators_are_worse(
   rule_name: Text,
 ) {
   require transaction.worsens_no_rule(registry, name)
-  require registry.carries_excuses(transaction.draft.writes.get(name), excused)
+  require carries_excuses(registry, transaction.draft.writes.get(name), excused)
   require not excused.has(rule_name)
   claim if registry.audits.get(rule_name)?.rule is some(rule) and rule.kind is :each_row(_) {
     checks.is_compliant_or_old(transaction.draft, registry.packages, rule, name, row)
