@@ -4,6 +4,7 @@ import ./audits { BatchSize }
 import ./policy { Kind, Rule }
 import ./rows { Fact, Row }
 import ./scopes { Clause, Scope }
+import ./stray_equals
 import ./value_sets { ValueSet }
 
 const default_batch_size = 1000
@@ -42,24 +43,8 @@ pub fn parse_whole(bytes: [u8], has_newline: Bool) -> Line? {
     has_newline and stores_nothing_unseen(parsed.command)
   }
 
-  claim if succeeds and result is some(parsed) { has_only_plain_lists(parsed.command) }
+  claim if succeeds and result is some(parsed) { stray_equals.none_in_command(parsed.command) }
 
-  var mistyped: Text? = none
-  line = try parse_line(bytes, edit mistyped)
-  if not has_newline {
-    fail SyntaxError { message: "the line has no newline, so it may have been cut short" }
-  }
-
-  if mistyped is some(value) {
-    fail SyntaxError { message: "{value} has an =, so it can't be one of a list of values" }
-  }
-
-  line
-}
-
-// Sets `mistyped` to the first value that has an = and isn't alone in its list. That's likely to be
-// a comma typed for a space. It isn't refused at once, since any other mistake is reported first.
-fn parse_line(bytes: [u8], edit mistyped: Text?) -> Line? {
   text = bytes.utf8() else fail SyntaxError { message: "the line isn't UTF-8" }
   words = text.words().list()
   first = try words.first()
@@ -68,11 +53,20 @@ fn parse_line(bytes: [u8], edit mistyped: Text?) -> Line? {
     fail SyntaxError { message: "the line has a control character" }
   }
 
-  if first.strip_suffix(":") is some(session) and not session.is_empty() {
-    return Line { session, command: parse_command(words[1..], edit mistyped) }
+  session = first.strip_suffix(":") else ""
+  command_words = if session.is_empty() { words[..] } else { words[1..] }
+  command = parse_command(command_words)
+
+  // These two are only reported if the line has no other mistake.
+  if not has_newline {
+    fail SyntaxError { message: "the line has no newline, so it may have been cut short" }
   }
 
-  Line { session: "", command: parse_command(words, edit mistyped) }
+  if stray_equals.first_in_command(command_words) is some(value) {
+    fail SyntaxError { message: "{value} has an =, so it can't be one of a list of values" }
+  }
+
+  Line { session, command }
 }
 
 spec fn stores_nothing_unseen(command: Command) -> Bool {
@@ -92,56 +86,25 @@ spec fn is_all_seen(text: Str) -> Bool {
   every char in text.chars.remaining() { not is_unseen(char) }
 }
 
-// A value that has an = is alone in its list, so it can't be another field that was run into it.
-spec fn has_only_plain_lists(command: Command) -> Bool {
-  match command {
-    :statement(:put(_, row)) => are_plain_lists(row.facts)
-    :statement(:set(_, _, facts)) => are_plain_lists(facts)
-    :policy(:add_rule(_, rule)) => lists_plain_values(rule.kind) and has_plain_clauses(rule.scope)
-    else => true
-  }
-}
-
-spec fn lists_plain_values(kind: Kind) -> Bool {
-  if kind is :each_row(:only(_, allowed)) { is_plain_list(allowed.values) }
-}
-
-spec fn has_plain_clauses(scope: Scope) -> Bool {
-  (if scope.included is some(clause) { is_plain_list(clause.values.values) })
-    and (if scope.excluded is some(clause) { is_plain_list(clause.values.values) })
-}
-
-spec fn are_plain_lists(facts: [Fact]) -> Bool {
-  every fact in facts {
-    every other in facts {
-      other.field != fact.field or other == fact or not fact.value.has('=')
-    }
-  }
-}
-
-spec fn is_plain_list(values: [Text]) -> Bool {
-  every value in values {
-    every other in values { other == value or not value.has('=') }
-  }
-}
-
-fn parse_command(words: [Str], edit mistyped: Text?) -> Command {
+fn parse_command(words: [Str]) -> Command {
   claim if succeeds { stores_nothing_unseen(result) }
-  claim if succeeds and mistyped is none { has_only_plain_lists(result) }
+  claim if succeeds and stray_equals.first_in_command(words) is none {
+    stray_equals.none_in_command(result)
+  }
 
   match words {
     ["begin"] => :begin
     ["commit"] => :commit
     ["rollback"] => :rollback
     ["put", word, ..] => {
-      (_, facts) = parse_fields(words[2..], edit mistyped)
+      (_, facts) = parse_fields(words[2..])
       name = parse_name(word)
       refuse_unseen(name)
       refuse_unseen_facts(facts)
       :statement(:put(name, Row.of(facts)))
     }
     ["set", word, _, ..] => {
-      (fields, facts) = parse_fields(words[2..], edit mistyped)
+      (fields, facts) = parse_fields(words[2..])
       name = parse_name(word)
       refuse_unseen_facts(facts)
       :statement(:set(name, fields, facts))
@@ -155,8 +118,7 @@ fn parse_command(words: [Str], edit mistyped: Text?) -> Command {
     }
     ["get", name] => :statement(:get(parse_name(name)))
     ["list"] => :statement(:list)
-    ["add-rule", rule_name, ..] =>
-      :policy(:add_rule(rule_name, parse_rule(words[2..], edit mistyped)))
+    ["add-rule", rule_name, ..] => :policy(:add_rule(rule_name, parse_rule(words[2..])))
     ["drop-rule", rule_name] => :policy(:drop_rule(rule_name))
     ["scan", rule_name] => :policy(:scan(rule_name, default_batch_size))
     ["scan", rule_name, size] => :policy(:scan(rule_name, parse_batch_size(size)))
@@ -187,44 +149,44 @@ fn misuse(verb: Str) -> SyntaxError {
   SyntaxError { message: "expected {verb}{operands}" }
 }
 
-fn parse_rule(words: [Str], edit mistyped: Text?) -> Rule {
-  (kind, size) = parse_kind(words, edit mistyped)
-  Rule { kind, scope: parse_scope(words[size..], edit mistyped) }
+fn parse_rule(words: [Str]) -> Rule {
+  (kind, size) = parse_kind(words)
+  Rule { kind, scope: parse_scope(words[size..]) }
 }
 
 // Also returns how many words it took. Any of them may be `where` or `unless`, as a field can be.
-fn parse_kind(words: [Str], edit mistyped: Text?) -> (Kind, Size) {
+fn parse_kind(words: [Str]) -> (Kind, Size) {
   match words {
     ["at-least", digits, field, ..] => {
       count = whole_number(digits) else fail SyntaxError { message: "{digits} isn't a count" }
       (:each_row(:at_least(count, parse_name(field))), 3)
     }
     ["only", field, values, ..] =>
-      (:each_row(:only(parse_name(field), ValueSet.of(parse_values(values, edit mistyped)))), 3)
+      (:each_row(:only(parse_name(field), ValueSet.of(parse_values(values)))), 3)
     ["distinct-names", ..] => (:distinct_names, 1)
     else => fail misuse("add-rule")
   }
 }
 
-fn parse_scope(words: [Str], edit mistyped: Text?) -> Scope {
+fn parse_scope(words: [Str]) -> Scope {
   match words {
     [] => Scope {}
-    ["where", included] => Scope { included: parse_clause(included, edit mistyped) }
-    ["unless", excluded] => Scope { excluded: parse_clause(excluded, edit mistyped) }
+    ["where", included] => Scope { included: parse_clause(included) }
+    ["unless", excluded] => Scope { excluded: parse_clause(excluded) }
     ["where", included, "unless", excluded] => Scope {
-      included: parse_clause(included, edit mistyped),
-      excluded: parse_clause(excluded, edit mistyped),
+      included: parse_clause(included),
+      excluded: parse_clause(excluded),
     }
     else => fail misuse("add-rule")
   }
 }
 
-fn parse_clause(word: Str, edit mistyped: Text?) -> Clause {
-  claim if succeeds and mistyped is none {
-    old mistyped is none and is_plain_list(result.values.values)
+fn parse_clause(word: Str) -> Clause {
+  claim if succeeds and stray_equals.first_in_field(word) is none {
+    stray_equals.none_in_values(result.values.values)
   }
 
-  (_, facts) = parse_fields([word], edit mistyped)
+  (_, facts) = parse_fields([word])
   first = facts.first() else fail SyntaxError { message: "{word} has no values" }
   refuse_unseen_facts(facts)
   Clause { field: first.field, values: Frozen.of(ValueSet.of(facts.map(fact => copy fact.value))) }
@@ -247,8 +209,10 @@ fn parse_name(word: Str) -> Text {
 }
 
 // Returns the fields that the words name, and their values. `FIELD=` has none.
-fn parse_fields(words: [Str], edit mistyped: Text?) -> (List<Text>, List<Fact>) {
-  claim if succeeds and mistyped is none { old mistyped is none and are_plain_lists(result.1) }
+fn parse_fields(words: [Str]) -> (List<Text>, List<Fact>) {
+  spec is_clean = every word in words { stray_equals.first_in_field(word) is none }
+
+  claim if succeeds and is_clean { stray_equals.none_in_facts(result.1) }
   claim if succeeds and words.size == 1 {
     every fact in result.1 { fact.field == words[0].cut('=').0 }
   }
@@ -257,25 +221,26 @@ fn parse_fields(words: [Str], edit mistyped: Text?) -> (List<Text>, List<Fact>) 
   for word in words {
     invariant every fact in facts { fields.has(fact.field) }
     invariant every fact in facts { words.size != 1 or fact.field == words[0].cut('=').0 }
-    invariant if mistyped is none { old mistyped is none and are_plain_lists(facts) }
+    invariant if is_clean { stray_equals.none_in_facts(facts) }
 
     (field, rest) = word.cut('=')
     if field.is_empty() { fail SyntaxError { message: "{word} names no field" } }
     values = rest else fail SyntaxError { message: "expected FIELD=VALUE, but found {word}" }
     if not fields.add(field) { fail SyntaxError { message: "{field} is given twice" } }
     if values.is_empty() { continue }
-    for value in parse_values(values, edit mistyped) { facts.push(Fact { field, value }) }
+    for value in parse_values(values) { facts.push(Fact { field, value }) }
   }
 
   (fields.into_list(), facts)
 }
 
-fn parse_values(text: Str, edit mistyped: Text?) -> List<Text> {
-  claim if succeeds and mistyped is none { old mistyped is none and is_plain_list(result) }
+fn parse_values(text: Str) -> List<Text> {
+  claim if succeeds and stray_equals.first_in_list(text) is none {
+    stray_equals.none_in_values(result)
+  }
 
   values: List<Text> = text.split(',').map(value => copy value)
   if values.has("") { fail SyntaxError { message: "{text} has an empty value" } }
-  if mistyped is none and values.size > 1 { mistyped = values.first_where(value => value.has('=')) }
   values
 }
 
