@@ -1,7 +1,7 @@
 // All of the state that's durable: the committed rows, and each rule with its scan and its list.
 import ./audits { Audit, Progress }
+import ./checkpoints { StartCost }
 import ./checks { Blocked }
-import ./costs
 import ./drafts { Draft }
 import ./names { are_twins }
 import ./packages { Packages }
@@ -14,11 +14,7 @@ part proofs/registry
 pub type Registry {
   pub readonly packages: Packages,
   pub readonly audits: Map<Text, Audit>,
-
-  // What a start would spend on loading the rows, and on the scans and rules so far that a
-  // checkpoint would merge or leave out.
-  pub readonly load_cost: Int = 0,
-  pub readonly history_cost: Int = 0,
+  pub readonly start_cost: StartCost,
 }
   // Each list has exactly the violators that its scan has passed.
   claim every _, audit in @audits { audit.is_exact(@packages) }
@@ -84,7 +80,9 @@ pub proof fn matching_violators(a: Registry, b: Registry, rule: Rule) {
   }
 }
 
-pub fn Registry.new() -> Registry { Registry { packages: Packages.new(), audits: Map() } }
+pub fn Registry.new() -> Registry {
+  Registry { packages: Packages.new(), audits: Map(), start_cost: StartCost.new() }
+}
 
 pub fn Registry.add_rule(edit self, rule_name: Str, rule: Rule) {
   require not @audits.has(rule_name)
@@ -101,7 +99,7 @@ pub fn Registry.drop_rule(edit self, rule_name: Str) {
   claim @keeps_other_rules(old self, rule_name)
 
   audit = @audits.swap_remove(rule_name) else return
-  @history_cost += costs.replaying(audit, @packages) + costs.record
+  @start_cost.note_drop(audit, @packages)
 }
 
 pub spec fn Registry.keeps_other_rules(self, was: Registry, rule_name: Str) -> Bool {
@@ -120,7 +118,7 @@ pub fn Registry.scan(edit self, rule_name: Str, goal: Progress) -> List<Text> {
     and audit.finds(@packages, goal, result)
   claim @keeps_other_rules(old self, rule_name)
 
-  @history_cost += costs.record
+  @start_cost.note_batch()
   @audits[rule_name].advance(@packages, goal)
 }
 
@@ -230,7 +228,7 @@ fn Registry.write(edit self, name: Str, row: Row?) {
 
   replaced = @packages.write(name, row)
   follow_write(edit @audits, @packages, name, replaced)
-  @load_cost += costs.loading(name, row) - costs.loading(name, replaced)
+  @start_cost.note_write(name, row, replaced)
 }
 
 // The same rules are there, and each one's scan is in the same place.

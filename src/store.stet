@@ -3,17 +3,28 @@ import bytes
 import error
 import server/wal
 import ./changes { Change }
+import ./checkpoints { Schedule }
 import ./registry { Registry }
 
 // A record of nothing but this byte is padding. No Change is written that way.
 const padding_byte: u8 = '.'
 
+// Padding comes in pieces of a quarter of the log, which is at least as large as its checkpoint. So
+// only that quarter is held in memory, and the padding overshoots by no more than that.
+const padding_pieces_per_log = 4
+
+// `log_bytes` leaves out the log's own framing of each record, which is most of a tiny log. With
+// this much more in each piece, even such a log is soon due.
+const extra_padding_bytes = 100
+
+// This is two and a half times the log, which allows for that framing. If the log still isn't due,
+// it must be putting off a checkpoint that has failed, and more padding would only fill the disk.
+const max_padding_pieces = 10
+
 pub unique type Store {
   log: wal.BlockingLog,
-  checkpoint_bytes: Size,
   log_bytes: Int,  // The size of the log's records.
-  has_saved: Bool = false,
-  cleared_cost: Int = 0,  // The registry's history_cost at this run's last checkpoint.
+  schedule: Schedule,
 }
 
 // Creates the folder if it's missing, and keeps other processes out of it until the program ends.
@@ -27,7 +38,7 @@ pub fn open(folder: Path, checkpoint_bytes: Size) -> (Store, Registry) {
   // Until then, what was replayed may not be durable, so it can't be shown.
   if not log.repair() { fail error.other("there's no room to recover from a crash") }
   log.set_checkpoint_size(checkpoint_bytes)
-  (Store { log, checkpoint_bytes, log_bytes }, registry)
+  (Store { log, log_bytes, schedule: Schedule(checkpoint_bytes) }, registry)
 }
 
 fn is_padding(record: [u8]) -> Bool {
@@ -43,7 +54,7 @@ pub fn Store.save(edit self, change: Change) {
   claim wal.BlockingLog.append.calls.size <= 1
 
   @append(bytes.encode(change))
-  @has_saved = true
+  @schedule.note_save()
 }
 
 inline fn Store.append(edit self, record: [u8]) {
@@ -51,17 +62,11 @@ inline fn Store.append(edit self, record: [u8]) {
   @log_bytes += record.size
 }
 
-// Replaces the log with a checkpoint if it has grown long, or slow to replay. All of the registry's
-// changes have to have been saved.
+// Replaces the log with a checkpoint if one is due, as checkpoints.stet explains. All of the
+// registry's changes have to have been saved.
 pub fn Store.compact_if_due(edit self, registry: Registry) {
-  if not @checkpoint_if_long(registry) and @has_saved and @is_slow_to_replay(registry) {
-    @force_checkpoint(registry)
-  }
-}
-
-// A scan's records are short, but each start checks them against all of the rows that they passed.
-fn Store.is_slow_to_replay(self, registry: Registry) -> Bool {
-  registry.history_cost - @cleared_cost > registry.load_cost * 3 / 2 + 2 * @checkpoint_bytes
+  if @checkpoint_if_long(registry) { return }
+  if @schedule.calls_for_early_checkpoint(registry.start_cost) { @force_checkpoint(registry) }
 }
 
 // Returns true if a checkpoint was tried. If that fails, the log says so, and tries again later.
@@ -78,7 +83,7 @@ fn Store.checkpoint_if_long(edit self, registry: Registry) -> Bool {
   })
 
   @log_bytes = written else return false
-  @cleared_cost = registry.history_cost
+  @schedule.note_checkpoint(registry.start_cost)
   true
 }
 
@@ -86,8 +91,8 @@ fn Store.checkpoint_if_long(edit self, registry: Registry) -> Bool {
 // until it has. Nothing is lost if that fails, so the run goes on.
 fn Store.force_checkpoint(edit self, registry: Registry) {
   @log.set_checkpoint_size(0)
-  padding = List.filled(@log_bytes / 4 + 100, padding_byte)
-  var pieces_left = 10
+  padding = List.filled(@log_bytes / padding_pieces_per_log + extra_padding_bytes, padding_byte)
+  var pieces_left = max_padding_pieces
   while not @checkpoint_if_long(registry) and pieces_left > 0 {
     pieces_left -= 1
     @append(padding) catch e {
@@ -96,6 +101,6 @@ fn Store.force_checkpoint(edit self, registry: Registry) {
     }
   }
 
-  @log.set_checkpoint_size(@checkpoint_bytes)
-  @cleared_cost = registry.history_cost
+  @log.set_checkpoint_size(@schedule.checkpoint_bytes)
+  @schedule.note_checkpoint(registry.start_cost)
 }
