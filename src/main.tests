@@ -1,17 +1,23 @@
-// These tests run the real main on a simulated machine.
-import codec
+// These tests run the real main on a simulated machine. Those in tests/ use the same helpers for
+// bad lines, crashes, damaged logs, old scans and old folders.
 import server/scenarios {
-  CommandResult, check_all_or_nothing, check_concurrent, power_loss, read_file_bytes, run_command,
-  start_command, write_file,
+  CommandResult, check_concurrent, power_loss, read_file_bytes, run_command, start_command,
 }
 
-const created_notice = "journal: registry wasn't in db, so a new empty one was created there\n"
+pub const created_notice = "journal: registry wasn't in db, so a new empty one was created there\n"
 
-fn with_tool(scene: fn()) {
+// A command line under which checkpoints come as often as they can.
+pub const eager = "db --checkpoint-bytes 1"
+
+pub const log_path = "db/registry.0"
+
+pub fn with_tool(scene: fn()) {
   scenarios.run(main, autostart: false, files: [("show", "status\nlist\n")], scene)
 }
 
-fn run_script(script: Str) -> CommandResult { run_command("db", input: script) }
+pub fn run_script(script: Str) -> CommandResult { run_command("db", input: script) }
+
+pub fn read_log() -> List<u8> { read_file_bytes(log_path) else panic("the log") }
 
 test "rows, rules, a scan's place and its list last from one run to the next" with scenarios {
   with_tool(() => {
@@ -213,28 +219,6 @@ test "a rename keeps the fields, frees the old name and lasts to the next run" w
   })
 }
 
-test "only the old name of a rename may have an unseen character" with scenarios {
-  with_tool(() => {
-    script = "put chalk\nrename ch\u{ad}alk crayon\nrename chalk cray\u{ad}on\nlist\n"
-    expect run_script(script) == CommandResult {
-      exit_code: 2,
-      stdout: "wrote chalk\nrefused: there's no package ch\u{ad}alk\n",
-      stderr: "{created_notice}tighten: line 3: the line has U+00AD, a character that can't be seen\n",
-    }
-  })
-}
-
-test "a rename to what isn't a name stops the script" with scenarios {
-  with_tool(() => {
-    script = "put chalk\nrename chalk crayon\nrename crayon license=MIT\nlist\n"
-    expect run_script(script) == CommandResult {
-      exit_code: 2,
-      stdout: "wrote chalk\nrenamed chalk to crayon\n",
-      stderr: "{created_notice}tighten: line 3: expected a name, but found license=MIT\n",
-    }
-  })
-}
-
 test "with --auto-scan, the engine waits and scans by itself between commands" with scenarios {
   with_tool(() => {
     script = "put a\nput b\ns: begin\nadd-rule r distinct-names\nput c\ns: commit\nput d\n"
@@ -295,213 +279,17 @@ test "an automatic scan waits for an older transaction, and goes on after a chec
   })
 }
 
-test "any other mistake in a line is reported before a comma that's typed for a space"
-    with scenarios {
+test "two runs on one folder act as if one came after the other" with scenarios {
   with_tool(() => {
-    lines = [
-      "\u{feff}add-rule n distinct-names",
-      "put left-pad m=ann,ann",
-      "",
-      "# a note",
-      "put Left-Pad",
-      "put left\u{2014}pad",
-      "list",
-      "put b m=x,y=z m=w",
-      "list",
-    ]
-    expect run_script(lines.join("\r\n") + "\r\n") == CommandResult {
-      exit_code: 2,
-      stdout: """
-        rule n: enforced, ready to scan
-        wrote left-pad
-        wrote Left-Pad
-        refused: left\u{2014}pad would break rule n, as a twin of left-pad
-        Left-Pad
-        left-pad m=ann
-
-        """,
-      stderr: "{created_notice}tighten: line 8: m is given twice\n",
-    }
-
-    expect run_script("get left-pad\nput b m=x,y=z") == CommandResult {
-      exit_code: 2,
-      stdout: "left-pad m=ann\n",
-      stderr: "tighten: line 2: the line has no newline, so it may have been cut short\n",
-    }
-  })
-}
-
-test "a mistake stops the script, and keeps only what was committed" with scenarios {
-  with_tool(() => {
-    expect run_script("put a\nbegin\nput b\n\noops\ncommit\n") == CommandResult {
-      exit_code: 2,
-      stdout: "wrote a\nbegan\nwrote b\n",
-      stderr: "{created_notice}tighten: line 5: unknown command oops\n",
-    }
-
-    expect run_command("db show") == CommandResult { stdout: "1 package, 0 rules\na\n" }
-  })
-}
-
-test "a bad clause stops the script, and a field can be called where" with scenarios {
-  with_tool(() => {
-    script = """
-      add-rule names distinct-names unless legacy=yes
-      add-rule odd only where a=b
-      status
-      add-rule two at-least 2 m where tier=
-      status
-
-      """
-    expect run_script(script) == CommandResult {
-      exit_code: 2,
-      stdout: """
-        rule names: enforced, ready to scan
-        rule odd: enforced, ready to scan
-        0 packages, 2 rules
-        rule names (distinct-names unless legacy=yes): ready to scan
-        rule odd (only where a=b): ready to scan
-
-        """,
-      stderr: "{created_notice}tighten: line 4: tier= has no values\n",
-    }
-  })
-}
-
-test "an unseen character stops the script" with scenarios {
-  with_tool(() => {
-    script =
-      "put leftpad m=ann\nput left\u{2212}pad m=zo\u{eb}\nput left\u{ad}pad m=ann\u{200b}\nlist\n"
-    expect run_script(script) == CommandResult {
-      exit_code: 2,
-      stdout: "wrote leftpad\nwrote left\u{2212}pad\n",
-      stderr: "{created_notice}tighten: line 3: the line has U+00AD, a character that can't be seen\n",
-    }
-
-    next_script = "set leftpad m\u{200b}=\nget left\u{ad}pad\nset leftpad m=ann,\u{a0}\nlist\n"
-    expect run_script(next_script) == CommandResult {
-      exit_code: 2,
-      stdout: "wrote leftpad\nthere's no package left\u{ad}pad\n",
-      stderr: "tighten: line 3: the line has U+00A0, a character that can't be seen\n",
-    }
-  })
-}
-
-fn mistyped_list(line_number: Int, value: Str) -> Text {
-  "tighten: line {line_number}: {value} has an =, so it can't be one of a list of values\n"
-}
-
-test "a comma that's typed for a space stops the script" with scenarios {
-  with_tool(() => {
-    script = """
-      add-rule two at-least 2 maintainers
-      add-rule free only license MIT
-      put a maintainers=ann,bob url=https://x.org/?a=b
-      put b maintainers=ann,license=GPL
-      put c maintainers=cy,di
-
-      """
-    expect run_script(script) == CommandResult {
-      exit_code: 2,
-      stdout: "rule two: enforced, ready to scan\nrule free: enforced, ready to scan\nwrote a\n",
-      stderr: created_notice + mistyped_list(4, "license=GPL"),
-    }
-
-    edits = """
-      eve: begin
-      eve: put d maintainers=di,eve
-      eve: set a maintainers=owner=ann,bob
-      eve: commit
-
-      """
-    expect run_script(edits) == CommandResult {
-      exit_code: 2,
-      stdout: "eve: began\neve: wrote d\n",
-      stderr: mistyped_list(3, "owner=ann"),
-    }
-
-    for (rule, value) in [
-      ("three at-least 3 maintainers where tier=critical,tier=high", "tier=high"),
-      (
-        "names distinct-names where tier=critical unless legacy=yes,status=archived",
-        "status=archived",
-      ),
-      ("open only license MIT,BSD,tier=low", "tier=low"),
-    ] {
-      expect run_script("add-rule {rule}\nstatus\n")
-        == CommandResult { exit_code: 2, stderr: mistyped_list(1, value) }
-    }
-
-    last_script = """
-      list
-      set a tier=high
-      add-rule three at-least 3 maintainers where tier=critical,high unless mirror=site=eu
-      finish three
-      rename a z
-      violations three
-      status
-
-      """
-    expect run_script(last_script) == CommandResult {
-      exit_code: 1,
-      stdout: """
-        a maintainers=ann,bob url=https://x.org/?a=b
-        wrote a
-        rule three: enforced, ready to scan
-        rule three: scan complete, 1 violation to fix
-        refused: z would break rule three
-        rule three: scan complete, 1 violation to fix
-          a
-        1 package, 3 rules
-        rule free (only license MIT): ready to scan
-        rule three (at-least 3 maintainers where tier=critical,high unless mirror=site=eu): scan complete, 1 violation to fix
-        rule two (at-least 2 maintainers): ready to scan
-
-        """,
-    }
-  })
-}
-
-test "a last line with no newline isn't run, from standard input or from a file" with scenarios {
-  with_tool(() => {
-    message = "tighten: line 3: the line has no newline, so it may have been cut short\n"
-    expect run_script("put left\nput left-pad\ndelete left") == CommandResult {
-      exit_code: 2,
-      stdout: "wrote left\nwrote left-pad\n",
-      stderr: created_notice + message,
-    }
-
-    write_file("cut.txt", "s: begin\ns: delete left-pad\ns: commit")
-    expect run_command("db cut.txt")
-      == CommandResult { exit_code: 2, stdout: "s: began\ns: deleted left-pad\n", stderr: message }
-
-    for last in ["# the end", " \t\r"] {
-      expect run_script("list\n{last}") == CommandResult { stdout: "left\nleft-pad\n" }
-    }
-
-    expect run_script("dele").stderr == "tighten: line 1: unknown command dele\n"
-  })
-}
-
-test "a script that's cut at any byte runs only its whole lines" with scenarios {
-  script = "\u{feff}put left\r\nput left-pad m=zo\u{eb}\ndelete left-pad\r\n"
-  replies = ["wrote left", "wrote left-pad", "deleted left-pad"]
-  tables = ["", "left\n", "left\nleft-pad m=zo\u{eb}\n", "left\n"]
-  cut = script.bytes[..each(0..=script.size)]
-  with_tool(() => {
-    whole_lines = cut.count(byte => byte == '\n')
-    is_whole = cut.is_empty() or cut == "\u{feff}".bytes or cut.ends_with("\n")
-    result = run_command("db", input: cut)
-    expect result.exit_code == if is_whole { 0 } else { 2 }
-    expect result.stdout.lines() == replies[..whole_lines]
-    expect run_script("list\n").stdout == tables[whole_lines]
-  })
-}
-
-test "a byte-order mark is only dropped at the start of the script" with scenarios {
-  with_tool(() => {
-    result = run_script("\u{feff}put a\n\u{feff}put b\n")
-    expect result.exit_code == 2 and result.stdout == "wrote a\n"
+    _ = run_script("put a\n")
+    check_concurrent(
+      "db",
+      "db",
+      reads: ["db show"],
+      busy: ["another process"],
+      first_input: "put a-b\nput a_b\n",
+      second_input: "add-rule names distinct-names\nfinish names\n",
+    )
   })
 }
 
@@ -522,310 +310,5 @@ test "a run stops when its output is lost" with scenarios {
     process = start_command("db show")
     process.close_output()
     expect process.wait_for_exit(1m) == 3
-  })
-}
-
-test "whatever fails, a transaction is saved whole or not at all" with scenarios {
-  with_tool(() => {
-    expect run_script("put a\nput b\nadd-rule two at-least 2 m\nfinish two\n").exit_code == 0
-    check_all_or_nothing("db", input: "begin\nput a m=x,y\nput b m=x,y\ncommit\n", reads: [
-      "db show",
-    ])
-  })
-}
-
-test "whatever fails, a package that's renamed has just one of its names" with scenarios {
-  options = each("db", "db --checkpoint-bytes 1")
-  with_tool(() => {
-    expect run_script("put a_b m=ann\nadd-rule names distinct-names\n").exit_code == 0
-    result = simulate(() => run_command(options, input: "rename a_b a-b\n"))
-    power_loss()
-
-    listed = run_script("list\n").stdout
-    expect listed == "a-b m=ann\n" or (listed == "a_b m=ann\n" and result.stdout == "")
-  })
-}
-
-// Each of these saves one change. Each is answered with one line, and the last with a second.
-const tightening: List<Text> = [
-  "add-rule names distinct-names\n",
-  "scan names 1\n",
-  "put c\n",
-  "scan names 5\n",
-  "delete a_b\n",
-]
-
-const twins = "put a-b\nput a_b\n"
-
-fn state_of(folder: Str) -> CommandResult {
-  result = run_command(folder, input: "status\nlist\nviolations names\n")
-  CommandResult { ..result, stderr: "" }  // A recovery may be logged.
-}
-
-test "whatever fails, all that was acknowledged is kept, and the work can be resumed"
-    with scenarios {
-  set_time_limit(120s)
-  options = each("db", "db --checkpoint-bytes 1")
-  with_tool(() => {
-    _ = run_command("reference", input: twins)
-    var states: List<CommandResult> = [state_of("reference")]
-    for line in tightening {
-      _ = run_command("reference", input: line)
-      states.push(state_of("reference"))
-    }
-
-    expect run_script(twins).exit_code == 0
-    result = simulate(() => run_command(options, input: tightening.join("")))
-    power_loss()
-
-    // The change after the last acknowledged one may have been saved too.
-    acknowledged = min(result.stdout.lines().size, tightening.size)
-    done = states.find(state_of("db")) else panic("the state is one that the script went through")
-    expect acknowledged <= done <= acknowledged + 1
-
-    expect run_script(tightening[done..].join("")).exit_code == 0
-    expect state_of("db").stdout.ends_with("rule names: valid\n")
-  })
-}
-
-test "two runs on one folder act as if one came after the other" with scenarios {
-  with_tool(() => {
-    _ = run_script("put a\n")
-    check_concurrent(
-      "db",
-      "db",
-      reads: ["db show"],
-      busy: ["another process"],
-      first_input: "put a-b\nput a_b\n",
-      second_input: "add-rule names distinct-names\nfinish names\n",
-    )
-  })
-}
-
-const log_path = "db/registry.0"
-
-fn read_log() -> List<u8> { read_file_bytes(log_path) else panic("the log") }
-
-// Each record is a line. Returns where the one that has this text starts, and where its newline is.
-fn find_record(log: [u8], text: Str) -> (Int, Int) {
-  at = log.find_bytes(text) else panic("the record")
-  ((log[..at].find_last('\n') else panic("a line")) + 1, at + log[at..].find_or_end('\n'))
-}
-
-// Leaves db with a checkpoint, and then scans that are too short in the log to bring on another.
-fn make_slow_folder() {
-  puts = List.filled_by(20, i => "put package-{i} maintainers=ann\n").join("")
-  _ = run_command(eager, input: "begin\n{puts}commit\n")
-  _ = run_script("add-rule kept at-least 2 maintainers\nscan kept 1\n")
-  _ = run_script("add-rule daily distinct-names\nfinish daily\ndrop-rule daily\n".repeat(3))
-}
-
-const eager = "db --checkpoint-bytes 1"
-
-fn read_both_logs() -> List<u8> {
-  read_log() + (read_file_bytes("db/registry.1") else panic("a log"))
-}
-
-test "a run that writes clears the log of old scans, and one that only reads leaves it alone"
-    with scenarios {
-  with_tool(() => {
-    make_slow_folder()
-    logs = read_both_logs()
-    before = run_command(eager, input: "status\nlist\nviolations kept\n")
-    expect read_both_logs() == logs and logs.contains("daily")
-
-    expect run_command(eager, input: "set package-3 v=\n")
-      == CommandResult { stdout: "wrote package-3\n" }
-    expect not read_both_logs().contains("daily") and read_both_logs().size <= logs.size
-    expect run_script("status\nlist\nviolations kept\n") == before
-  })
-}
-
-test "whatever fails while old scans are cleared, all that was acknowledged is kept"
-    with scenarios {
-  set_time_limit(120s)
-  with_tool(() => {
-    make_slow_folder()
-    result = simulate(() => run_command(eager, input: "delete package-1\ndelete package-2\n"))
-    power_loss()
-
-    acknowledged = result.stdout.lines().size
-    expect [acknowledged, min(acknowledged + 1, 2)]
-      .map(done => """
-        {20 - done} packages, 1 rule
-        rule kept (at-least 2 maintainers): scanned through package-0, 1 violation so far
-
-        """)
-      .has(run_script("status\n").stdout)
-  })
-}
-
-const last_commit = "begin\ndelete first\nput last m=x\ncommit\n"
-const earlier_records = "put first\nput second m=x\nadd-rule one at-least 1 m\nfinish one\n"
-
-test "a damaged log is reported, and not read in part" with scenarios {
-  options = each("db", "db --checkpoint-bytes 1")
-  damaged = each("second", "last")
-  with_tool(() => {
-    _ = run_command(options, input: earlier_records + last_commit)
-    var log = read_log()
-    log[log.find_bytes(damaged) else panic("the record")] = 'X'
-    write_file(log_path, log)
-
-    result = run_command("db show")
-    expect result.exit_code == 3 and result.stdout == "" and result.stderr.contains("damaged")
-    expect read_log() == log
-  })
-}
-
-test "a last record that a crash may have torn is dropped alone, with a notice" with scenarios {
-  is_cut_short = each(true, false)
-  quarter = each(0..=4)
-  with_tool(() => {
-    _ = run_script(earlier_records)
-    before = run_script("status\nlist\nviolations one\n").stdout
-    _ = run_script(last_commit)
-
-    // A crash during the sync would have left out the mark that follows the record.
-    var log = read_log()
-    (start, end) = find_record(log, "last")
-    at = start + (end - 1 - start) * quarter / 4
-    log.truncate(if is_cut_short { at + 1 } else { end + 1 })
-    if not is_cut_short { log[at] ^= 1 }
-    write_file(log_path, log)
-
-    result = run_script("status\nlist\nviolations one\n")
-    expect result.exit_code == 0 and result.stdout == before
-    expect result.stderr.contains("they're being removed. They were saved in registry.torn")
-    expect read_file_bytes("db/registry.torn") is some(torn) and torn.contains(log[start..])
-
-    // The notice comes once, and the log takes new records.
-    expect run_script("delete first\n")
-      == CommandResult { stdout: "deleted first\nrule one: valid\n" }
-    expect run_script("list\n") == CommandResult { stdout: "second m=x\n" }
-  })
-}
-
-test "a log that has lost its end opens as it was after its last whole record" with scenarios {
-  with_tool(() => {
-    _ = run_script(earlier_records)
-    before = run_script("status\nlist\nviolations one\n").stdout
-    _ = run_script("{last_commit}put later m=x\n")
-
-    var log = read_log()
-    (start, _) = find_record(log, "last")
-    log.truncate(start - 1)
-    write_file(log_path, log)
-
-    expect run_script("status\nlist\nviolations one\n") == CommandResult { stdout: before }
-  })
-}
-
-// The log's two files in base64, as a build saved them that refused neither worse violators nor
-// unseen characters. The first has lost its padding of zeros. After the three rules come the writes
-// `set a license=GPL,SSPL m=`, of `a license=GPL m=ann`, and then a second leftpad.
-const earlier_log = """
-  CjIxODQyMTM0OTYgMSAKCjE0MDY0OTU1MzYgMTUgwbZtYkFhgnVZEOGBrIyiAuUFlJFHbGljZW5zZUNHUExBbUNhbm5gCgox
-  NzUzMDc3OTg5IDcwIMG2bWJHbGVmdHBhZIJ1WRDhgayMogLlBZSRQW1DYW5uQW1DYm9iYAoKMTQwNzkwNDQ0NiAxMjUgwrFv
-  Q3R3b8GU7MIMywJBbQoKMzExNDcxMjU3OSAxNTggwrFvQ2xpY8GU7MJpFEdsaWNlbnNlYUNNSVQKCjIzNTI3OTUzMjcgMjAx
-  IMKxb0VuYW1lc8A9EAoKMTY3OTgxMjk2IDIzMCDDE3dDdHdvwEi4YUFhCgozOTkxMzMyNDUzIDI1OSDDE3dDbGljwfU1QWFh
-  QWEKCjIyODM0MjIzOTEgMjkxIMMTd0VuYW1lc8BIuGAKCjM4NTkwMzQ3NDQgMzIxIMG2bWJBYYJ1WRDhgayMogLlBZSRR2xp
-  Y2Vuc2VDR1BMR2xpY2Vuc2VEU1NQTGAKCjE4OTczNTQ4NDIgMzg0IMG2bWJJbGVmdMKtcGFkgnVZEOGBrIyjAuUFlJFBbUNh
-  bm5BbULCoER24oCLQTFgCgoyNjQ2ODI0NTY5ID00NDgK
-  """
-const earlier_spare_log = """
-  Ci0tLS0tLS0tLS0tLS0tLS0tLS0tLS0tLS0tLS0tLS0tLS0tLS0tLS0tLS0tLS0tLS0tLS0tLS0tLS0tLS0tCg==
-  """
-
-// The same, from a build that allowed an = in any list. It has the packages `b m=ann,license=GPL`
-// and `c m=cy,x=y tier=high`, and the rules r and o.
-const log_with_mistyped_lists = """
-  CjIxODQyMTM0OTYgMSAKCjMwNDc4Mjc4NDYgMTUgwbZtYkFignVZEOGBrIyiAuUFlJFBbUNhbm5BbUtsaWNlbnNlPUdQTGAK
-  CjcxMDEyMTMxNiA3MiDBtm1iQWOCdVkQ4YGsjKMC5QWUkUFtQmN5QW1DeD15RHRpZXJEaGlnaGAKCjM4NTk0OTI2NTMgMTI5
-  IMKxb0FygwAAUDvBTQLBlOzCDMsDQW2CQlZirOCC5QV8eER0aWVyYkhjcml0aWNhbEl0aWVyPWhpZ2gKCjgyMTA2OTQ4OSAy
-  MDQgwrFvQW+DAABQO8FNAsGU7MJpFEF2YkExQ2s9MoJCVmKsguUFfHhBYWJBYkNjPWTgCgoyMjIwMjA2OTQyIDI2OCDDE3dB
-  csBIuGAKCjMyMzg4NzY1ODkgPTI5NAo=
-  """
-
-fn restore_earlier_folder(log: Str = earlier_log) {
-  for (path, saved) in [(log_path, log), ("db/registry.1", earlier_spare_log)] {
-    write_file(path, codec.from_base64(saved.replace("\n", "")) else panic("it's base64"))
-  }
-}
-
-test "a folder from an earlier build opens with the same packages, rules and lists" with scenarios {
-  with_tool(() => {
-    restore_earlier_folder()
-    expect run_script("status\nlist\nviolations two\nviolations lic\n") == CommandResult {
-      stdout: """
-        3 packages, 3 rules
-        rule lic (only license MIT): scanned through a, 1 violation so far
-        rule names (distinct-names): valid
-        rule two (at-least 2 m): scan complete, 1 violation to fix
-        a license=GPL,SSPL
-        leftpad m=ann,bob
-        left\u{ad}pad m=ann,\u{a0} v\u{200b}=1
-        rule two: scan complete, 1 violation to fix
-          a
-        rule lic: scanned through a, 1 violation so far
-          a
-
-        """,
-    }
-  })
-}
-
-test "saved unseen characters are judged as before, and can be cleaned up" with scenarios {
-  with_tool(() => {
-    restore_earlier_folder()
-    name = "left\u{ad}pad"
-    script = "set {name} v\u{200b}=\nset {name} m=ann\nget {name}\ndelete {name}\n"
-    expect run_script(script) == CommandResult {
-      exit_code: 1,
-      stdout: """
-        wrote {name}
-        refused: {name} would break rule two
-        {name} m=ann,\u{a0}
-        deleted {name}
-
-        """,
-    }
-  })
-}
-
-test "a rename cleans up a saved name, and keeps the unseen characters in its fields"
-    with scenarios {
-  with_tool(() => {
-    restore_earlier_folder()
-    name = "left\u{ad}pad"
-    expect run_script("rename {name} left-pad\nrename {name} padder\n") == CommandResult {
-      exit_code: 1,
-      stdout: """
-        refused: left-pad would break rule names, as a twin of leftpad
-        renamed {name} to padder
-
-        """,
-    }
-
-    expect run_script("list\n").stdout
-      == "a license=GPL,SSPL\nleftpad m=ann,bob\npadder m=ann,\u{a0} v\u{200b}=1\n"
-  })
-}
-
-test "saved lists that have an = stay, and their packages can be edited, renamed and deleted"
-    with scenarios {
-  with_tool(() => {
-    restore_earlier_folder(log_with_mistyped_lists)
-    expect run_script("set b v=1\nrename b d\ndelete c\n")
-      == CommandResult { stdout: "wrote b\nrenamed b to d\ndeleted c\n" }
-    expect run_command("db show") == CommandResult {
-      stdout: """
-        1 package, 2 rules
-        rule o (only v 1,k=2 unless a=b,c=d): ready to scan
-        rule r (at-least 3 m where tier=critical,tier=high): valid
-        d m=ann,license=GPL v=1
-
-        """,
-    }
   })
 }
