@@ -1,6 +1,7 @@
 #!/bin/sh
 # Runs README.md's own steps for backing up db as backup, and for restoring it.
 set -eu
+. "$(dirname "$0")/helpers"
 readme=$(dirname "$0")/../README.md
 
 # Prints the Nth block of code in the section on copying.
@@ -18,8 +19,7 @@ run() { echo "$2" | "$PROGRAM" "$1" 2> /dev/null; }
 follow() { sh "$top/$1" > /dev/null 2> "$top/message"; }
 start() { trial=$1; cd "$(mktemp -d "$top/trial.XXXXXX")"; }
 
-failures=0
-complain() { echo "$trial: $1"; failures=$((failures + 1)); }
+complain() { note_failure "$trial: $1"; }
 expect_list() { [ "$(run "$1" list | xargs)" = "$2" ] || complain "$1 should list just: $2"; }
 
 start "db is a link"
@@ -121,4 +121,4 @@ for job in "back-up db backup" "restore backup db"; do
   done
 done
 
-[ $failures = 0 ]
+expect_no_failures

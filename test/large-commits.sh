@@ -1,6 +1,7 @@
 #!/bin/sh
 # A scope doesn't make a large commit, or a start that replays it, more than a few times slower.
 set -eu
+. "$(dirname "$0")/helpers"
 . "$(dirname "$0")/timing"
 size=10000
 
@@ -51,4 +52,4 @@ done
 
 try_both "put p.N" "add-rule n distinct-names unless t=x" "set p_N t=x" "delete p.N"
 
-[ $failures = 0 ]
+expect_no_failures

@@ -1,6 +1,7 @@
 #!/bin/sh
 # Rules that are added during a large transaction take at most three times the memory of none.
 set -eu
+. "$(dirname "$0")/helpers"
 . "$(dirname "$0")/timing"
 size=50000
 
@@ -50,4 +51,4 @@ for dashes in "" - -- --- ---- _ __ ___ ____ .; do numbered $((size / 10)) "put 
 rounds 30 "add-rule rN distinct-names unless t=N;drop-rule rN" | cat twins - > lines
 try "30 dropped rules over many twins" < lines
 
-[ $failures = 0 ]
+expect_no_failures

@@ -1,6 +1,7 @@
 #!/bin/sh
 # However many scans there have been, a start takes at most three times what it does with none.
 set -eu
+. "$(dirname "$0")/helpers"
 . "$(dirname "$0")/timing"
 
 # Makes the folder `fresh`, from the lines on standard input.
@@ -46,4 +47,4 @@ try "wide packages" 40 "add-rule n only v $values;finish n;drop-rule n"
 numbered 10000 "put $(numbered 100 é | tr -d '\n')-N" | publish
 try "long names" 15 "add-rule n distinct-names;finish n;drop-rule n"
 
-[ $failures = 0 ]
+expect_no_failures

@@ -1,4 +1,4 @@
-# Helpers for the scripts that compare what runs cost. They need GNU time.
+# Measures what runs cost. It needs GNU time, and test/helpers has to be read first.
 if ! env time -f %M true 2> /dev/null; then
   echo "GNU time isn't installed" > "$SKIP_FILE"
   exit 0
@@ -16,15 +16,6 @@ measure() {
   kb=$(awk '{ print $3 }' usage)
 }
 
-# Notes a failure unless the figure $2, which $1 describes, is at most $3.
-failures=0
-expect_at_most() {
-  if [ "$2" -gt "$3" ]; then
-    echo "$1: $2, which is over $3"
-    failures=$((failures + 1))
-  fi
-}
-
 # Expects a start on the folder $2 to take at most three times what one on $3 does. They take turns,
 # and the best of each counts, since the machine's speed varies. The clock ticks only every 10 ms.
 expect_quick_start() {
@@ -38,16 +29,4 @@ expect_quick_start() {
   done
 
   expect_at_most "a start's ms $1" $actual $((3 * plain + 50))
-}
-
-# Prints each of the lines after $1 that many times, with N as 0, 1 and so on.
-numbered() {
-  count=$1
-  shift
-  for line; do
-    awk -v count="$count" -v line="$line" 'BEGIN {
-      at = index(line, "N")
-      for (i = 0; i < count; i++) print at ? substr(line, 1, at - 1) i substr(line, at + 1) : line
-    }'
-  done
 }
