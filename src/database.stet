@@ -38,9 +38,6 @@ pub type Database {
   // Only a transaction that's older than a rule has writes that are excused from it.
   claim every _, transaction in @transactions { transaction.has_fair_excuses() }
 
-  // No write carries an excuse from a rule that's gone, so dropped rules don't add up.
-  claim every _, transaction in @transactions { transaction.has_live_excuses(@registry) }
-
   // And the excuses cover nothing that it has done since the rule was added.
   claim every _, transaction in @transactions {
     every rule_name, audit in @registry.audits {
@@ -49,7 +46,13 @@ pub type Database {
       }
     }
   }
-  claim every _, transaction in @transactions { transaction.remembers_all_drafts(@registry) }
+
+  // No write carries an excuse from a rule that's gone, so dropped rules don't add up.
+  claim every _, transaction in @transactions { transaction.has_live_excuses(@registry) }
+
+  // For each distinct-names rule that's newer than a transaction, it has an outline of what it had
+  // written when the rule was added.
+  claim every _, transaction in @transactions { transaction.has_all_outlines(@registry) }
 
   // No write that can still commit has made its package worse since a rule was added.
   claim every _, transaction in @transactions {
@@ -298,7 +301,7 @@ pub fn Database.write(edit self, session: Str, name: Str, take row: Row?) {
 
   spec was = transaction
   transaction.draft.stage(name, write)
-  prove if was.remembers_all_drafts(@registry) { transaction.remembers_all_drafts(@registry) }
+  prove if was.has_all_outlines(@registry) { transaction.has_all_outlines(@registry) }
   prove every other: Text {
     if was.worsens_no_rule(@registry, other) { transaction.worsens_no_rule(@registry, other) }
   } by {
@@ -492,7 +495,7 @@ pub fn Database.add_rule(edit self, rule_name: Str, rule: Rule) -> Change {
     spec was = transaction
     transaction.predate(rule_name, rule)
     prove if was.has_live_excuses(old @registry) { transaction.has_live_excuses(@registry) }
-    prove if was.remembers_all_drafts(old @registry) { transaction.remembers_all_drafts(@registry) }
+    prove if was.has_all_outlines(old @registry) { transaction.has_all_outlines(@registry) }
     proof transactions.new_rules_find_nothing_worse(
       was,
       transaction,

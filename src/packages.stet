@@ -48,12 +48,7 @@ pub spec fn Packages.fits(self, scope: Scope, shortlist: Shortlist?) -> Bool {
   }
 }
 
-pub fn Packages.is_violator(
-  self,
-  rule: Rule,
-  name: Str,
-  shortlist: read Shortlist? = none,
-) -> Bool {
+pub fn Packages.is_violator(self, rule: Rule, name: Str, shortlist: read Shortlist?) -> Bool {
   proved require @fits(rule.scope, shortlist)
   claim result == @breaks(rule, name)
 
@@ -117,7 +112,7 @@ pub fn Packages.affected_twins(
   rule: Rule,
   name: Str,
   replaced: Row?,
-  shortlist: read Shortlist? = none,
+  shortlist: read Shortlist?,
 ) -> List<Text> {
   proved require @fits(rule.scope, shortlist)
   claim every other: Text {

@@ -20,8 +20,7 @@ pub data Transaction {
   // The draft as it was when each of those rules was added.
   drafts_before: ProofOnly<SpecMap<Text, Draft>> = proof_only(SpecMap<Text, Draft>()),
 
-  // The code only keeps outlines of the ones for distinct-names, which `late_clash_at_commit`
-  // needs.
+  // The code keeps only outlines of the ones for distinct-names, for `late_clash_at_commit`.
   outlines: Map<Text, Outline> = Map(),
 }
 
@@ -56,8 +55,8 @@ pub fn Transaction.predate(edit self, rule_name: Str, added: Rule) {
     }
   }
 
-  claim added.kind is not :distinct_names or @remembers_draft_before(rule_name, added.scope)
-  claim @remembers_other_drafts(old self, rule_name)
+  claim added.kind is not :distinct_names or @has_outline_for(rule_name, added.scope)
+  claim @keeps_other_outlines(old self, rule_name)
 
   claim @stays_no_worse(old self, rule_name) by {
     earlier_writes_are_no_worse(old self, self, rule_name)
@@ -76,7 +75,7 @@ pub fn Transaction.forget(edit self, rule_name: Str, unused_scope: Scope?) {
   claim @has_fair_excuses()
   claim @snapshot == old @snapshot and @draft.has_same_rows(old @draft)
   claim identical(@newer_rules, old @newer_rules) and identical(@drafts_before, old @drafts_before)
-  claim @remembers_other_drafts(old self, rule_name)
+  claim @keeps_other_outlines(old self, rule_name)
   claim @draft.lacks_only_excuse(old @draft, rule_name)
 
   // The entry keeps its place, which decides which of two rules a refusal names.
@@ -182,24 +181,24 @@ pub spec fn Transaction.worsens_no_rule(self, registry: Registry, name: Text) ->
 }
 
 // It has an outline for this distinct-names rule just if it's older than the rule.
-pub spec fn Transaction.remembers_draft_before(self, rule_name: Text, scope: Scope) -> Bool {
+pub spec fn Transaction.has_outline_for(self, rule_name: Text, scope: Scope) -> Bool {
   outline = @outlines.get(rule_name) else return not @newer_rules.has(rule_name)
   @drafts_before.get(rule_name) is some(earlier) and outline.describes(earlier, scope, @draft)
 }
 
-pub spec fn Transaction.remembers_other_drafts(self, was: Transaction, changed: Str) -> Bool {
+pub spec fn Transaction.keeps_other_outlines(self, was: Transaction, changed: Str) -> Bool {
   every rule_name: Text {
     every scope: Scope {
-      if rule_name != changed and was.remembers_draft_before(rule_name, scope) {
-        @remembers_draft_before(rule_name, scope)
+      if rule_name != changed and was.has_outline_for(rule_name, scope) {
+        @has_outline_for(rule_name, scope)
       }
     }
   }
 }
 
-pub spec fn Transaction.remembers_all_drafts(self, registry: Registry) -> Bool {
+pub spec fn Transaction.has_all_outlines(self, registry: Registry) -> Bool {
   every rule_name, audit in registry.audits {
-    audit.rule.kind is not :distinct_names or @remembers_draft_before(rule_name, audit.rule.scope)
+    audit.rule.kind is not :distinct_names or @has_outline_for(rule_name, audit.rule.scope)
   }
 }
 

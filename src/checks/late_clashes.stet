@@ -5,7 +5,7 @@ part of checks
 // than the rule. A name that was put back may have added no violator at the time, thanks to a third
 // twin that another transaction has since deleted.
 pub fn late_clash_at_commit(transaction: Transaction, registry: Registry) -> Blocked? {
-  proved require transaction.remembers_all_drafts(registry)
+  proved require transaction.has_all_outlines(registry)
   claim if result is some(blocked) {
     is_new_violation(registry, transaction.draft, blocked)
       and is_within_scope(

@@ -32,11 +32,7 @@ pub spec fn Draft.lacks_only_excuse(self, earlier: Draft, rule_name: Str) -> Boo
 pub fn Draft.excuse_from(edit self, rule_name: Str) {
   claim @has_same_rows(old self) and @keeps_places(old self) and @keeps_excuses(old self)
   claim every _, write in @writes { write.excused.has(rule_name) }
-  claim every name, write in @writes {
-    (old @writes).get(name) is some(earlier)
-      and write.row == earlier.row
-      and every excuse in write.excused { excuse == rule_name or earlier.excused.has(excuse) }
-  }
+  claim @gains_only_excuse(old self, rule_name)
 
   for _, edit write in @writes { write.excused.push_unique(rule_name) }
 }

@@ -65,8 +65,7 @@ pub proof fn new_violators_come_from_old_writes(
   require registry.audits.get(rule_name)?.rule == rule, transaction.has_fair_excuses()
   require if transaction.newer_rules.has(rule_name) {
     transaction.excuses_only_old_writes(rule_name, rule)
-      and (rule.kind is not :distinct_names
-        or transaction.remembers_draft_before(rule_name, rule.scope))
+      and (rule.kind is not :distinct_names or transaction.has_outline_for(rule_name, rule.scope))
   }
 
   require permits_all(registry, draft), has_no_late_clash(transaction, registry)
