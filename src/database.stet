@@ -514,7 +514,14 @@ pub fn Database.drop_rule(edit self, rule_name: Str) -> Change {
   claim succeeds == (old @registry).audits.has(rule_name)
   claim if succeeds { result == :rule_dropped(rule_name) }
   claim if succeeds { result.leads(old @registry, @registry) }
-  claim if fails { identical(@registry, old @registry) }
+  claim if fails { identical(self, old self) }
+
+  // Each write keeps its excuses from every other rule, and gains none.
+  claim every session, was in old @transactions {
+    if succeeds {
+      @transactions.get(session) is some(now) and now.draft.lacks_only_excuse(was.draft, rule_name)
+    }
+  }
 
   // The same transactions are open, with the same writes.
   claim every session: Text {
