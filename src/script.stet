@@ -49,7 +49,7 @@ pub fn parse_whole(bytes: [u8], has_newline: Bool) -> Line? {
   words = text.words().list()
   first = try words.first()
   if first.starts_with("#") { return none }
-  if words.any(word => word.char_list().any(char => char.is_unsafe_to_print())) {
+  if words.any(word => word.chars.any(char => char.is_unsafe_to_print())) {
     fail SyntaxError { message: "the line has a control character" }
   }
 

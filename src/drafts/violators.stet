@@ -54,8 +54,10 @@ pub fn Draft.clash_of(self, packages: Packages, audit: Audit, name: Str, row: Ro
 }
 
 Draft is PendingWrites {
-  fn has_write(self, name: Str) -> Bool { @writes.has(name) }
-  fn has_delete(self, name: Str) -> Bool { @deleted.has(name) }
+  // These two run for each twin, and a search of very many is a fifth slower unless they're inline.
+  inline fn has_write(self, name: Str) -> Bool { @writes.has(name) }
+  inline fn has_delete(self, name: Str) -> Bool { @deleted.has(name) }
+
   fn kept_twin(self, name: Str) -> Text? { @kept.twin_of(name, _ => true) }
 
   fn covered_twin(self, scope: Scope, name: Str) -> Text? {
