@@ -1,5 +1,5 @@
-// A slow and obvious engine, written from the rules in NOTES.md. It calls nothing of the real one.
-// Each transaction copies the whole table, and violations are always worked out afresh.
+// A slow and obvious engine, written from the rules in README.md and NOTES.md. It calls nothing of
+// the real one. Each transaction copies the whole table, and violations are worked out afresh.
 
 pub table Name | text: Str | letters: Str {
   dash         | "a-b"     | "ab"
