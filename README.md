@@ -282,8 +282,8 @@ These are proved for any packages, any scopes, and any order of sessions, writes
 - **No later write adds a violator.** A commit only makes a new one if what its transaction had
   written before the rule would have been enough to. The scan waits for such older transactions, and
   for nothing else.
-- **No write makes a package worse** for `at-least` or `only`, and neither refuses an edit that's no
-  worse.
+- **No later write makes a package worse** for `at-least` or `only`, and neither refuses an edit
+  that's no worse.
 - **Rules ask no more than they say.** `at-least`, `only`, `where` and `unless` mean what this page
   says. A rule only refuses a write that would make a new violator or a worse one, so it never
   refuses a delete.
