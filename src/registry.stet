@@ -185,6 +185,7 @@ pub fn Registry.commit(edit self, draft: Draft) {
   prove every rule_name, audit in before.audits {
     if audit.is_valid() { @audits.has(rule_name) and @audits[rule_name].is_valid() }
   } by {
+    // No row broke a valid rule, and its scan has started, so none breaks it now.
     prove every name: Text { not before.packages.breaks(audit.rule, name) }
     prove every name: Text { not @packages.breaks(audit.rule, name) }
     rules_that_hold_are_valid(self, rule_name)

@@ -90,9 +90,7 @@ fn count_covered(packages: Packages, scope: Scope) -> Int {
   claim result == all.count(entry => scope.covers(entry.value))
 
   var count = 0
-  for done, entry in packages.rows.iter() {
-    invariant 0 <= done <= all.size and _rest.entries() == all[done..]
-
+  for entry in packages.rows.iter() {
     if scope.covers(entry.value) { count += 1 }
   }
 

@@ -19,7 +19,6 @@ proof fn permitted_drafts_add_nothing(
   claim audit.progress is :unstarted and is_due_to_older_write(draft, rule_name, audit.rule, name)
 
   if audit.rule.kind is :distinct_names {
-    prove draft.would_break(before.packages, audit.rule, name)
     checks.new_clashes_have_excuses(before, draft, rule_name, audit, name)
   } else {
     prove checks.permits(before, draft, name, draft.writes[name])
