@@ -38,22 +38,38 @@ pub type Breach = bad_row | worse_row | twin(Text)
 // A write that would have added a violation, or made one worse.
 pub data Blocked { name: Text, rule_name: Text, breach: Breach }
 
-// Judges a write that's about to join the draft. Database.write has the claims about it.
+// Judges a write that's about to join the draft. Database.write has the claims about why it may be
+// refused.
 pub fn at_write(registry: Registry, draft: Draft, name: Str, write: Write) -> Blocked? {
+  claim if result is none { permits(registry, draft, name, write) }
+  claim if result is none
+      and write.row is some(row)
+      and (draft.writes.has(name) or registry.packages.rows.has(name)) {
+    every _, audit in registry.audits {
+      every twin: Text {
+        audit.rule.kind is not :distinct_names
+          or not is_new_clash(draft, registry.packages, audit.rule, name, row, twin)
+      }
+    }
+  }
+
+  claim if result is none and write.row is some(row) {
+    every rule_name: Text { not worsens(registry, draft, name, row, rule_name) }
+  }
+
   row = try write.row
   new_violator_at_any_stage(registry, draft, name, write)
     else clashing_edit_at_write(registry, draft, name, row)
     else worse_edit_at_write(registry, draft, name, row)
 }
 
-// Judges a whole draft against the table as it is now. Registry.commit has the claims about why it
-// may be refused.
+// Judges a whole draft against the table as it is now.
 pub fn at_commit_and_replay(registry: Registry, draft: Draft) -> Blocked? {
   claim (result is none) == permits_all(registry, draft)
+  claim if result is some(blocked) { is_new_violation(registry, draft, blocked) }
 
   // Entries are found a rule at a time, so that each rule's excuses are only gathered once. But a
-  // refusal names the draft's first bad write, whichever check finds it, so each waits for its
-  // turn.
+  // refusal names the first bad write, whichever check finds it, so an entry waits for its turn.
   entries = clashing_entries_at_commit_and_replay(registry, draft)
   for name, write in draft.writes {
     invariant every entry in entries { _rest.has(entry.name) }
